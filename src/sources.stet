@@ -1,0 +1,147 @@
+// Finds the sources in a tree, names them by their bytes, and copies them.
+import bytes { Bytes }
+import codec
+import error
+import file_details
+import glob
+import io
+import sha256 { Sha256 }
+import system
+import tasks
+import unix
+import ./ignoring { Ignored, name_in }
+
+// Build output isn't a source. That's what .gitignore files list, and the `build_folders`, which
+// are named from the top of the tree.
+pub type Selection = everything | sources(ignored: Ignored, build_folders: List<Text>)
+
+// All that a copy of the sources has. It leaves out times, so an undone edit leaves no trace.
+pub type Snapshot { sources: List<Source> }
+
+data Source { name: Text, content: Content }
+type Content = file(digest: Digest, is_executable: Bool) | link(target: Text)
+type Digest = [u8; 32]
+
+Snapshot is Bytes
+
+// The digest of a snapshot. Only this module can make one.
+pub type Version { digest: Digest }
+
+pub Version is Equal
+pub Version is Bytes
+
+pub fn Version.hex(self) -> Text { codec.hex(@digest) }
+pub fn Version.short(self) -> Text { codec.hex(@digest[..4]) }
+
+pub fn Snapshot.version(self) -> Version { Version { digest: sha256.sha256(@manifest()) } }
+
+fn Snapshot.manifest(self) -> List<u8> { bytes.encode(self) }
+
+// So it takes a collision in SHA-256 for two snapshots to share a version.
+pub proof fn manifests_differ(a: Snapshot, b: Snapshot) {
+  claim if a.manifest() == b.manifest() { a == b }
+
+  prove bytes.try_decode<Snapshot>(a.manifest()) == a
+  prove bytes.try_decode<Snapshot>(b.manifest()) == b
+}
+
+pub fn scan(top: Path, selection: Selection) -> Snapshot {
+  tree = io.Folder.open_to_read(top)
+  var sources = List<Source>(), gitignores = glob.GitignoreTree.new(), folders: List<Text> = [""]
+  while folders.pop() is some(folder) {
+    entries = tree.list(folder)
+    if entries.any(entry => entry.name == ".gitignore" and entry.stat.kind is :file) {
+      rules = tree.read(name_in(folder, ".gitignore"))
+      gitignores.add(folder, glob.parse_gitignore(system.decode_file_name(rules)))
+    }
+
+    for entry in entries {
+      name = name_in(folder, entry.name)
+      if not selection.has(name, entry.stat.kind is :folder, gitignores) { continue }
+      match entry.stat.kind {
+        :folder => folders.push(name)
+        :file => sources.push(Source { name, content: scan_file(tree, name) })
+        :link => sources.push(Source { name, content: scan_link(tree, name) })
+        :pipe | :socket | :char_device | :block_device | :unknown => {}
+      }
+    }
+  }
+
+  Snapshot { sources }
+}
+
+fn Selection.has(self, name: Str, is_folder: Bool, gitignores: glob.GitignoreTree) -> Bool {
+  :sources(ignored, build_folders) = self else return true
+  not (ignored.has(name, is_folder)
+    or build_folders.has(name)
+    or gitignores.ignores(name, is_folder))
+}
+
+fn scan_file(tree: io.Folder, name: Str) -> Content {
+  file = tree.open(name)
+  is_executable = (file_details.metadata_of(file).mode & 0o100) != 0
+  :file(digest_of(file, _ => {}), is_executable)
+}
+
+fn scan_link(tree: io.Folder, name: Str) -> Content {
+  :link(system.decode_file_name(file_details.link_target_in(tree, name)))
+}
+
+// Passes each piece that goes into the digest to `also`.
+fn digest_of(file: io.File, also: fn([u8]) fails io.Error) -> Digest {
+  var hash = Sha256.new()
+  file.read_with(piece => {
+    if not tasks.yield_now() { fail file.error(:canceled) }
+    hash.add(piece)
+    also(piece)
+  })
+
+  hash.digest()
+}
+
+// Makes `to` hold this snapshot and nothing else. The very bytes that are written are checked, so
+// this fails with `changed` if a file in `from` was saved since the scan.
+pub fn Snapshot.copy_files(self, from: Path, to: Path) {
+  tree = io.Folder.open_to_read(from)
+  io.remove_tree(to, durable: false)
+  target = io.Folder.open_or_create(to)
+  for source in @sources {
+    if source.name.cut_last('/') is (folder, some(_)) {
+      target.make_folders(folder, durable: false)
+    }
+
+    match source.content {
+      :file(digest, is_executable) => {
+        written = target.create_new(source.name, none, if is_executable { 0o755 } else { 0o644 })
+        if digest_of(tree.open(source.name), piece => written.add(piece)) != digest {
+          fail tree.error(source.name, :changed)
+        }
+
+        written.close()
+      }
+      :link(leads_to) => copy_link(target, source.name, leads_to)
+    }
+  }
+}
+
+// What's outside the tree could change without changing the version, so a link mustn't lead there.
+fn copy_link(target: io.Folder, name: Str, leads_to: Str) {
+  if not stays_inside(name, leads_to) {
+    fail error.other("the link {name} may lead out of the tree; leave it out with --ignore")
+  }
+
+  // `make_symlink_below` would refuse a harmless target such as a/./b.
+  target.with_parent(name, (parent, last) => {
+    (target_bytes, name_bytes) = (system.raw_name_bytes(leads_to), system.raw_name_bytes(last))
+    if FileControl.any_link_in(target_bytes, parent.handle, name_bytes) is :failed(reason) {
+      fail target.error(name, reason)
+    }
+  })
+}
+
+// A `..` that follows a name could climb from anywhere, since that name may be a link too.
+fn stays_inside(link_name: Str, leads_to: Str) -> Bool {
+  steps = leads_to.split('/').filter(step => step != "" and step != ".")
+  climbs = steps.find_where(step => step != "..") else steps.size
+  not leads_to.starts_with("/") and climbs <= link_name.count("/") and not steps[climbs..].has("..")
+}

@@ -1,0 +1,84 @@
+import system { FakeDisk }
+
+with Fs, Disk, FileInfo, FileControl = FakeDisk.new()
+
+fn write(name: Str, contents: Str) { Fs.files["tree/{name}"] = contents.bytes }
+
+fn scan_tree() -> Snapshot {
+  scan("tree", :sources(Ignored.new(["*.log"]), ["out/debug"]))
+}
+
+fn link(name: Str, target: Str) {
+  _ = FileControl.any_link_in(target, io.Folder.open_to_edit("tree").handle, name)
+}
+
+test "undoing an edit brings back the version" {
+  write("a.c", "one")
+  first = scan_tree().version()
+  io.save("tree/a.c", "two")
+  expect scan_tree().version() != first
+  io.save("tree/a.c", "one")
+  expect scan_tree().version() == first
+}
+
+type Edit = rename | move_a_byte | add_empty_file | make_executable | repoint_link
+
+test "any difference makes another version" {
+  write("a", "xy")
+  write("b", "z")
+  link("l", "a")
+  first = scan_tree().version()
+  match each(Edit.all) {
+    :rename => io.rename("tree/b", "tree/c")
+    :move_a_byte => {
+      write("a", "x")
+      write("b", "yz")
+    }
+    :add_empty_file => write("c", "")
+    :make_executable => file_details.chmod("tree/a", 0o755)
+    :repoint_link => {
+      io.remove("tree/l")
+      link("l", "b")
+    }
+  }
+
+  expect scan_tree().version() != first
+}
+
+test "build output and ignored files aren't sources" {
+  write(".gitignore", "*.o\n/target/\n")
+  write("lib/.gitignore", "!kept.o\n")
+  for name in ["a.o", "target/x", "out/debug/x", "run.log", ".git/HEAD"] { write(name, "") }
+  for name in ["lib/b.o", "lib/kept.o", "lib/target/x", "out/x"] { write(name, "") }
+  expect scan_tree().sources.map(source => source.name).sorted().join(" ")
+    == ".gitignore lib/.gitignore lib/kept.o lib/target/x out/x"
+}
+
+test "a copy has the same version, and nothing from an earlier copy" {
+  write("deep/er/a.c", "one")
+  write("run", "#!")
+  write("run.log", "")
+  file_details.chmod("tree/run", 0o700)
+  link("l", each("deep/er", "./run", "deep/", "deep/./er", "missing"))
+  Fs.files["copy/stale.o"] = []
+  snapshot = scan_tree()
+  snapshot.copy_files("tree", "copy")
+  expect scan("copy", :everything).version() == snapshot.version()
+}
+
+test "a file that's saved after the scan fails the copy" {
+  write("a.c", "one")
+  snapshot = scan_tree()
+  write("a.c", "two")
+  expect snapshot.copy_files("tree", "copy") fails io.Error { reason: :changed, .. }
+}
+
+test "a link out of the tree fails the copy" {
+  write("a.c", "one")
+  link("l", each("../other", "./..", "a/../..", "/usr/include"))
+  expect scan_tree().copy_files("tree", "copy") fails error.Error { .. }
+}
+
+test "a link may climb as far as the top" {
+  expect stays_inside("a/b/l", "../../c") and not stays_inside("a/b/l", "../../../c")
+}
