@@ -1,0 +1,196 @@
+// Watches the tree and the build folders for activity, with inotify.
+//
+// This doesn't use std's TreeWatch, because it has to know that no event is still on its way. For
+// that, all the folders share one queue, which is read as far as a marker of our own.
+import error
+import io
+import system
+import tasks
+import unix
+import ./ignoring { Ignored, name_in }
+
+// `markers` is a folder of this program's own, outside the `roots`.
+pub data Plan { roots: List<Path>, ignored: Ignored, markers: Path }
+
+pub type Lookout {
+  plan: Plan,
+  watches: Watches,
+  // Only `settle` clears this, so activity can't be missed between two checks.
+  pub readonly is_disturbed: Bool = true,
+}
+
+type Watches {
+  watcher: unix.Watcher,
+  marker_id: Int,
+  markers_sent: Int = 0,
+  // Each watched folder's path below its root.
+  folders: Map<Int, Text> = Map(),
+  // What was at each root's path. A build folder may be missing.
+  roots: List<io.Stat?> = [],
+  // Whether some folder may be unwatched, as after one has been made or moved.
+  is_outdated: Bool = false,
+}
+
+pub fn Lookout.start(plan: Plan) -> Lookout { Lookout { plan, watches: Watches.open(plan) } }
+
+// Returns once every folder has been watched, with no activity, for the whole of `quiet`. Fails if
+// it's canceled.
+pub fn Lookout.settle(edit self, quiet: Duration) {
+  claim @is_disturbed == fails
+
+  @is_disturbed = true
+  loop {
+    while tasks.limit_waits(quiet, () => @watches.wait_for_activity(@plan.ignored)) {}
+    if tasks.is_canceled() { fail io.error(@plan.markers, :canceled) }
+    if @watches.is_outdated {
+      @watches = Watches.open(@plan)
+    } else if not @watches.catch_up(@plan) {
+      break
+    }
+  }
+
+  @is_disturbed = false
+}
+
+// Returns if there has been activity since the tree settled, or if the task is canceled.
+pub fn Lookout.wait_for_activity(edit self) {
+  claim if old @is_disturbed { @is_disturbed }
+
+  if not @is_disturbed { @is_disturbed = @watches.wait_for_activity(@plan.ignored) }
+}
+
+// Whether there has been no activity from when the tree settled until this call.
+pub fn Lookout.is_still_quiet(edit self) -> Bool {
+  claim if succeeds and result { not old @is_disturbed and Watches.catch_up returned false }
+  claim if old @is_disturbed or (succeeds and not result) { @is_disturbed }
+
+  if not @is_disturbed { @is_disturbed = @watches.catch_up(@plan) }
+  not @is_disturbed
+}
+
+// Returns false if the wait was cut short first.
+fn Watches.wait_for_activity(edit self, ignored: Ignored) -> Bool {
+  while @next_changes() is some(changes) {
+    if @note_activity(changes, ignored) { return true }
+  }
+
+  false
+}
+
+// Returns whether there's any activity among the changes that haven't been read yet.
+fn Watches.catch_up(edit self, plan: Plan) -> Bool {
+  if not @has_same_roots(plan) { @is_outdated = true }
+  if @is_outdated { return true }
+
+  marker = @send_marker(plan.markers)
+  loop {
+    changes = @next_changes() else fail io.error(plan.markers, :canceled)
+    if @note_activity(changes, plan.ignored) { return true }
+    if changes.any(change => change.id == @marker_id and change.name == marker.bytes) {
+      return false
+    }
+  }
+}
+
+// Returns none if the wait was cut short.
+fn Watches.next_changes(self) -> List<unix.Change>? {
+  match Watch.read(@watcher) {
+    :ok(changes) => changes
+    :timed_out | :canceled => none
+    :failed(reason) => fail error.other("can't read what has changed: {reason}")
+    :malformed => fail error.other("can't read what has changed")
+  }
+}
+
+// Returns whether any of the changes is activity.
+fn Watches.note_activity(edit self, changes: [unix.Change], ignored: Ignored) -> Bool {
+  activity = changes.filter(change => @is_activity(change, ignored))
+  if activity.any(change => outdates_watches(change)) { @is_outdated = true }
+  not activity.is_empty()
+}
+
+fn outdates_watches(change: unix.Change) -> Bool {
+  match change.kind {
+    :events_lost | :watch_ended | :unreadable => true
+    :created | :moved_here | :moved_away => change.is_folder
+    :removed | :written | :closed_after_write | :metadata_changed => false
+  }
+}
+
+fn Watches.open(plan: Plan) -> Watches {
+  io.make_folders(plan.markers, durable: false)
+  watcher = match Watch.open() {
+    :ok(watcher) => watcher
+    :failed(reason) => fail io.error(plan.markers, reason)
+  }
+
+  marker_id = add_watch(watcher, plan.markers)
+  var watches = Watches { watcher, marker_id }
+  for root in plan.roots {
+    watches.roots.push(io.stat(root))
+    watches.add_tree(root, plan.ignored)
+  }
+
+  watches
+}
+
+// A folder is watched before it's listed, so a new subfolder shows up in one way or the other.
+fn Watches.add_tree(edit self, root: Path, ignored: Ignored) {
+  var folders: List<Text> = [""]
+  while folders.pop() is some(folder) {
+    path = if folder == "" { root } else { root.inside(folder) else panic("it was listed") }
+    entries = {
+      @folders[add_watch(@watcher, path)] = folder
+      io.list(path)
+    } catch io.Error { reason: :missing | :not_folder, .. } {
+      continue
+    }
+
+    for entry in entries {
+      name = name_in(folder, entry.name)
+      if entry.stat.kind is :folder and not ignored.has(name, true) { folders.push(name) }
+    }
+  }
+}
+
+fn add_watch(watcher: unix.Watcher, folder: Path) -> Int {
+  match Watch.add(watcher, folder) {
+    :ok(id) => id
+    :failed(:too_many) => fail error.other(
+      "too many folders to watch: --ignore some, or raise fs.inotify.max_user_watches"
+    )
+    :failed(reason) => fail io.error(folder, reason)
+  }
+}
+
+// No event says that a missing root has appeared, or that its path now leads somewhere else.
+fn Watches.has_same_roots(self, plan: Plan) -> Bool {
+  for at, root in plan.roots {
+    is_same = match (@roots[at], io.stat(root)) {
+      (some(before), some(now)) => before.is_same_file(now)
+      (none, none) => true
+      else => false
+    }
+
+    if not is_same { return false }
+  }
+
+  true
+}
+
+// Queues an event behind all that have happened so far, and returns the name that it will carry.
+fn Watches.send_marker(edit self, markers: Path) -> Text {
+  @markers_sent += 1
+  name = "{@markers_sent}"
+  io.open_to_write("{markers}/{name}", durable: false).close()
+  io.remove("{markers}/{name}", durable: false)
+  name
+}
+
+fn Watches.is_activity(self, change: unix.Change, ignored: Ignored) -> Bool {
+  if change.kind is :events_lost | :watch_ended { return true }
+  if change.id == @marker_id { return false }
+  folder = @folders.get(change.id) else panic("only the folders that were added are reported")
+  change.name.is_empty()
+    or not ignored.has(name_in(folder, system.decode_file_name(change.name)), change.is_folder)
+}
