@@ -1,0 +1,57 @@
+// Runs the user's shell lines, and times them.
+import error
+import exec
+import io
+import system
+import tasks
+import ./verdicts { Micros }
+
+pub data Job { line: Text, folder: Path, log: Path }
+
+// `failed` holds words that can follow the command's name, such as "exited with 2".
+pub type Outcome = took(Micros) | failed(Text) | canceled
+
+// How long a command has to clean up, between SIGTERM and SIGKILL.
+pub const grace = 1s
+
+// A build gives way to the user's own work, and all that it prints goes to the log.
+pub fn build(job: Job) -> Outcome {
+  options = exec.Start { output: :file(job.log, :append), error: :same_as_output, priority: 19 }
+  run(job, options, forever)
+}
+
+// A benchmark's output is discarded, so that the disk doesn't slow it. Its errors go to the log.
+pub fn time(job: Job, timeout: Duration) -> Outcome {
+  run(job, exec.Start { output: :discard, error: :file(job.log, :append) }, timeout)
+}
+
+fn run(job: Job, options: exec.Start, timeout: Duration) -> Outcome {
+  // Only a command that ran to its end, and succeeded, gives a timing.
+  claim if succeeds and result is :took(_) { exec.wait_for_end returned :exited(0) }
+
+  // Emptying the log here keeps the cost of that out of the timing.
+  io.open_to_write(job.log, durable: false).resize(0)
+
+  // In a tree, whatever the command leaves running is killed, and can't disturb the next one.
+  start = exec.Start { ..options, folder: job.folder.any_links(), group: :tree(0s) }
+  started_at = Clock.monotonic_micros()
+  child = match exec.start(exec.any_program("sh", ["-c", job.line]), start) {
+    :started(child) => child
+    :not_runnable => fail error.other("can't start sh")
+    :failed(reason) => fail error.other("can't start sh in {job.folder.display()}: {reason}")
+  }
+
+  ending = tasks.limit_waits(timeout, () => exec.wait_for_end(child))
+  elapsed = Clock.monotonic_micros() - started_at
+  match ending {
+    // The clock counts whole microseconds, so less than one counts as one.
+    :exited(0) => :took(max(elapsed, 1))
+    :exited(code) => :failed("exited with {code}")
+    :killed(signal) => :failed("was killed by signal {signal}")
+    :timed_out => {
+      _ = exec.stop(child, :term, grace)
+      if tasks.is_canceled() { :canceled } else { :failed("ran for over {timeout}") }
+    }
+    :gone => panic("nothing else waits for the child")
+  }
+}
