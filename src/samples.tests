@@ -1,0 +1,19 @@
+import system { FakeDisk, FakeLog }
+
+with Fs, Disk, FileInfo, FileControl = FakeDisk.new(), Log = FakeLog.new()
+
+test "a pool gives back its own pairs, in order" (pool: Pool, other: Pool, pairs: List<Pair>) {
+  for pair in pairs { add(".", pool, pair) }
+  expect load(".", pool) == pairs
+  expect other == pool or load(".", other) == []
+}
+
+test "a line that's torn anywhere costs only its own pair" (pool: Pool, cut: u8) {
+  pair = Pair { baseline: 1000, candidate: 2000 }
+  add(".", pool, pair)
+  line_size = io.read(pool.file_in(".")).size
+  add(".", pool, Pair { baseline: 3000, candidate: 4000 })
+  io.open_to_write(pool.file_in(".")).resize(line_size + cut % (line_size - 1))
+  add(".", pool, pair)
+  expect load(".", pool) == [pair, pair]
+}
