@@ -56,7 +56,10 @@ pub fn Lookout.settle(edit self, quiet: Duration) {
 pub fn Lookout.wait_for_activity(edit self) {
   claim if old @is_disturbed { @is_disturbed }
 
-  if not @is_disturbed { @is_disturbed = @watches.wait_for_activity(@plan.ignored) }
+  // If changes can't be read, there may have been some. The next `settle` reports that failure.
+  if not @is_disturbed {
+    @is_disturbed = @watches.wait_for_activity(@plan.ignored) catch _ { true }
+  }
 }
 
 // Whether there has been no activity from when the tree settled until this call.

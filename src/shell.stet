@@ -30,7 +30,9 @@ fn run(job: Job, options: exec.Start, timeout: Duration) -> Outcome {
   claim if succeeds and result is :took(_) { exec.wait_for_end returned :exited(0) }
 
   // Emptying the log here keeps the cost of that out of the timing.
-  io.open_to_write(job.log, durable: false).resize(0)
+  io.open_to_write(job.log, durable: false).resize(0) catch io.Error { reason: :canceled, .. } {
+    return :canceled
+  }
 
   // In a tree, whatever the command leaves running is killed, and can't disturb the next one.
   start = exec.Start { ..options, folder: job.folder.any_links(), group: :tree(0s) }
@@ -38,6 +40,7 @@ fn run(job: Job, options: exec.Start, timeout: Duration) -> Outcome {
   child = match exec.start(exec.any_program("sh", ["-c", job.line]), start) {
     :started(child) => child
     :not_runnable => fail error.other("can't start sh")
+    :failed(:canceled) => return :canceled
     :failed(reason) => fail error.other("can't start sh in {job.folder.display()}: {reason}")
   }
 

@@ -1,0 +1,58 @@
+// Times one pair of runs, and lets it count only if nothing disturbed it.
+import tasks
+import ./lookout { Lookout }
+import ./shell { Job }
+import ./verdicts { Micros, Pair }
+
+pub type Side = baseline | candidate
+
+pub data Plan { baseline: Job, candidate: Job, first: Side, timeout: Duration }
+
+pub type Attempt = clean(Pair) | failed(Side, Text) | spoiled
+
+// The sides take turns to go first, so that neither always finds the caches warm.
+pub fn first_side(pairs_so_far: Size) -> Side {
+  if pairs_so_far % 2 == 0 { :baseline } else { :candidate }
+}
+
+pub fn attempt(edit lookout: Lookout, plan: Plan) -> Attempt {
+  // Nothing counts, not even a failure, unless the tree was quiet before the first run and is found
+  // to have stayed so after the last.
+  claim if succeeds and result is not :spoiled {
+    not old lookout.is_disturbed and Lookout.is_still_quiet returned true
+  }
+
+  claim before shell.time(_, _) { Lookout.is_still_quiet never called }
+  claim Lookout.settle never called
+
+  if lookout.is_disturbed { return :spoiled }
+
+  // Activity stops the runs at once, to give the machine back to the user.
+  outcome = tasks.cancel_when_with(
+    edit lookout,
+    () => run_both(plan),
+    (edit watching) => watching.wait_for_activity(),
+  )
+
+  if lookout.is_still_quiet() { outcome } else { :spoiled }
+}
+
+fn run_both(plan: Plan) -> Attempt {
+  var timings = List<Micros>()
+  order: [Side; 2] = if plan.first is :baseline {
+    [:baseline, :candidate]
+  } else {
+    [:candidate, :baseline]
+  }
+
+  for side in order {
+    match shell.time(if side is :baseline { plan.baseline } else { plan.candidate }, plan.timeout) {
+      :took(micros) => timings.push(micros)
+      :failed(reason) => return :failed(side, reason)
+      :canceled => return :spoiled
+    }
+  }
+
+  if plan.first is :candidate { timings.reverse() }
+  :clean(Pair { baseline: timings[0], candidate: timings[1] })
+}

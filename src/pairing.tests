@@ -1,0 +1,67 @@
+import exec { FakeExec, FakeStreams, Script, Scripts }
+import io
+import sim
+import system { Disks, FakeDisk }
+import unix { FakeWatch }
+import ./ignoring { Ignored }
+
+with Fs, Disk, Disks, FileInfo, FileControl = FakeDisk.new(),
+  Watch = FakeWatch.new(),
+  Exec, Scripts = FakeExec.new(),
+  Net = FakeStreams.new()
+
+fn settled() -> Lookout {
+  io.make_folders("tree")
+  var watching =
+    Lookout.start(lookout.Plan { roots: ["tree"], ignored: Ignored.new([]), markers: "m" })
+  watching.settle(1s)
+  watching
+}
+
+// The baseline takes 30 ms, and the candidate 10 ms.
+fn plan_with(first: Side, candidate_code: Int = 0) -> Plan {
+  Exec.register("sh", Script { steps: [:sleep(30ms)] }, ["old"])
+  Exec.register("sh", Script { steps: [:sleep(10ms)], code: candidate_code }, ["new"])
+  baseline = Job { line: "old", folder: ".", log: "log" }
+  Plan { baseline, candidate: Job { ..baseline, line: "new" }, first, timeout: forever }
+}
+
+test "each side gets its own timing, whichever goes first" {
+  sim.set_max_delay(0ms)
+  var watching = settled()
+  for count in 0..2 {
+    expect attempt(edit watching, plan_with(first_side(count)))
+      == :clean(Pair { baseline: 30_000, candidate: 10_000 })
+  }
+
+  expect Exec.calls.map(call => call[2]).join(" ") == "old new new old"
+}
+
+test "a failure names its side" {
+  var watching = settled()
+  expect attempt(edit watching, plan_with(each(Side.all), 3))
+    == :failed(:candidate, "exited with 3")
+}
+
+test "a save at any moment of a pair spoils all of it, and hides its failure" {
+  var watching = settled()
+  plan = plan_with(:baseline, each(0, 3))
+  delay = Duration.from_ms(each(0..=40))
+  (outcome, _) = tasks.all(
+    () => attempt(edit watching, plan),
+    () => {
+      _ = tasks.sleep(delay)
+      io.open_to_write("tree/a.c", durable: false).close()
+    },
+  )
+
+  expect outcome == :spoiled
+}
+
+test "a save stops the run that's in progress" {
+  var watching = settled()
+  plan = plan_with(:baseline)
+  Watch.after(15ms, :written, "tree/a.c")
+  expect attempt(edit watching, plan) == :spoiled
+  expect Exec.calls.size == 1 and Exec.signals.has(:term)
+}
