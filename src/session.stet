@@ -1,0 +1,211 @@
+// Waits for quiet spells, and spends them on building and timing.
+import error
+import io
+import system
+import ./lookout { Lookout }
+import ./pairing { Attempt }
+import ./samples { Pool }
+import ./schedule
+import ./series { Series }
+import ./shell { Job }
+import ./sources { Selection, Snapshot, Version }
+import ./verdicts { Pair, Policy }
+import ./workspace { Workspace }
+
+pub data Benchmark { name: Text, line: Text }
+
+pub data Settings {
+  tree: Path,
+  selection: Selection,
+  build_line: Text?,
+  benchmarks: List<Benchmark>,
+  policy: Policy,
+  quiet: Duration,
+  timeout: Duration,
+}
+
+// How a quiet spell ended. After `measured` or `failed`, there's nothing to do until the next save.
+pub type Ending = measured | failed | interrupted
+
+pub type Session {
+  settings: Settings,
+  workspace: Workspace,
+  lookout: Lookout,
+  baseline: Snapshot,
+  is_baseline_built: Bool = false,
+}
+
+// One version of the tree, and what's known of it.
+type Trial { version: Version, build: Build = :needed, series: List<Series> }
+type Build = needed | done | failed
+
+pub fn Session.new(
+  settings: Settings,
+  take workspace: Workspace,
+  take lookout: Lookout,
+  baseline: Snapshot,
+) -> Session {
+  Session { settings, workspace, lookout, baseline }
+}
+
+// Returns when the tree has been measured.
+pub fn Session.run(edit self) -> Ending {
+  say("baseline {@baseline.version().short()}")
+  var trial: Trial? = none
+  loop {
+    @lookout.settle(@settings.quiet)
+    ending = @use_quiet_spell(edit trial)
+    if ending is not :interrupted { return ending }
+  }
+}
+
+fn Session.use_quiet_spell(edit self, edit latest: Trial?) -> Ending {
+  snapshot = sources.scan(@settings.tree, @settings.selection) catch e { return @unreadable(e) }
+  if not @lookout.is_still_quiet() { return :interrupted }
+
+  version = snapshot.version()
+  if latest?.version != version {
+    if latest is some(earlier) { @remove_build(earlier.version) }
+    latest = @begin_trial(version)
+  }
+
+  edit trial = latest else panic("it was just begun")
+  policy = @settings.policy
+  while schedule.least_clear(trial.series.map(series => series.finding(policy))) is some(at) {
+    // A build takes a while, so the tree has to settle and be looked at again after one.
+    if not @is_baseline_built { return @build_baseline() }
+    match trial.build {
+      :needed => return @build_candidate(snapshot, edit trial)
+      :failed => return :failed
+      :done => if not @add_pair(edit trial.series[at]) { return :interrupted }
+    }
+  }
+
+  if trial.series.all(series => series.failure is none) { :measured } else { :failed }
+}
+
+// A failure to read the tree is expected if a save got in the way, and is reported otherwise.
+fn Session.unreadable<E: Shown>(edit self, failure: E) -> Ending {
+  if not @lookout.is_still_quiet() { return :interrupted }
+  io.print_error("lull: {failure}")
+  :failed
+}
+
+fn Session.begin_trial(self, version: Version) -> Trial {
+  baseline = @baseline.version()
+  if version == baseline {
+    say("version {version.short()} is the baseline, so there's nothing to compare")
+    return Trial { version, series: [] }
+  }
+
+  all_series = @settings.benchmarks.map(benchmark => {
+    pool = Pool {
+      baseline,
+      candidate: version,
+      build_line: @settings.build_line,
+      benchmark_line: benchmark.line,
+    }
+
+    Series { name: benchmark.name, pool, pairs: samples.load(@workspace.samples(), pool) }
+  })
+
+  recovered = all_series.sum(series => series.pairs.size)
+  note = if recovered > 0 {
+    ", with {recovered.with_noun("earlier pair", "earlier pairs")}"
+  } else {
+    ""
+  }
+
+  say("version {version.short()}{note}")
+  for series in all_series {
+    if series.stage(@settings.policy) is not :starting { @print_row(series) }
+  }
+
+  Trial { version, series: all_series }
+}
+
+fn Session.remove_build(self, version: Version) {
+  if version != @baseline.version() {
+    io.remove_tree(@workspace.build_folder(version), durable: false)
+  }
+}
+
+fn Session.build_baseline(edit self) -> Ending {
+  folder = @workspace.build_folder(@baseline.version())
+  @baseline.copy_files(@workspace.baseline(), folder)
+  if @settings.build_line is some(line) {
+    log = @workspace.log("build-baseline")
+    match shell.build(Job { line, folder, log }) {
+      :took(_) => {}
+      :canceled => return :interrupted
+      :failed(reason) => fail error.other(
+        "the baseline's build {system.unquoted_line(reason)}; see {log.display()}, or choose another with --baseline"
+      )
+    }
+  }
+
+  @is_baseline_built = true
+  :interrupted
+}
+
+fn Session.build_candidate(edit self, snapshot: Snapshot, edit trial: Trial) -> Ending {
+  folder = @workspace.build_folder(trial.version)
+  snapshot.copy_files(@settings.tree, folder) catch e { return @unreadable(e) }
+  if @settings.build_line is some(line) {
+    log = @workspace.log("build")
+    match shell.build(Job { line, folder, log }) {
+      :took(_) => {}
+      :canceled => return :interrupted
+      :failed(reason) => {
+        say("  the build {reason}; see {log.display()}")
+        trial.build = :failed
+        return :failed
+      }
+    }
+  }
+
+  trial.build = :done
+  :interrupted
+}
+
+// Returns false if the pair was spoiled.
+fn Session.add_pair(edit self, edit series: Series) -> Bool {
+  stage = series.stage(@settings.policy)
+  log = @workspace.log("bench-{series.name}")
+  match @attempt(series.pool, pairing.first_side(series.pairs.size), log) {
+    :clean(pair) => {
+      samples.add(@workspace.samples(), series.pool, pair)
+      series.pairs.push(pair)
+    }
+    :failed(side, reason) => {
+      who = if side is :baseline { "the baseline" } else { "this version" }
+      series.failure = "{who} {reason}; see {log.display()}"
+    }
+    :spoiled => {
+      series.discarded += 1
+      return false
+    }
+  }
+
+  if series.stage(@settings.policy) != stage { @print_row(series) }
+  true
+}
+
+// The pool chooses what's run, so a pair can't be filed under other sources than it timed.
+fn Session.attempt(edit self, pool: Pool, first: pairing.Side, log: Path) -> Attempt {
+  baseline = Job { line: pool.benchmark_line, folder: @workspace.build_folder(pool.baseline), log }
+  candidate = Job { ..baseline, folder: @workspace.build_folder(pool.candidate) }
+  pairing.attempt(edit @lookout, pairing.Plan {
+    baseline,
+    candidate,
+    first,
+    timeout: @settings.timeout,
+  })
+}
+
+fn Session.print_row(self, series: Series) {
+  name_width = @settings.benchmarks.map(benchmark => benchmark.name.size).max() else 0
+  say(series.row(@settings.policy, name_width))
+}
+
+fn say(line: Str) { io.write_stdout("{line}\n") }
