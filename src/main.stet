@@ -27,6 +27,7 @@ data Options {
   max_pairs: PairCount = 200,  // give up on a verdict after this many
   margin: Percent = 2,         // give no verdict for a change of up to this many percent
   timeout: Wait?,              // fail a benchmark that runs for longer than this
+  once: Bool,                  // exit when the tree has been measured
 } where min_pairs <= max_pairs, "--min-pairs is above --max-pairs"
 
 Options is cli.Cli {
@@ -77,6 +78,7 @@ fn watch(options: Options) -> session.Ending {
     },
     quiet: options.quiet,
     timeout: options.timeout else forever,
+    once: options.once,
   }
 
   watching = Lookout.start(lookout.Plan { roots: [tree], ignored, markers: space.markers() })

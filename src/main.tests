@@ -1,6 +1,9 @@
 // These tests run the real main on a simulated machine. The scripts in test/ use a real one.
+import exec
 import sim
-import server/scenarios { CommandResult, read_file, run_command, write_file }
+import server/scenarios {
+  CommandResult, HostProcess, main_host, run_command, start_command, wait, write_file,
+}
 
 const old_sources = "make 1\nparse 10\nemit 10"
 
@@ -38,7 +41,7 @@ fn with_tree(code: Str, scene: fn()) {
 
 const both = "tree --build make -b parse=parse -b emit=emit"
 
-fn measure(more: Str = "--baseline old") -> CommandResult { run_command("{both} {more}") }
+fn measure(more: Str = "--baseline old") -> CommandResult { run_command("{both} --once {more}") }
 
 // The lines that were printed, without the digests.
 fn lines_of(output: Str) -> List<Text> {
@@ -88,8 +91,8 @@ test "samples outlast a run, and serve only the same baseline and commands" with
     _ = measure()
     expect lines_of(measure("").stdout)
       == ["baseline", "version, with 24 earlier pairs", parse_is_faster, emit_is_level]
-    expect lines_of(run_command("tree --build make -b parse=other").stdout)[1] == "version"
-    expect lines_of(run_command("tree -b parse=parse").stdout)[1] == "version"
+    expect lines_of(run_command("tree --once --build make -b parse=other").stdout)[1] == "version"
+    expect lines_of(run_command("tree --once -b parse=parse").stdout)[1] == "version"
     write_file("old/README", "")
     expect lines_of(measure().stdout)[1] == "version"
   })
@@ -131,5 +134,133 @@ test "a wrong command line exits with 2, and says why" with scenarios {
   with_tree(old_sources, () => {
     result = run_command(arguments)
     expect result.exit_code == 2 and result.stderr.contains(message)
+  })
+}
+
+const faster_sources = "make 1\nparse 5\nemit 10"
+
+fn start_watching(more: Str = "") -> HostProcess { start_command("{both} --baseline old {more}") }
+
+// Saves as an editor on the machine would, so that the watcher hears of it.
+fn save(path: Path, contents: Str) {
+  main_host().run_function(() => io.save(path, contents) catch e { panic("can't save: {e}") })
+}
+
+test "undoing an edit brings its verdicts back at once" with scenarios {
+  with_tree(faster_sources, () => {
+    watcher = start_watching()
+    wait(10m)
+    save("tree/code", "make 1\nparse 20\nemit 10")
+    wait(15m)
+    save("tree/code", faster_sources)
+    wait(3s)
+    expect lines_of(watcher.stdout()) == [
+      "baseline",
+      "version",
+      parse_is_faster,
+      emit_is_level,
+      "version",
+      "parse  slower     +100.00% (+100.00% to +100.00%), 12 pairs",
+      emit_is_level,
+      "version, with 24 earlier pairs",
+      parse_is_faster,
+      emit_is_level,
+    ]
+  })
+}
+
+test "an edit in the middle of measuring, and its undoing, lose no clean pair" with scenarios {
+  with_tree(faster_sources, () => {
+    watcher = start_watching()
+    wait(50s)  // Two pairs are done, and a third has begun.
+    save("tree/code", "make 1\nparse 20\nemit 20")
+    wait(100s)
+    save("tree/code", faster_sources)
+    wait(10m)
+    expect lines_of(watcher.stdout())[3..]
+      == ["version, with 2 earlier pairs", parse_is_faster, emit_is_level]
+  })
+}
+
+test "saving the same bytes spoils just the pair in progress" with scenarios {
+  with_tree(faster_sources, () => {
+    watcher = start_watching()
+    wait(50s)
+    save("tree/code", faster_sources)
+    wait(10m)
+    expect lines_of(watcher.stdout())[1..]
+      == ["version", "{parse_is_faster}, 1 discarded", emit_is_level]
+  })
+}
+
+test "nothing is built or run while saves keep coming" with scenarios {
+  with_tree(faster_sources, () => {
+    _ = start_watching()
+    for _ in 0..100 {
+      wait(1900ms)
+      save("tree/code", faster_sources)
+    }
+
+    expect Exec.calls.is_empty()
+  })
+}
+
+test "a long build outlasts activity, but not a new version" with scenarios {
+  slow_build = "make 3600\nparse 5\nemit 10"
+  with_tree(slow_build, () => {
+    watcher = start_watching()
+    wait(1m)
+    save("tree/code", slow_build)
+    wait(1m)
+    expect Exec.calls.size == 2
+    save("tree/code", faster_sources)
+    wait(10m)
+    expect lines_of(watcher.stdout())[2..] == ["version", parse_is_faster, emit_is_level]
+  })
+}
+
+test "the watcher gets past a version that doesn't build" with scenarios {
+  with_tree("parse 5", () => {
+    watcher = start_watching()
+    wait(1m)
+    save("tree/code", faster_sources)
+    wait(10m)
+    expect lines_of(watcher.stdout())[3..] == ["version", parse_is_faster, emit_is_level]
+  })
+}
+
+test "a second watcher of a tree is refused, and the first goes on" with scenarios {
+  with_tree(faster_sources, () => {
+    watcher = start_watching()
+    wait(50s)
+    expect measure()
+      == CommandResult { exit_code: 2, stderr: "lull: this tree is already being watched\n" }
+    wait(10m)
+    expect lines_of(watcher.stdout())[2..] == [parse_is_faster, emit_is_level]
+  })
+}
+
+test "after a signal or a power cut, the next run goes on from the clean pairs" with scenarios {
+  with_tree(faster_sources, () => {
+    watcher = start_watching()
+    wait(50s)
+    if each(true, false) {
+      watcher.signal(:int)
+      expect watcher.wait_for_exit(2s) == 130 and watcher.stderr() == ""
+    } else {
+      main_host().power_loss()
+    }
+
+    expect lines_of(measure("").stdout)[1..]
+      == ["version, with 2 earlier pairs", parse_is_faster, emit_is_level]
+  })
+}
+
+test "the watcher stops if its tree is removed" with scenarios {
+  with_tree(old_sources, () => {
+    watcher = start_watching()
+    wait(1m)
+    main_host().run_function(() => io.remove_tree("tree") catch e { panic("can't remove: {e}") })
+    expect watcher.wait_for_exit(1m) == 2
   })
 }

@@ -2,6 +2,7 @@
 import error
 import io
 import system
+import tasks
 import ./lookout { Lookout }
 import ./pairing { Attempt }
 import ./samples { Pool }
@@ -22,6 +23,7 @@ pub data Settings {
   policy: Policy,
   quiet: Duration,
   timeout: Duration,
+  once: Bool,
 }
 
 // How a quiet spell ended. After `measured` or `failed`, there's nothing to do until the next save.
@@ -48,14 +50,16 @@ pub fn Session.new(
   Session { settings, workspace, lookout, baseline }
 }
 
-// Returns when the tree has been measured.
+// Goes on until it's canceled, which is a failure, or with `once` until there's nothing to do.
 pub fn Session.run(edit self) -> Ending {
   say("baseline {@baseline.version().short()}")
   var trial: Trial? = none
   loop {
     @lookout.settle(@settings.quiet)
     ending = @use_quiet_spell(edit trial)
-    if ending is not :interrupted { return ending }
+    if ending is :interrupted { continue }
+    if @settings.once { return ending }
+    @lookout.wait_for_activity()
   }
 }
 
@@ -87,6 +91,7 @@ fn Session.use_quiet_spell(edit self, edit latest: Trial?) -> Ending {
 // A failure to read the tree is expected if a save got in the way, and is reported otherwise.
 fn Session.unreadable<E: Shown>(edit self, failure: E) -> Ending {
   if not @lookout.is_still_quiet() { return :interrupted }
+  if not io.exists(@settings.tree) { fail io.error(@settings.tree, :missing) }
   io.print_error("lull: {failure}")
   :failed
 }
@@ -138,9 +143,10 @@ fn Session.build_baseline(edit self) -> Ending {
     match shell.build(Job { line, folder, log }) {
       :took(_) => {}
       :canceled => return :interrupted
-      :failed(reason) => fail error.other(
-        "the baseline's build {system.unquoted_line(reason)}; see {log.display()}, or choose another with --baseline"
-      )
+      :failed(reason) => {
+        problem: LogLine = "the baseline's build {system.unquoted_line(reason)}"
+        fail error.other("{problem}; see {log.display()}, or choose another with --baseline")
+      }
     }
   }
 
@@ -153,7 +159,14 @@ fn Session.build_candidate(edit self, snapshot: Snapshot, edit trial: Trial) -> 
   snapshot.copy_files(@settings.tree, folder) catch e { return @unreadable(e) }
   if @settings.build_line is some(line) {
     log = @workspace.log("build")
-    match shell.build(Job { line, folder, log }) {
+    outcome = tasks.cancel_when_with(
+      edit @lookout,
+      () => shell.build(Job { line, folder, log }),
+      // Whatever fails here fails again in the next quiet spell, which reports it.
+      (edit watching) => wait_for_other_version(edit watching, @settings, trial.version) catch _ {},
+    )
+
+    match outcome {
       :took(_) => {}
       :canceled => return :interrupted
       :failed(reason) => {
@@ -166,6 +179,15 @@ fn Session.build_candidate(edit self, snapshot: Snapshot, edit trial: Trial) -> 
 
   trial.build = :done
   :interrupted
+}
+
+// A build isn't timed, so it can go on through activity for as long as its version is wanted.
+fn wait_for_other_version(edit watching: Lookout, settings: Settings, version: Version) {
+  loop {
+    watching.wait_for_activity()
+    watching.settle(settings.quiet)
+    if sources.scan(settings.tree, settings.selection).version() != version { return }
+  }
 }
 
 // Returns false if the pair was spoiled.

@@ -11,7 +11,7 @@ cp old/emit.in tree/parse.in
 chmod +x old/* tree/*
 before=$(ls -lR --full-time tree old)
 
-"$PROGRAM" tree --baseline old --quiet 50ms --build 'cp parse.in parse && cp emit.in emit' \
+"$PROGRAM" tree --baseline old --once --quiet 50ms --build 'cp parse.in parse && cp emit.in emit' \
   -b parse=./parse -b emit=./emit > out 2>&1 || fail "it exited with $?"
 expect_text 'parse +faster'
 expect_text 'emit +slower'
