@@ -7,6 +7,7 @@ import io
 import sockets
 import system
 import tasks
+import ./build_folders { BuildFolder }
 import ./ignoring { Ignored }
 import ./lookout { Lookout }
 import ./session { Benchmark, Session }
@@ -17,17 +18,18 @@ import ./workspace { Workspace }
 
 // Times the code that you save against a baseline, whenever your tree goes quiet.
 data Options {
-  tree: cli.File?,             // the sources, if not in this folder
-  benchmarks: Benchmarks,      // a shell line to time, at the top of each copy
-  build: Text?,                // a shell line that builds a copy
-  baseline: cli.File?,         // make this folder's sources the baseline from now on
-  ignore: List<Text>,          // neither copy nor watch these, written as in .gitignore
-  quiet: Wait = 2s,            // how long nothing has to happen before work starts
-  min_pairs: PairCount = 12,   // give no verdict before this many clean pairs
-  max_pairs: PairCount = 200,  // give up on a verdict after this many
-  margin: Percent = 2,         // give no verdict for a change of up to this many percent
-  timeout: Wait?,              // fail a benchmark that runs for longer than this
-  once: Bool,                  // exit when the tree has been measured
+  tree: cli.File?,               // the sources, if not in this folder
+  benchmarks: Benchmarks,        // a shell line to time, at the top of each copy
+  build: Text?,                  // a shell line that builds a copy
+  baseline: cli.File?,           // make this folder's sources the baseline from now on
+  build_folder: List<cli.File>,  // where you build, if .gitignore doesn't list it
+  ignore: List<Text>,            // neither copy nor watch these, written as in .gitignore
+  quiet: Wait = 2s,              // how long nothing has to happen before work starts
+  min_pairs: PairCount = 12,     // give no verdict before this many clean pairs
+  max_pairs: PairCount = 200,    // give up on a verdict after this many
+  margin: Percent = 2,           // give no verdict for a change of up to this many percent
+  timeout: Wait?,                // fail a benchmark that runs for longer than this
+  once: Bool,                    // exit when the tree has been measured
 } where min_pairs <= max_pairs, "--min-pairs is above --max-pairs"
 
 Options is cli.Cli {
@@ -35,6 +37,7 @@ Options is cli.Cli {
   benchmarks as "-b --bench NAME=COMMAND"
   build as "--build COMMAND"
   baseline as "--baseline FOLDER"
+  build_folder as "--build-folder FOLDER"
   ignore as "--ignore PATTERN"
 }
 
@@ -53,9 +56,19 @@ fn is_name(text: Str) -> Bool {
 fn watch(options: Options) -> session.Ending {
   tree = options.tree?.path() else "."
   ignored = Ignored.new(options.ignore)
-  selection: Selection = :sources(ignored, [])
+  placement = build_folders.place(
+    options.build_folder.map(folder => BuildFolder {
+      path: folder.path(),
+      spelling: folder.text(),
+    }),
+    tree,
+  )
+
+  selection: Selection = :sources(ignored, placement.inside)
+  var roots: List<Path> = [tree]
+  roots.extend(placement.outside)
   state = workspace.folder_for(tree)
-  if io.is_within(state, tree) {
+  if roots.any(root => io.is_within(state, root)) {
     fail error.other("{state.display()} would be watched; set XDG_STATE_HOME to somewhere else")
   }
 
@@ -81,7 +94,7 @@ fn watch(options: Options) -> session.Ending {
     once: options.once,
   }
 
-  watching = Lookout.start(lookout.Plan { roots: [tree], ignored, markers: space.markers() })
+  watching = Lookout.start(lookout.Plan { roots, ignored, markers: space.markers() })
   var running = Session.new(settings, space, watching, baseline)
   running.run()
 }

@@ -128,6 +128,8 @@ test "a wrong command line exits with 2, and says why" with scenarios {
     ("tree -b a=x --margin 100", "has to be from 0 to 99"),
     ("tree -b a=x --quiet 0s", "has to be more than 0s"),
     ("nowhere -b a=x", "no such file or folder"),
+    ("tree -b a=x --build-folder tree", "holds the whole tree"),
+    ("tree -b a=x --build-folder /state", "set XDG_STATE_HOME"),
     ("/ -b a=x", "set XDG_STATE_HOME"),
   )
 
@@ -190,6 +192,44 @@ test "saving the same bytes spoils just the pair in progress" with scenarios {
     wait(10m)
     expect lines_of(watcher.stdout())[1..]
       == ["version", "{parse_is_faster}, 1 discarded", emit_is_level]
+  })
+}
+
+test "a build of the user's spoils the pair in progress, and isn't a new version" with scenarios {
+  (option, output) = each(
+    ("", "tree/ignored/a.o"),
+    ("--build-folder tree/out/", "tree/out/a.o"),
+    ("--build-folder elsewhere", "elsewhere/a.o"),
+  )
+
+  with_tree(faster_sources, () => {
+    write_file("tree/.gitignore", "ignored/")
+    if each(true, false) { write_file(output, "from an earlier build") }
+    watcher = start_watching(option)
+    wait(50s)
+    main_host()
+      .run_function(
+        () => {
+          io.make_folders(system.any_path(output.cut_last('/').0))
+          io.save(system.any_path(output), "")
+        } catch e {
+          panic("can't build: {e}")
+        }
+      )
+    wait(10m)
+    expect lines_of(watcher.stdout())[1..]
+      == ["version", "{parse_is_faster}, 1 discarded", emit_is_level]
+  })
+}
+
+test "an ignored file spoils nothing" with scenarios {
+  with_tree(faster_sources, () => {
+    watcher = start_watching("--ignore notes*")
+    wait(50s)
+    main_host()
+      .run_function(() => io.append_lines("tree/notes.txt", "a\n") catch e { panic("{e}") })
+    wait(10m)
+    expect lines_of(watcher.stdout())[1..] == ["version", parse_is_faster, emit_is_level]
   })
 }
 
