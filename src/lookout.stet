@@ -12,6 +12,9 @@ import ./ignoring { Ignored, name_in }
 // `markers` is a folder of this program's own, outside the `roots`.
 pub data Plan { roots: List<Path>, ignored: Ignored, markers: Path }
 
+// How long the tree may stay busy before the user is told why nothing is being measured.
+const patience = 5m
+
 pub type Lookout {
   plan: Plan,
   watches: Watches,
@@ -29,6 +32,8 @@ type Watches {
   roots: List<io.Stat?> = [],
   // Whether some folder may be unwatched, as after one has been made or moved.
   is_outdated: Bool = false,
+  // The path of the latest activity that had one.
+  latest: Text? = none,
 }
 
 pub fn Lookout.start(plan: Plan) -> Lookout { Lookout { plan, watches: Watches.open(plan) } }
@@ -39,8 +44,15 @@ pub fn Lookout.settle(edit self, quiet: Duration) {
   claim @is_disturbed == fails
 
   @is_disturbed = true
+  var tell_at: MonotonicTime? = Clock.monotonic() + patience
   loop {
-    while tasks.limit_waits(quiet, () => @watches.wait_for_activity(@plan.ignored)) {}
+    while tasks.limit_waits(quiet, () => @watches.wait_for_activity(@plan.ignored)) {
+      if tell_at is some(time) and Clock.monotonic() >= time {
+        Log.line("lull: still waiting for quiet, as {@culprit()} keeps changing")
+        tell_at = none
+      }
+    }
+
     if tasks.is_canceled() { fail io.error(@plan.markers, :canceled) }
     if @watches.is_outdated {
       @watches = Watches.open(@plan)
@@ -49,7 +61,13 @@ pub fn Lookout.settle(edit self, quiet: Duration) {
     }
   }
 
+  @watches.latest = none
   @is_disturbed = false
+}
+
+// Names what was last seen to change, so that the user can tell what to ignore.
+pub fn Lookout.culprit(self) -> LogLine {
+  if @watches.latest is some(name) { "{name}" } else { "a watched folder" }
 }
 
 // Returns if there has been activity since the tree settled, or if the task is canceled.
@@ -109,6 +127,7 @@ fn Watches.next_changes(self) -> List<unix.Change>? {
 fn Watches.note_activity(edit self, changes: [unix.Change], ignored: Ignored) -> Bool {
   activity = changes.filter(change => @is_activity(change, ignored))
   if activity.any(change => outdates_watches(change)) { @is_outdated = true }
+  if activity.last() is some(change) { @latest = @name_of(change) }
   not activity.is_empty()
 }
 
@@ -193,7 +212,12 @@ fn Watches.send_marker(edit self, markers: Path) -> Text {
 fn Watches.is_activity(self, change: unix.Change, ignored: Ignored) -> Bool {
   if change.kind is :events_lost | :watch_ended { return true }
   if change.id == @marker_id { return false }
-  folder = @folders.get(change.id) else panic("only the folders that were added are reported")
-  change.name.is_empty()
-    or not ignored.has(name_in(folder, system.decode_file_name(change.name)), change.is_folder)
+  name = @name_of(change) else return true
+  not ignored.has(name, change.is_folder)
+}
+
+// Returns none unless the change is to an entry of a watched folder.
+fn Watches.name_of(self, change: unix.Change) -> Text? {
+  if change.name.is_empty() { return none }
+  name_in(try @folders.get(change.id), system.decode_file_name(change.name))
 }

@@ -192,6 +192,7 @@ test "saving the same bytes spoils just the pair in progress" with scenarios {
     wait(10m)
     expect lines_of(watcher.stdout())[1..]
       == ["version", "{parse_is_faster}, 1 discarded", emit_is_level]
+    expect watcher.stderr() == "lull: discarded a pair of parse, as \"code\" changed\n"
   })
 }
 
@@ -235,13 +236,14 @@ test "an ignored file spoils nothing" with scenarios {
 
 test "nothing is built or run while saves keep coming" with scenarios {
   with_tree(faster_sources, () => {
-    _ = start_watching()
-    for _ in 0..100 {
+    watcher = start_watching()
+    for _ in 0..400 {
       wait(1900ms)
       save("tree/code", faster_sources)
     }
 
     expect Exec.calls.is_empty()
+    expect watcher.stderr().lines().size == 1 and watcher.stderr().contains("waiting for quiet")
   })
 }
 

@@ -205,6 +205,7 @@ fn Session.add_pair(edit self, edit series: Series) -> Bool {
     }
     :spoiled => {
       series.discarded += 1
+      Log.line("lull: discarded a pair of {series.name}, as {@lookout.culprit()} changed")
       return false
     }
   }
