@@ -10,11 +10,19 @@ import tasks
 import ./build_folders { BuildFolder }
 import ./ignoring { Ignored }
 import ./lookout { Lookout }
+import ./samples
 import ./session { Benchmark, Session }
 import ./shell
 import ./sources { Selection }
 import ./verdicts { PairCount, Percent, Policy }
 import ./workspace { Workspace }
+
+// Whatever is saved is the pair that was just timed for that pool, and found clean.
+claim before samples.add(_, pool, pair) {
+  last session.Session.attempt(_, timed, _, _) returned outcome
+    and timed == pool
+    and outcome == :clean(pair)
+}
 
 // Times the code that you save against a baseline, whenever your tree goes quiet.
 data Options {

@@ -192,6 +192,11 @@ fn wait_for_other_version(edit watching: Lookout, settings: Settings, version: V
 
 // Returns false if the pair was spoiled.
 fn Session.add_pair(edit self, edit series: Series) -> Bool {
+  // A series gains a pair only if it was clean, and never loses one.
+  claim series.pairs == old series.pairs or any pairing.attempt(_, _) returned outcome {
+    outcome is :clean(pair) and series.pairs == old series.pairs + [pair]
+  }
+
   stage = series.stage(@settings.policy)
   log = @workspace.log("bench-{series.name}")
   match @attempt(series.pool, pairing.first_side(series.pairs.size), log) {
@@ -216,6 +221,17 @@ fn Session.add_pair(edit self, edit series: Series) -> Bool {
 
 // The pool chooses what's run, so a pair can't be filed under other sources than it timed.
 fn Session.attempt(edit self, pool: Pool, first: pairing.Side, log: Path) -> Attempt {
+  claim if succeeds {
+    last pairing.attempt(_, _) returned outcome and outcome == result
+  }
+
+  claim before pairing.attempt(_, plan) {
+    plan.baseline.folder == (old @workspace).build_folder(pool.baseline)
+      and plan.candidate.folder == (old @workspace).build_folder(pool.candidate)
+      and plan.baseline.line == pool.benchmark_line
+      and plan.candidate.line == pool.benchmark_line
+  }
+
   baseline = Job { line: pool.benchmark_line, folder: @workspace.build_folder(pool.baseline), log }
   candidate = Job { ..baseline, folder: @workspace.build_folder(pool.candidate) }
   pairing.attempt(edit @lookout, pairing.Plan {
