@@ -1,0 +1,22 @@
+#!/bin/sh
+# However the watcher ends, what its benchmark started ends too.
+set -eu
+. "$(dirname "$0")/common.sh"
+
+make_trees
+export TOP="$PWD"
+is_gone() { ! kill -0 "$(cat pid)" 2> /dev/null; }
+
+for signal in TERM HUP KILL; do
+  rm -f pid
+  "$PROGRAM" tree --baseline old --quiet 20ms \
+    -b 'a=trap "" TERM; setsid sleep 100 & echo $! > $TOP/pid; wait' > out 2>&1 &
+  watcher=$!
+  trap 'kill -9 $watcher 2> /dev/null || true' EXIT
+  eventually test -s pid
+  kill -$signal $watcher
+  code=0
+  wait $watcher 2> /dev/null || code=$?
+  [ "$(kill -l $code)" = $signal ] || fail "$signal: it exited with $code"
+  eventually is_gone
+done
