@@ -1,5 +1,6 @@
 // The paths that are neither sources nor activity.
 import glob
+import io
 
 pub type Ignored { rules: glob.Gitignore }
 
@@ -12,6 +13,23 @@ pub fn Ignored.new(patterns: [Text]) -> Ignored {
 }
 
 pub fn Ignored.has(self, name: Str, is_folder: Bool) -> Bool { @rules.ignores(name, is_folder) }
+
+// Returns a pattern for each file in the tree that this program's own output goes to. Otherwise,
+// after `> lull.log`, each line that it printed would make a new version.
+pub fn own_output(tree: Path) -> List<Text> {
+  top = "{io.real_path(tree)}/"
+  var patterns = List<Text>()
+  streams: List<Path> = ["/proc/self/fd/1", "/proc/self/fd/2"]
+  for stream in streams {
+    // A pipe has no path, and nor has anything if /proc is missing.
+    path = io.real_path(stream) catch io.Error { reason: :missing, .. } { continue }
+    if path.strip_prefix(top) is some(name) and glob.escape_gitignore(name) is some(pattern) {
+      patterns.push("/{pattern}")  // The slash spares deeper files of the same name.
+    }
+  }
+
+  patterns
+}
 
 // Joins a name to the path of its folder, which is "" for the top of a tree.
 pub fn name_in(folder: Str, name: Str) -> Text {

@@ -63,7 +63,7 @@ fn is_name(text: Str) -> Bool {
 
 fn watch(options: Options) -> session.Ending {
   tree = options.tree?.path() else "."
-  ignored = Ignored.new(options.ignore)
+  ignored = Ignored.new(options.ignore + ignoring.own_output(tree))
   placement = build_folders.place(
     options.build_folder.map(folder => BuildFolder {
       path: folder.path(),

@@ -16,3 +16,9 @@ before=$(ls -lR --full-time tree old)
 expect_text 'parse +faster'
 expect_text 'emit +slower'
 [ "$(ls -lR --full-time tree old)" = "$before" ] || fail "it changed the sources"
+
+# Its own output, in a file in the tree, isn't a source, so the earlier samples still serve.
+(cd tree && "$PROGRAM" --once --quiet 50ms --build 'cp parse.in parse && cp emit.in emit' \
+  -b parse=./parse > 'lull[1].log' 2> errors)
+mv 'tree/lull[1].log' out
+expect_text 'earlier pairs'
