@@ -91,7 +91,9 @@ fn Session.use_quiet_spell(edit self, edit latest: Trial?) -> Ending {
 // A failure to read the tree is expected if a save got in the way, and is reported otherwise.
 fn Session.unreadable<E: Shown>(edit self, failure: E) -> Ending {
   if not @lookout.is_still_quiet() { return :interrupted }
-  if not io.exists(@settings.tree) { fail io.error(@settings.tree, :missing) }
+
+  // This fails if the tree is gone, even as the working folder, which `io.exists` would still find.
+  _ = io.real_path(@settings.tree)
   io.print_error("lull: {failure}")
   :failed
 }

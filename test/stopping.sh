@@ -20,3 +20,12 @@ for signal in TERM HUP KILL; do
   [ "$(kill -l $code)" = $signal ] || fail "$signal: it exited with $code"
   eventually is_gone
 done
+
+# It stops by itself if the tree that it's running in is removed.
+(cd tree && exec timeout 60 "$PROGRAM" --baseline . --quiet 20ms -b a=true) > out 2>&1 &
+watcher=$!
+eventually grep -q 'nothing to compare' out
+rm -r tree
+code=0
+wait $watcher || code=$?
+[ $code = 2 ] || fail "it exited with $code when its tree was removed"
