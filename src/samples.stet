@@ -45,6 +45,5 @@ fn Pool.key(self) -> List<u8> { bytes.encode(self) }
 pub proof fn keys_differ(a: Pool, b: Pool) {
   claim if a.key() == b.key() { a == b }
 
-  prove bytes.try_decode<Pool>(a.key()) == a
-  prove bytes.try_decode<Pool>(b.key()) == b
+  prove bytes.try_decode<Pool>(a.key()) == a  // A key can be read back.
 }

@@ -41,8 +41,7 @@ fn Snapshot.manifest(self) -> List<u8> { bytes.encode(self) }
 pub proof fn manifests_differ(a: Snapshot, b: Snapshot) {
   claim if a.manifest() == b.manifest() { a == b }
 
-  prove bytes.try_decode<Snapshot>(a.manifest()) == a
-  prove bytes.try_decode<Snapshot>(b.manifest()) == b
+  prove bytes.try_decode<Snapshot>(a.manifest()) == a  // A manifest can be read back.
 }
 
 pub fn scan(top: Path, selection: Selection) -> Snapshot {

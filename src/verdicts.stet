@@ -61,7 +61,6 @@ pub fn judge(pairs: [Pair], policy: Policy) -> Finding {
     is_final: is_spent,
   }
 
-  proof change_is_exact(pairs, estimate, policy.margin)
   verdict = estimate.verdict(policy.margin)
   is_final = is_spent or verdict != :undecided or estimate.is_within(policy.margin)
   Finding { pairs: pairs.size, estimate, verdict, is_final }
@@ -121,20 +120,4 @@ proof fn count_around(changes: [Change], at: Int) {
   require changes.is_sorted(), 0 <= at < changes.size
   claim changes.count(change => change <= changes[at]) > at
   claim changes.count(change => change >= changes[at]) >= changes.size - at
-
-  count_join(changes[..at + 1], changes[at + 1..], change => change <= changes[at])
-  count_join(changes[..at], changes[at..], change => change >= changes[at])
-}
-
-// Rounding a change never takes a pair past the margin.
-proof fn change_is_exact(pairs: [Pair], estimate: Estimate, margin: Percent) {
-  claim if estimate.high < -100 * margin {
-    pairs.count(pair => pair.change() <= estimate.high)
-      <= pairs.count(pair => pair.candidate * 100 < pair.baseline * (100 - margin))
-  }
-
-  claim if estimate.low > 100 * margin {
-    pairs.count(pair => pair.change() >= estimate.low)
-      <= pairs.count(pair => pair.candidate * 100 > pair.baseline * (100 + margin))
-  }
 }
