@@ -18,3 +18,28 @@
    noise alone seldom earns either.
 5. Further runs go to the benchmark whose answer is least clear.
 6. The watcher never writes to my tree, and leaves nothing running behind it.
+
+## Other rules that a user would notice
+- A version is the names, bytes and executable bits of the files, and the targets of the links.
+  Times, empty folders, pipes and sockets are neither counted nor copied.
+- What a .gitignore in the tree lists isn't copied, even if git tracks it. Git's other ignore files
+  aren't read.
+- .git, .hg, .jj, .svn, editors' swap and backup files, and a file that lull's own output is
+  redirected to are neither sources nor activity. A log that's written through `tee` needs `--ignore`.
+- A link that may lead out of the tree fails the copy, since what's there isn't in the version.
+- A pool also needs the same baseline, build command and benchmark command. A change of compiler or
+  environment isn't noticed.
+- Each version is built from scratch, at the lowest priority. A build goes on through activity, and is
+  dropped when the tree settles on another version. The tree has to settle again after a build.
+- A build or benchmark that fails isn't tried again until the version changes. A benchmark that
+  fails is undecided, and the others go on.
+- The two sides take turns to go first in a pair. A timing includes starting the shell.
+- 99% confidence takes at least 11 pairs, so a lower `--min-pairs` brings no earlier verdict.
+- Measuring ends at a verdict, at a range that's all within the margin, or at `--max-pairs`.
+- The count of discarded pairs starts again with each change of version, and isn't saved.
+- Events that the system lost count as activity. A write through a memory map is seen only when the
+  file is closed, and one from another machine isn't seen. Nor is a build folder outside the tree
+  that's made and removed within one pair.
+- After five minutes without a quiet spell, lull says once what keeps changing.
+- Only one lull watches a tree at a time. Samples are never removed, and a damaged one is skipped
+  with a warning.
