@@ -261,6 +261,21 @@ test "a long build outlasts activity, but not a new version" with scenarios {
   })
 }
 
+test "a build that was stopped starts again if the edit that stopped it is undone" with scenarios {
+  slow_build = "make 100\nparse 5\nemit 10"
+  with_tree(slow_build, () => {
+    watcher = start_watching()
+    wait(1m)
+    save("tree/code", faster_sources)
+    wait(3s)  // One quiet spell has stopped the build, and it takes another to begin a version.
+    expect Exec.signals.has(:term)
+    save("tree/code", slow_build)
+    wait(10m)
+    expect lines_of(watcher.stdout())[1..] == ["version", parse_is_faster, emit_is_level]
+    expect Exec.calls.count(call => call[2] == "make") == 3
+  })
+}
+
 test "the watcher gets past a version that doesn't build" with scenarios {
   with_tree("parse 5", () => {
     watcher = start_watching()

@@ -137,7 +137,27 @@ fn Session.remove_build(self, version: Version) {
   }
 }
 
+// Whether a version's folder was given that version's sources, and any build of it ran to its end.
+spec fn Session.has_built(self, version: Version) -> Bool {
+  folder = @workspace.build_folder(version)
+  was_copied = any Snapshot.copy_files(copied, _, to) returned _ {
+    copied.version() == version and to == folder
+  }
+
+  was_built = any shell.build(job) returned :took(_) {
+    job.folder == folder and job.line == @settings.build_line
+  }
+
+  was_copied and (was_built or @settings.build_line is none)
+}
+
 fn Session.build_baseline(edit self) -> Ending {
+  claim if @is_baseline_built {
+    old @is_baseline_built or (old self).has_built(@baseline.version())
+  }
+
+  claim before shell.build(_) { Snapshot.copy_files returned _ }
+
   folder = @workspace.build_folder(@baseline.version())
   @baseline.copy_files(@workspace.baseline(), folder)
   if @settings.build_line is some(line) {
@@ -157,6 +177,12 @@ fn Session.build_baseline(edit self) -> Ending {
 }
 
 fn Session.build_candidate(edit self, snapshot: Snapshot, edit trial: Trial) -> Ending {
+  proved require snapshot.version() == trial.version and trial.build is :needed
+
+  // A build that was stopped or that failed, or a copy that did, leaves nothing to time.
+  claim if trial.build is :done { (old self).has_built(trial.version) }
+  claim before shell.build(_) { Snapshot.copy_files returned _ }
+
   folder = @workspace.build_folder(trial.version)
   snapshot.copy_files(@settings.tree, folder) catch e { return @unreadable(e) }
   if @settings.build_line is some(line) {
