@@ -8,8 +8,8 @@ import server/scenarios {
 const old_sources = "make 1\nparse 10\nemit 10"
 
 // Stands in for sh. Each line of a tree's file `code` has a command, and then the seconds that it
-// takes, which it goes through in turn from run to run. Any other command exits with 3, and a
-// benchmark exits with 4 if `make` hasn't finished there.
+// takes, which it goes through in turn from run to run. It exits with 7 if the line ends in
+// "fails". Any other command exits with 3, and a benchmark with 4 if `make` hasn't finished there.
 fn fake_shell(_program: Str) -> u8 {
   {
     command = "{Env.args()[1]}"
@@ -21,7 +21,7 @@ fn fake_shell(_program: Str) -> u8 {
     times = line.words().filter_map(word => word.to_int())
     if tasks.sleep(Duration.from_seconds(times[runs % times.size])) is not :woke { return 5 }
     io.save("./{command}.runs", "x".repeat(runs + 1), durable: false)
-    0
+    if line.ends_with(" fails") { 7 } else { 0 }
   } catch _ {
     6
   }
@@ -283,6 +283,16 @@ test "the watcher gets past a version that doesn't build" with scenarios {
     save("tree/code", faster_sources)
     wait(10m)
     expect lines_of(watcher.stdout())[3..] == ["version", parse_is_faster, emit_is_level]
+  })
+}
+
+test "a fix that's saved while a build is failing gets measured" with scenarios {
+  with_tree("make 100 fails\nparse 5", () => {
+    watcher = start_watching(each("", "--once"))
+    wait(each(102s, 103s, 104s))  // The build fails at 105 s, which a quiet spell may just reach.
+    save("tree/code", faster_sources)
+    wait(10m)
+    expect lines_of(watcher.stdout()).last_items(2) == [parse_is_faster, emit_is_level]
   })
 }
 

@@ -183,6 +183,9 @@ fn Session.build_candidate(edit self, snapshot: Snapshot, edit trial: Trial) -> 
   claim if trial.build is :done { (old self).has_built(trial.version) }
   claim before shell.build(_) { Snapshot.copy_files returned _ }
 
+  // The wait beside a build uses up activity, so the tree is looked at again however that ends.
+  claim if succeeds and shell.build called { result is :interrupted }
+
   folder = @workspace.build_folder(trial.version)
   snapshot.copy_files(@settings.tree, folder) catch e { return @unreadable(e) }
   if @settings.build_line is some(line) {
@@ -200,7 +203,7 @@ fn Session.build_candidate(edit self, snapshot: Snapshot, edit trial: Trial) -> 
       :failed(reason) => {
         say("  the build {reason}; see {log.display()}")
         trial.build = :failed
-        return :failed
+        return :interrupted
       }
     }
   }
