@@ -39,6 +39,8 @@ pub type Session {
 
 // One version of the tree, and what's known of it.
 type Trial { version: Version, build: Build = :needed, series: List<Series> }
+  claim every series in @series { series.pool.candidate == @version }
+
 type Build = needed | done | failed
 
 pub fn Session.new(
@@ -64,6 +66,24 @@ pub fn Session.run(edit self) -> Ending {
 }
 
 fn Session.use_quiet_spell(edit self, edit latest: Trial?) -> Ending {
+  // What's timed is what the tree holds now, and both sides were built before this quiet spell.
+  claim before Session.add_pair(_, series) {
+    old @is_baseline_built and is_built(old latest, series.pool.candidate)
+  }
+
+  claim before Session.add_pair(_, series) {
+    last sources.scan(_, _) returned snapshot and snapshot.version() == series.pool.candidate
+  }
+
+  // Nothing but a finished build makes either side count as built.
+  claim if latest is some(trial) and trial.build is :done {
+    is_built(old latest, trial.version) or (old self).has_built(trial.version)
+  }
+
+  claim if @is_baseline_built {
+    old @is_baseline_built or (old self).has_built(@baseline.version())
+  }
+
   snapshot = sources.scan(@settings.tree, @settings.selection) catch e { return @unreadable(e) }
   if not @lookout.is_still_quiet() { return :interrupted }
 
@@ -88,6 +108,10 @@ fn Session.use_quiet_spell(edit self, edit latest: Trial?) -> Ending {
   if trial.series.all(series => series.failure is none) { :measured } else { :failed }
 }
 
+spec fn is_built(latest: Trial?, version: Version) -> Bool {
+  latest is some(trial) and trial.version == version and trial.build is :done
+}
+
 // A failure to read the tree is expected if a save got in the way, and is reported otherwise.
 fn Session.unreadable<E: Shown>(edit self, failure: E) -> Ending {
   if not @lookout.is_still_quiet() { return :interrupted }
@@ -99,23 +123,14 @@ fn Session.unreadable<E: Shown>(edit self, failure: E) -> Ending {
 }
 
 fn Session.begin_trial(self, version: Version) -> Trial {
-  baseline = @baseline.version()
-  if version == baseline {
+  claim if succeeds { result.version == version and result.build is :needed }
+
+  if version == @baseline.version() {
     say("version {version.short()} is the baseline, so there's nothing to compare")
     return Trial { version, series: [] }
   }
 
-  all_series = @settings.benchmarks.map(benchmark => {
-    pool = Pool {
-      baseline,
-      candidate: version,
-      build_line: @settings.build_line,
-      benchmark_line: benchmark.line,
-    }
-
-    Series { name: benchmark.name, pool, pairs: samples.load(@workspace.samples(), pool) }
-  })
-
+  all_series = @settings.benchmarks.map(benchmark => @load_series(benchmark, version))
   recovered = all_series.sum(series => series.pairs.size)
   note = if recovered > 0 {
     ", with {recovered.with_noun("earlier pair", "earlier pairs")}"
@@ -129,6 +144,29 @@ fn Session.begin_trial(self, version: Version) -> Trial {
   }
 
   Trial { version, series: all_series }
+}
+
+fn Session.load_series(self, benchmark: Benchmark, version: Version) -> Series {
+  claim if succeeds {
+    result.pool.baseline == @baseline.version()
+      and result.pool.candidate == version
+      and result.pool.build_line == @settings.build_line
+      and result.pool.benchmark_line == benchmark.line
+  }
+
+  // A series starts with the pairs that were saved for its own pool, and no others.
+  claim if succeeds {
+    last samples.load(_, pool) returned pairs and pool == result.pool and pairs == result.pairs
+  }
+
+  pool = Pool {
+    baseline: @baseline.version(),
+    candidate: version,
+    build_line: @settings.build_line,
+    benchmark_line: benchmark.line,
+  }
+
+  Series { name: benchmark.name, pool, pairs: samples.load(@workspace.samples(), pool) }
 }
 
 fn Session.remove_build(self, version: Version) {
