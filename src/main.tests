@@ -7,12 +7,27 @@ import server/scenarios {
 
 const old_sources = "make 1\nparse 10\nemit 10"
 
+// A command that the fake shell ran to its end, and the `code` of the copy that it ran in.
+data Run { command: Text, code: Text, started: Moment, ended: Moment }
+
+port Runs {
+  note(run: Run)
+}
+
+shared type RunLog { finished: List<Run> = [] }
+
+RunLog is Runs {
+  fn note(edit self, run: Run) { @finished.push(run) }
+}
+
+with Runs = RunLog {}
+
 // Stands in for sh. Each line of a tree's file `code` has a command, and then the seconds that it
 // takes, which it goes through in turn from run to run. It exits with 7 if the line ends in
 // "fails". Any other command exits with 3, and a benchmark with 4 if `make` hasn't finished there.
 fn fake_shell(_program: Str) -> u8 {
   {
-    command = "{Env.args()[1]}"
+    (command, started) = ("{Env.args()[1]}", Clock.now())
     code = io.read_text("code")
     line = code.lines().first_where(line => line.starts_with("{command} ")) else return 3
     if command != "make" and not io.exists("make.runs") { return 4 }
@@ -21,6 +36,7 @@ fn fake_shell(_program: Str) -> u8 {
     times = line.words().filter_map(word => word.to_int())
     if tasks.sleep(Duration.from_seconds(times[runs % times.size])) is not :woke { return 5 }
     io.save("./{command}.runs", "x".repeat(runs + 1), durable: false)
+    Runs.note(Run { command, code, started, ended: Clock.now() })
     if line.ends_with(" fails") { 7 } else { 0 }
   } catch _ {
     6
@@ -74,6 +90,21 @@ test "a noisy benchmark gets the further runs" with scenarios {
       "emit   undecided  +25.00% (-50.00% to +100.00%), 12 pairs, still measuring",
       "emit   undecided  +25.00% (-50.00% to +100.00%), 20 pairs, out of runs",
     ]
+  })
+}
+
+// Which side each run of a benchmark was on: b for the baseline, and c for the edited code.
+fn sides_of(command: Str) -> Text {
+  Runs.finished
+    .filter(run => run.command == command)
+    .map(run => if run.code == old_sources { "b" } else { "c" })
+    .join("")
+}
+
+test "the sides take turns to go first, in each benchmark" with scenarios {
+  with_tree("make 1\nparse 5\nemit 10", () => {
+    _ = measure()
+    expect sides_of(each("parse", "emit")) == "bccb".repeat(6)
   })
 }
 

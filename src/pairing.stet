@@ -24,6 +24,7 @@ pub fn attempt(edit lookout: Lookout, plan: Plan) -> Attempt {
 
   claim before shell.time(_, _) { Lookout.is_still_quiet never called }
   claim Lookout.settle never called
+  claim if succeeds and result is :clean(pair) { was_timed(plan, pair) }
 
   if lookout.is_disturbed { return :spoiled }
 
@@ -37,7 +38,24 @@ pub fn attempt(edit lookout: Lookout, plan: Plan) -> Attempt {
   if lookout.is_still_quiet() { outcome } else { :spoiled }
 }
 
+// Whether each of a pair's timings came from a run of its own side's job.
+spec fn was_timed(plan: Plan, pair: Pair) -> Bool {
+  took(plan.baseline, pair.baseline) and took(plan.candidate, pair.candidate)
+}
+
+spec fn took(job: Job, micros: Micros) -> Bool {
+  any shell.time(timed, _) returned outcome {
+    timed.folder == job.folder and timed.line == job.line and outcome == :took(micros)
+  }
+}
+
 fn run_both(plan: Plan) -> Attempt {
+  claim if succeeds and result is :clean(pair) { was_timed(plan, pair) }
+  claim before shell.time(job, _) {
+    is_baseline = (plan.first is :baseline) == (shell.time never called)
+    job.folder == if is_baseline { plan.baseline.folder } else { plan.candidate.folder }
+  }
+
   var timings = List<Micros>()
   order: [Side; 2] = if plan.first is :baseline {
     [:baseline, :candidate]

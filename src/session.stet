@@ -266,6 +266,11 @@ fn Session.add_pair(edit self, edit series: Series) -> Bool {
     outcome is :clean(pair) and series.pairs == old series.pairs + [pair]
   }
 
+  // The sides take turns to go first. A spoiled pair doesn't use up a turn.
+  claim before pairing.attempt(_, plan) {
+    (plan.first is :baseline) == ((old series).pairs.size % 2 == 0)
+  }
+
   stage = series.stage(@settings.policy)
   log = @workspace.log("bench-{series.name}")
   match @attempt(series.pool, pairing.first_side(series.pairs.size), log) {
@@ -299,6 +304,7 @@ fn Session.attempt(edit self, pool: Pool, first: pairing.Side, log: Path) -> Att
       and plan.candidate.folder == (old @workspace).build_folder(pool.candidate)
       and plan.baseline.line == pool.benchmark_line
       and plan.candidate.line == pool.benchmark_line
+      and plan.first == first
   }
 
   baseline = Job { line: pool.benchmark_line, folder: @workspace.build_folder(pool.baseline), log }
