@@ -3,6 +3,7 @@
 // Reads the command line, and starts a session.
 import cli
 import error
+import exec
 import io
 import sockets
 import system
@@ -23,6 +24,10 @@ claim before samples.add(_, pool, pair) {
     and timed == pool
     and outcome == :clean(pair)
 }
+
+// Every command is started as a tree, whose processes all end with it, or with this program.
+claim before exec.start(_, start) { start.group is :tree(_) }
+claim never uses programs except [shell.run]
 
 // Times the code that you save against a baseline, whenever your tree goes quiet.
 data Options {

@@ -17,6 +17,13 @@ test "a run is timed from its start to its exit" {
   expect Exec.calls == [["sh", "-c", "./bench --all"]]
 }
 
+test "a build has the lowest priority, and a benchmark keeps the watcher's" {
+  job = job_that(Script {})
+  _ = build(job)
+  _ = time(job, forever)
+  expect Exec.start_settings.map(start => start.priority) == [19, none]
+}
+
 test "a run that fails gives no timing" {
   expect build(job_that(Script { code: 2 })) == :failed("exited with 2")
 }
