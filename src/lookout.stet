@@ -42,6 +42,9 @@ pub fn Lookout.start(plan: Plan) -> Lookout { Lookout { plan, watches: Watches.o
 // it's canceled.
 pub fn Lookout.settle(edit self, quiet: Duration) {
   claim @is_disturbed == fails
+  claim if succeeds {
+    not @watches.is_outdated and last Watches.catch_up returned false
+  }
 
   @is_disturbed = true
   var tell_at: MonotonicTime? = Clock.monotonic() + patience
@@ -100,6 +103,21 @@ fn Watches.wait_for_activity(edit self, ignored: Ignored) -> Bool {
 
 // Returns whether there's any activity among the changes that haven't been read yet.
 fn Watches.catch_up(edit self, plan: Plan) -> Bool {
+  // It finds no activity only if every folder is watched, and none of the changes that it read was
+  // activity, as far as the marker that it has just sent.
+  claim if succeeds and not result {
+    not @is_outdated
+      and Watches.has_same_roots returned true
+      and Watches.note_activity never returned true
+      and Watches.note_activity.calls.size == Watches.next_changes.calls.size
+  }
+
+  claim if succeeds and not result {
+    last Watches.send_marker returned marker
+      and last Watches.note_activity(_, changes, _) returned false
+      and changes.any(change => change.id == @marker_id and change.name == marker.bytes)
+  }
+
   if not @has_same_roots(plan) { @is_outdated = true }
   if @is_outdated { return true }
 
@@ -125,10 +143,24 @@ fn Watches.next_changes(self) -> List<unix.Change>? {
 
 // Returns whether any of the changes is activity.
 fn Watches.note_activity(edit self, changes: [unix.Change], ignored: Ignored) -> Bool {
+  claim every change in changes {
+    if (old self).is_activity(change, ignored) {
+      result and if may_move_folders(change) { @is_outdated }
+    }
+  }
+
+  claim if old @is_outdated { @is_outdated }
+
   activity = changes.filter(change => @is_activity(change, ignored))
   if activity.any(change => outdates_watches(change)) { @is_outdated = true }
   if activity.last() is some(change) { @latest = @name_of(change) }
   not activity.is_empty()
+}
+
+// Whether a change may leave a folder unwatched, or watched under a path that it no longer has.
+spec fn may_move_folders(change: unix.Change) -> Bool {
+  change.kind is :events_lost | :watch_ended
+    or (change.is_folder and change.kind is :created | :moved_here | :moved_away)
 }
 
 fn outdates_watches(change: unix.Change) -> Bool {
@@ -175,10 +207,11 @@ fn Watches.add_tree(edit self, root: Path, ignored: Ignored) {
   }
 }
 
+// Linux reports its limit on watches as a full disk.
 fn add_watch(watcher: unix.Watcher, folder: Path) -> Int {
   match Watch.add(watcher, folder) {
     :ok(id) => id
-    :failed(:too_many) => fail error.other(
+    :failed(:full) => fail error.other(
       "too many folders to watch: --ignore some, or raise fs.inotify.max_user_watches"
     )
     :failed(reason) => fail io.error(folder, reason)
@@ -210,6 +243,12 @@ fn Watches.send_marker(edit self, markers: Path) -> Text {
 }
 
 fn Watches.is_activity(self, change: unix.Change, ignored: Ignored) -> Bool {
+  // Nothing is passed over but this program's own markers, and the names that are ignored.
+  claim if change.kind is :events_lost | :watch_ended { result }
+  claim result
+    or change.id == @marker_id
+    or (@name_of(change) is some(name) and ignored.has(name, change.is_folder))
+
   if change.kind is :events_lost | :watch_ended { return true }
   if change.id == @marker_id { return false }
   name = @name_of(change) else return true

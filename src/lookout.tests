@@ -1,3 +1,4 @@
+import file_details
 import system { Disks, FakeDisk }
 import unix { FakeWatch }
 
@@ -14,15 +15,30 @@ fn settled() -> Lookout {
   lookout
 }
 
-type Activity = save | save_deep | remove | new_folder | move_folder | new_root | lose_events
+type Activity =
+  | save
+  | save_deep
+  | remove
+  | chmod
+  | chmod_top
+  | rename_to_ignored
+  | new_folder
+  | move_folder
+  | move_top
+  | new_root
+  | lose_events
 
 fn act(activity: Activity) {
   match activity {
     :save => io.save("tree/src/a.c", "")
     :save_deep => io.save("tree/src/deep/b.c", "")
     :remove => io.remove("tree/src/a.c")
+    :chmod => file_details.chmod("tree/src/a.c", 0o755)
+    :chmod_top => file_details.chmod("tree", 0o700)
+    :rename_to_ignored => io.rename("tree/src/a.c", "tree/src/a.c~")
     :new_folder => io.make_folders("tree/target/debug")
     :move_folder => io.rename("tree/src/deep", "elsewhere")
+    :move_top => io.rename("tree", "elsewhere")
     :new_root => io.make_folders("out")
     :lose_events => Watch.emit(-1, :events_lost, false, 0, [])
   }
@@ -59,6 +75,89 @@ test "a new folder is watched, and so is a build folder that was removed and mad
     io.save("{folder}/a.o", "")
     expect not lookout.is_still_quiet()
   }
+}
+
+// Each of these can be made, removed, or moved to another. tree/a~ is ignored.
+table Spot | path: Str         | is_watched: Bool {
+  top      | "tree/a"          | true
+  deep     | "tree/src/deep/a" | true
+  build    | "out"             | true
+  hidden   | "tree/a~"         | false
+  outside  | "elsewhere"       | false
+}
+
+fn Spot.folder(self) -> Path { system.any_path(@path) }
+
+type Step = make(Spot) | remove(Spot) | move(from: Spot, to: Spot)
+type Steps = List<Step> where it.size <= 8
+
+fn take_step(step: Step) {
+  match step {
+    :make(spot) => io.make_folders("{spot.folder()}/inner")
+    :remove(spot) => io.remove_tree(spot.folder())
+    :move(from, to) => if io.exists(from.folder()) and not io.exists(to.folder()) {
+      io.rename(from.folder(), to.folder())
+    }
+  }
+}
+
+// After each step, this saves in every folder that there is.
+fn check_saves_after(steps: [Step]) {
+  var lookout = settled()
+  for step in steps {
+    take_step(step)
+    for spot in Spot.all.filter(spot => io.exists(spot.folder())) {
+      for folder in [spot.folder(), "{spot.folder()}/inner"] {
+        lookout.settle(2s)
+        io.save("{folder}/a.c", "")
+        expect lookout.is_still_quiet() == not spot.is_watched
+      }
+    }
+  }
+}
+
+test "a folder that's moved is watched for where it is now, and not for where it was" {
+  from = each(Spot.all)
+  check_saves_after([:make(from), :move(from, each(Spot.all))])
+}
+
+test "whatever is done to folders, just the saves in watched ones are activity" (steps: Steps) {
+  check_saves_after(steps)
+}
+
+test "a folder whose own event was lost is watched" {
+  var lookout = settled()
+  io.make_folders("tree/new")
+  _ = Watch.read(lookout.watches.watcher)
+  act(:lose_events)
+  lookout.settle(2s)
+  io.save("tree/new/a.c", "")
+  expect not lookout.is_still_quiet()
+}
+
+test "a folder that's made before the first quiet spell is watched" {
+  io.make_folders("tree/src/deep")
+  var lookout = Lookout.start(Plan { roots: ["tree"], ignored: Ignored.new([]), markers: "m" })
+  io.make_folders("tree/src/deep/new")
+  lookout.settle(2s)
+  io.save("tree/src/deep/new/a.c", "")
+  expect not lookout.is_still_quiet()
+}
+
+test "changes that can't be read are never taken for quiet" {
+  var lookout = settled()
+  Watch.read.answer_next(each(:failed(:denied), :malformed))
+  if each(true, false) {
+    expect lookout.is_still_quiet() fails error.Error { .. }
+  } else {
+    lookout.wait_for_activity()
+    expect not lookout.is_still_quiet()
+  }
+}
+
+test "a tree with too many folders to watch is refused, and not partly watched" {
+  Fs.max_watches = 3
+  expect settled() fails error.Error { .. }
 }
 
 test "the quiet spell starts again at each save" {

@@ -23,6 +23,16 @@ check() {
 check '6 discarded' 'echo new 1<> $TOP/tree/side'
 check '6 discarded' ': > $TOP/tree/target/debug/a.o'
 check '6 discarded' 'mkdir -p $TOP/elsewhere/new; : > $TOP/elsewhere/new/a.o'
+
+# The first of these moves a folder in, and the rest only write deep inside that.
+mkdir -p arriving/deep
+check '6 discarded' '[ ! -d $TOP/arriving ] || mv $TOP/arriving $TOP/tree/target
+  : > $TOP/tree/target/arriving/deep/a.o'
+
+# Only the first of these counts, since it moves the folder out.
+check '1 discarded' '[ -d $TOP/arriving ] || mv $TOP/tree/target/arriving $TOP
+  : > $TOP/arriving/deep/a.o'
+
 check 'out of runs' ': > $TOP/tree/.git/index; : > $TOP/tree/.side.swp; cat $TOP/tree/side'
 
 # While the watcher is paused, a save queues up behind many events that don't count, or is lost
