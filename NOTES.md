@@ -26,6 +26,9 @@
   aren't read.
 - .git, .hg, .jj, .svn, editors' swap and backup files, and a file that lull's own output is
   redirected to are neither sources nor activity. A log that's written through `tee` needs `--ignore`.
+- A folder that's named by `--build-folder` is watched wherever a link takes it, even if `--ignore`
+  matches it. No other link is followed, so a build folder that .gitignore lists has to be named too
+  if it's a link out of the tree.
 - A link that may lead out of the tree fails the copy, since what's there isn't in the version.
 - A pool also needs the same baseline, build command and benchmark command. A change of compiler or
   environment isn't noticed.
@@ -38,8 +41,8 @@
 - Measuring ends at a verdict, at a range that's all within the margin, or at `--max-pairs`.
 - The count of discarded pairs starts again with each change of version, and isn't saved.
 - Events that the system lost count as activity. A write through a memory map is seen only when the
-  file is closed, and one from another machine isn't seen. Nor is a build folder outside the tree
-  that's made and removed within one pair.
+  file is closed, and one from another machine isn't seen. Nor is a build folder that's made and
+  removed within one pair, in a place that isn't watched.
 - After five minutes without a quiet spell, lull says once what keeps changing.
 - Only one lull watches a tree at a time. Samples are never removed, and a damaged one is skipped
   with a warning.

@@ -31,7 +31,7 @@ straight back, even after a restart.
 | `-b`, `--bench NAME=COMMAND` | A shell line to time from start to exit, at the top of each copy |
 | `--build COMMAND` | A shell line that builds a copy. It has to keep its output inside that copy |
 | `--baseline FOLDER` | Makes that folder's sources the baseline from now on. `.` is the tree as it is now |
-| `--build-folder FOLDER` | Where you build, in the tree or not. What .gitignore lists counts already |
+| `--build-folder FOLDER` | Where you build, in the tree or not. What .gitignore lists counts already, unless it's a link out of the tree |
 | `--ignore PATTERN` | Neither copies nor watches these, such as a log that keeps growing |
 | `--quiet 2s` | How long nothing has to happen before work starts |
 | `--min-pairs 12`, `--max-pairs 200` | The fewest clean pairs for a verdict, and when to give up |

@@ -5,17 +5,11 @@ import io
 // `spelling` is the path as the user wrote it. The folder needn't exist yet.
 pub data BuildFolder { path: Path, spelling: Text }
 
-pub data Placement {
-  // Names from the top of the tree, which aren't sources.
-  inside: List<Text> = [],
-  // Folders that watching the tree doesn't cover.
-  outside: List<Path> = [],
-}
-
-// A link in the tree that leads to a folder elsewhere is in both lists.
-pub fn place(folders: [BuildFolder], tree: Path) -> Placement {
+// Returns the names, from the top of the tree, of the folders that are in it and so aren't sources.
+// A link in the tree that leads to a folder elsewhere is among them.
+pub fn names_in(tree: Path, folders: [BuildFolder]) -> List<Text> {
   (here, top) = (io.real_path("."), io.real_path(tree))
-  var placement = Placement {}
+  var names = List<Text>()
   for folder in folders {
     if io.is_within(tree, folder.path) {
       fail error.other("the build folder {folder.spelling} holds the whole tree")
@@ -27,15 +21,14 @@ pub fn place(folders: [BuildFolder], tree: Path) -> Placement {
       "{here}/{folder.spelling}"
     }
 
-    if name_below(top, written) is some(name) { placement.inside.push_unique(name) }
-    if io.exists(folder.path) and name_below(top, io.real_path(folder.path)) is some(name) {
-      placement.inside.push_unique(name)
+    if name_below(top, written) is some(name) { names.push_unique(name) }
+    if io.stat(folder.path) is not none
+        and name_below(top, io.real_path(folder.path)) is some(name) {
+      names.push_unique(name)
     }
-
-    if not io.is_within(folder.path, tree) { placement.outside.push(folder.path) }
   }
 
-  placement
+  names
 }
 
 // Both paths are absolute. This goes by their text alone.

@@ -26,7 +26,7 @@ type Watches {
   watcher: unix.Watcher,
   marker_id: Int,
   markers_sent: Int = 0,
-  // Each watched folder's path below its root.
+  // Each watched folder's path below the first root that has it.
   folders: Map<Int, Text> = Map(),
   // What was at each root's path. A build folder may be missing.
   roots: List<io.Stat?> = [],
@@ -194,7 +194,9 @@ fn Watches.add_tree(edit self, root: Path, ignored: Ignored) {
   while folders.pop() is some(folder) {
     path = if folder == "" { root } else { root.inside(folder) else panic("it was listed") }
     entries = {
-      @folders[add_watch(@watcher, path)] = folder
+      id = add_watch(@watcher, path)
+      if @folders.has(id) { continue }  // An earlier root covers it.
+      @folders[id] = folder
       io.list(path)
     } catch io.Error { reason: :missing | :not_folder, .. } {
       continue

@@ -125,6 +125,17 @@ test "whatever is done to folders, just the saves in watched ones are activity" 
   check_saves_after(steps)
 }
 
+test "patterns go by the path from the tree, even in a build folder that's in it" {
+  io.make_folders("tree/out")
+  plan = Plan { roots: ["tree", "tree/out"], ignored: Ignored.new(["/out/log"]), markers: "m" }
+  var lookout = Lookout.start(plan)
+  lookout.settle(2s)
+  io.open_to_write("tree/out/log").close()
+  expect lookout.is_still_quiet()
+  io.save("tree/out/a.o", "")
+  expect not lookout.is_still_quiet()
+}
+
 test "a folder whose own event was lost is watched" {
   var lookout = settled()
   io.make_folders("tree/new")

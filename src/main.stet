@@ -69,17 +69,14 @@ fn is_name(text: Str) -> Bool {
 fn watch(options: Options) -> session.Ending {
   tree = options.tree?.path() else "."
   ignored = Ignored.new(options.ignore + ignoring.own_output(tree))
-  placement = build_folders.place(
-    options.build_folder.map(folder => BuildFolder {
-      path: folder.path(),
-      spelling: folder.text(),
-    }),
-    tree,
-  )
+  folders =
+    options.build_folder.map(folder => BuildFolder { path: folder.path(), spelling: folder.text() })
 
-  selection: Selection = :sources(ignored, placement.inside)
+  selection: Selection = :sources(ignored, build_folders.names_in(tree, folders))
+
+  // Even a build folder in the tree is a root, since it may later be a link to somewhere else.
   var roots: List<Path> = [tree]
-  roots.extend(placement.outside)
+  roots.extend(folders.map(folder => folder.path))
   state = workspace.folder_for(tree)
   if roots.any(root => io.is_within(state, root)) {
     fail error.other("{state.display()} would be watched; set XDG_STATE_HOME to somewhere else")

@@ -13,7 +13,7 @@ export TOP="$PWD"
 check() {
   rm -rf state && : > runs
   "$PROGRAM" tree --baseline old --once --quiet 20ms --min-pairs 7 --max-pairs 7 \
-    --build-folder elsewhere \
+    --build-folder elsewhere --build-folder tree/link --ignore cache --build-folder tree/cache/obj \
     -b "a=echo >> \$TOP/runs; [ \$((\$(wc -l < \$TOP/runs) % 4)) != 0 ] || { $2; }" > out 2>&1 \
     || fail "$2: it exited with $?"
   expect_text "7 pairs, $1"
@@ -32,6 +32,20 @@ check '6 discarded' '[ ! -d $TOP/arriving ] || mv $TOP/arriving $TOP/tree/target
 # Only the first of these counts, since it moves the folder out.
 check '1 discarded' '[ -d $TOP/arriving ] || mv $TOP/tree/target/arriving $TOP
   : > $TOP/arriving/deep/a.o'
+
+# A build folder becomes a link to another place while it's watched. Next it starts out as a link
+# to a place that's missing, and then as one to a place that's there.
+build_through_link='mkdir -p $TOP/far; [ -L $TOP/tree/link ] || ln -s $TOP/far $TOP/tree/link
+  : > $TOP/far/a.o'
+check '6 discarded' "$build_through_link"
+rm -r far
+check '6 discarded' "$build_through_link"
+check '6 discarded' "$build_through_link"
+rm tree/link
+
+# A build folder that's named is watched even below a folder that's ignored.
+check '6 discarded' 'mkdir -p $TOP/tree/cache/obj; : > $TOP/tree/cache/obj/a.o'
+check 'out of runs' ': > $TOP/tree/cache/other'
 
 check 'out of runs' ': > $TOP/tree/.git/index; : > $TOP/tree/.side.swp; cat $TOP/tree/side'
 
