@@ -83,6 +83,7 @@ fn watch(options: Options) -> session.Ending {
   }
 
   space = Workspace.open(state)
+  io.sync_parent(workspace.home())  // The run that made it may have ended before it could do this.
   baseline = if options.baseline is some(folder) {
     space.pin_baseline(folder.path(), selection)
   } else {

@@ -25,6 +25,7 @@ pub fn add(folder: Path, pool: Pool, pair: Pair) {
 pub fn load(folder: Path, pool: Pool) -> List<Pair> {
   file = pool.file_in(folder)
   contents = io.read(file) catch io.Error { reason: :missing, .. } { return [] }
+  io.sync(file)  // The run that added the last pair may have been killed before it could do this.
   var pairs = List<Pair>()
   for line in contents.utf8_lossy().lines() {
     if json.try_decode<SavedPair>(line) is some(saved) {

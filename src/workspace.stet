@@ -8,12 +8,16 @@ import ./sources { Selection, Snapshot, Version }
 
 pub type Workspace { top: Path, _lock: io.Lock }
 
-// Each tree has a folder of its own.
-pub fn folder_for(tree: Path) -> Path {
-  all = settings.path("XDG_STATE_HOME/lull")
+// The folder that holds every tree's workspace.
+pub fn home() -> Path {
+  settings.path("XDG_STATE_HOME/lull")
     else settings.path("HOME/.local/state/lull")
     else fail settings.invalid("HOME", "it isn't set")
-  "{all}/{codec.hex(sha256.sha256(io.real_path(tree))[..8])}"
+}
+
+// Each tree has a folder of its own.
+pub fn folder_for(tree: Path) -> Path {
+  "{home()}/{codec.hex(sha256.sha256(io.real_path(tree))[..8])}"
 }
 
 pub fn Workspace.open(top: Path) -> Workspace {

@@ -1,0 +1,190 @@
+// These tests put the real main through histories of edits, builds and restarts. Then they compare
+// the samples that it saved with what really ran, and with what the user did meanwhile.
+import io
+import json
+import sim
+import system
+import tasks
+import server/scenarios { HostProcess, main_host, run_command, start_command, wait }
+import ./main
+
+// The file `code` in each tree holds one of these names. The baseline's is `original`.
+table Code | benchmark_time: Duration | verdict: Str {
+  original | 2s                       | "nothing to compare"
+  quick    | 1s                       | "faster"
+  slow     | 4s                       | "slower"
+}
+
+// A benchmark that ran to its end. `was_built` says whether the build of its copy did too.
+data Run { code: Code, was_built: Bool, took: Duration, started: Moment, ended: Moment }
+
+port Runs {
+  next_number() -> Size
+  note(run: Run)
+}
+
+shared type RunLog { begun: Size = 0, finished: List<Run> = [] }
+
+RunLog is Runs {
+  fn next_number(edit self) -> Size {
+    @begun += 1
+    @begun
+  }
+
+  fn note(edit self, run: Run) { @finished.push(run) }
+}
+
+with scenarios, Runs = RunLog {}
+
+// Each benchmark takes a millisecond longer than the last, so a timing tells which run it's of.
+fn fake_shell(_program: Str) -> u8 {
+  {
+    code = Code.from_name(io.read_text("code")) else return 3
+    if Env.args()[1] == "make" {
+      if tasks.sleep(5s) is not :woke { return 4 }
+      io.save("built", code.name, durable: false)
+    } else {
+      (started, was_built) = (Clock.now(), io.exists("built"))
+      took = code.benchmark_time + 1ms * Runs.next_number()
+      if tasks.sleep(took) is not :woke { return 4 }
+      Runs.note(Run { code, was_built, took, started, ended: Clock.now() })
+    }
+
+    0
+  } catch _ {
+    5
+  }
+}
+
+fn with_tree(scene: fn()) {
+  sim.set_max_delay(0ms)
+  scenarios.run(
+    main.main,
+    autostart: false,
+    settings: ["XDG_STATE_HOME=/state"],
+    files: [("tree/code", "quick"), ("old/code", "original"), ("out/a.o", "")],
+    other_programs: fake_shell,
+    scene,
+  )
+}
+
+const arguments = "tree --baseline old --build make --build-folder out -b bench=bench"
+
+data SavedPair { baseline_micros: Int, candidate_micros: Int }
+
+SavedPair is json.Json
+
+// The pairs in each file of samples. A line that a crash has torn isn't one.
+fn saved_pools() -> List<List<SavedPair>> {
+  main_host().run_function(() => read_pools() catch e { panic("can't read the samples: {e}") })
+}
+
+fn read_pools() -> List<List<SavedPair>> {
+  folder: Path = "/state/lull/{io.list_names("/state/lull")[0]}/samples"
+  io.list_names(folder).map(name => {
+    io.read("{folder}/{name}")
+      .utf8_lossy()
+      .lines()
+      .filter_map(line => json.try_decode<SavedPair>(line))
+  })
+}
+
+fn position_of_run(micros: Int) -> Size {
+  Runs.finished.find_where(run => run.took.micros() == micros) else panic("no run took {micros} µs")
+}
+
+// Checks every saved pair, and returns how many there are for each version.
+fn check_samples(activity: [Moment]) -> Map<Code, Int> {
+  var counts = Map<Code, Int>(), used = Set<Size>()
+  for pool in saved_pools().filter(pool => not pool.is_empty()) {
+    code = Runs.finished[position_of_run(pool[0].candidate_micros)].code
+    expect code != :original and not counts.has(code)
+    counts[code] = pool.size
+    for turn, pair in pool {
+      (b, c) = (position_of_run(pair.baseline_micros), position_of_run(pair.candidate_micros))
+      expect Runs.finished[b].code == :original and Runs.finished[c].code == code
+      expect Runs.finished[b].was_built and Runs.finished[c].was_built
+      expect c - b == if turn % 2 == 0 { 1 } else { -1 }
+      expect not used.has(b) and not used.has(c)
+      used.extend([b, c])
+
+      // Nothing happened during the pair, or in the quiet spell before it.
+      (started, ended) = (Runs.finished[min(b, c)].started, Runs.finished[max(b, c)].ended)
+      expect not activity.any(time => started - 2s < time <= ended)
+    }
+  }
+
+  counts
+}
+
+type Action = save(Code) | build | interrupt | kill | cut_power
+data Step { after_tenths: Tenths, action: Action }
+type Tenths = Int where 0 <= it <= 300
+type History = List<Step> where it.size <= 8
+
+fn save(path: Path, contents: Str) {
+  main_host().run_function(() => io.save(path, contents) catch e { panic("can't save: {e}") })
+}
+
+fn check_history(history: [Step]) {
+  with_tree(() => {
+    var watcher = start_command(arguments), code = Code.quick, activity = List<Moment>()
+    for step in history {
+      wait(100ms * step.after_tenths)
+      if step.action is :save(_) | :build { activity.push(Clock.now()) }
+      match step.action {
+        :save(edited) => {
+          code = edited
+          save("tree/code", code.name)
+        }
+        :build => save("out/a.o", "")
+        :interrupt => {
+          watcher.signal(:int)
+          expect watcher.wait_for_exit(5s) == 130
+        }
+        :kill => main_host().kill()
+        :cut_power => main_host().power_loss()
+      }
+
+      if step.action is :interrupt | :kill | :cut_power { watcher = start_command(arguments) }
+    }
+
+    wait(3m)
+    counts = check_samples(activity)
+
+    // The last version has its verdict, and no version was measured again after it had one.
+    expect watcher.exit_code() is none
+    expect watcher.stdout().lines().last() is some(line) and line.contains(code.verdict)
+    expect code == :original or counts.get(code) == 12
+    expect counts.values().all(count => count <= 12)
+
+    // Each step costs at most the pair in progress.
+    expect Runs.begun <= 2 * (counts.values().sum() + history.size)
+  })
+}
+
+test "whatever the user does, just the clean pairs are kept, each with its version" (
+  history: History,
+) {
+  check_history(history)
+}
+
+test "an edit and its undoing may come at any stage of the work" {
+  // By 14 s both sides are built, and by 20 s there are two pairs.
+  check_history([
+    Step { after_tenths: 15 * each(0..=14), action: :save(each(:slow, :original)) },
+    Step { after_tenths: each(10, 30, 200), action: :save(:quick) },
+  ])
+}
+
+test "after a crash or a failing disk, the next run ends up with sound samples" {
+  set_time_limit(120s)
+  with_tree(() => {
+    // Without the timeout, a benchmark that hangs for a while would rightly be timed with its hang.
+    two_pairs = "{arguments} --once --timeout 1m --min-pairs 2 --max-pairs 2"
+    _ = simulate(() => run_command(two_pairs))
+    result = run_command(two_pairs)
+    expect result.exit_code == 0 and result.stdout.ends_with("2 pairs, out of runs\n")
+    expect check_samples([]).get(:quick) == 2
+  })
+}
