@@ -67,6 +67,13 @@ fn is_name(text: Str) -> Bool {
 }
 
 fn watch(options: Options) -> session.Ending {
+  // Every judgment goes by the limits that the user chose.
+  claim before verdicts.judge(_, policy) {
+    policy.min_pairs == options.min_pairs
+      and policy.max_pairs == options.max_pairs
+      and policy.margin == options.margin
+  }
+
   tree = options.tree?.path() else "."
   ignored = Ignored.new(options.ignore + ignoring.own_output(tree))
   folders =

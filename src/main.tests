@@ -93,6 +93,44 @@ test "a noisy benchmark gets the further runs" with scenarios {
   })
 }
 
+test "of two noisy benchmarks, the less clear gets its runs first" with scenarios {
+  (code, wider, narrower) = each(
+    ("make 1\nparse 5 20\nemit 9 11", "parse", "emit"),
+    ("make 1\nparse 9 11\nemit 5 20", "emit", "parse"),
+  )
+
+  with_tree(code, () => {
+    _ = measure("--baseline old --max-pairs 15")
+    commands = Runs.finished.map(run => run.command).filter(command => command != "make")
+    expect commands.join(" ")
+      == (
+        "parse parse emit emit ".repeat(12) + "{wider} ".repeat(6) + "{narrower} ".repeat(6)
+      ).trim()
+  })
+}
+
+test "a higher minimum holds the verdict back, even from earlier samples" with scenarios {
+  with_tree("make 1\nparse 5\nemit 10", () => {
+    _ = measure()
+    expect lines_of(measure("--min-pairs 15").stdout)[1..] == [
+      "version, with 24 earlier pairs",
+      parse_is_faster.replace("12 pairs", "15 pairs"),
+      emit_is_level.replace("12 pairs", "15 pairs"),
+    ]
+  })
+}
+
+test "the user chooses the margin, and how long a quiet spell is" with scenarios {
+  with_tree("make 1\nparse 5\nemit 10", () => {
+    watcher = start_watching("--margin 50 --quiet 30s")
+    wait(29s)
+    expect Exec.calls.is_empty()
+    wait(10m)
+    expect lines_of(watcher.stdout())[2]
+      == "parse  undecided  -50.00% (-50.00% to -50.00%), 12 pairs, within 50%"
+  })
+}
+
 // Which side each run of a benchmark was on: b for the baseline, and c for the edited code.
 fn sides_of(command: Str) -> Text {
   Runs.finished
@@ -304,6 +342,17 @@ test "a build that was stopped starts again if the edit that stopped it is undon
     wait(10m)
     expect lines_of(watcher.stdout())[1..] == ["version", parse_is_faster, emit_is_level]
     expect Exec.calls.count(call => call[2] == "make") == 3
+  })
+}
+
+test "what failed isn't tried again until the version changes" with scenarios {
+  (code, command) = each(("make 1 fails", "make"), ("make 1\nparse 5\nemit 1 fails", "emit"))
+  with_tree(code, () => {
+    _ = start_watching()
+    wait(10m)
+    save("tree/code", code)
+    wait(10m)
+    expect Runs.finished.count(run => run.command == command and run.code == code) == 1
   })
 }
 

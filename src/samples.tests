@@ -8,6 +8,13 @@ test "a pool gives back its own pairs, in order" (pool: Pool, other: Pool, pairs
   expect other == pool or load(".", other) == []
 }
 
+test "a damaged sample is skipped with a warning" (pool: Pool) {
+  damaged = each(`{"baseline_micros":0,"candidate_micros":5}`, `{"baseline_micros":5}`, "\0\0")
+  io.save(pool.file_in("."), damaged + "\n" + `{"baseline_micros":3,"candidate_micros":4}` + "\n")
+  expect load(".", pool) == [Pair { baseline: 3, candidate: 4 }]
+  expect Log.line.calls.size == 1
+}
+
 test "a line that's torn anywhere costs only its own pair" (pool: Pool, cut: u8) {
   pair = Pair { baseline: 1000, candidate: 2000 }
   add(".", pool, pair)

@@ -24,6 +24,12 @@ test "an undecided row says why" (pool: Pool) {
     == "  parse  undecided  1 pair, it exited with 1"
 }
 
+test "a row has no verdict and no figure before the minimum" (pool: Pool) {
+  row = series_of(pool, [each(5000, 20_000)], each(0..20))
+    .row(Policy { min_pairs: 20, max_pairs: 20, margin: 2 }, 5)
+  expect row.starts_with("  parse  undecided  ") and not row.contains("%")
+}
+
 test "a series goes through its stages" (pool: Pool) {
   expect [5, 6, 7].map(repeats => series_of(pool, [9000, 11_000], repeats).stage(policy))
     == [:starting, :estimated, :final]

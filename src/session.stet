@@ -54,6 +54,8 @@ pub fn Session.new(
 
 // Goes on until it's canceled, which is a failure, or with `once` until there's nothing to do.
 pub fn Session.run(edit self) -> Ending {
+  claim before verdicts.judge(_, policy) { policy == (old @settings).policy }
+
   say("baseline {@baseline.version().short()}")
   var trial: Trial? = none
   loop {
@@ -73,6 +75,13 @@ fn Session.use_quiet_spell(edit self, edit latest: Trial?) -> Ending {
 
   claim before Session.add_pair(_, series) {
     last sources.scan(_, _) returned snapshot and snapshot.version() == series.pool.candidate
+  }
+
+  // Each pair goes to the benchmark that the scheduler has just picked.
+  claim before Session.add_pair(_, series) {
+    last schedule.least_clear(findings) returned some(at)
+      and at < findings.size
+      and findings[at] == series.finding((old @settings).policy)
   }
 
   // Nothing but a finished build makes either side count as built.

@@ -41,6 +41,12 @@ pub fn judge(pairs: [Pair], policy: Policy) -> Finding {
 
   claim if pairs.size >= policy.max_pairs or result.verdict != :undecided { result.is_final }
 
+  // Measuring isn't given up early, unless the change is known to be too small to matter.
+  claim if result.is_final and result.verdict == :undecided and pairs.size < policy.max_pairs {
+    2 * pairs.count(pair => pair.change() <= 100 * policy.margin) > pairs.size
+      and 2 * pairs.count(pair => pair.change() >= -100 * policy.margin) > pairs.size
+  }
+
   // A verdict never goes against most of the timings.
   claim if result.verdict == :faster {
     2 * pairs.count(pair => pair.candidate * 100 < pair.baseline * (100 - policy.margin))

@@ -81,3 +81,29 @@ test "a gain of 10% is found through noise of 20%" {
 
   expect judge(pairs, usual).verdict == :faster
 }
+
+// Whether it's beyond odds of 100 to 1 that only `against` of `count` pairs disagree. This works in
+// whole numbers, where the code adds up logarithms.
+fn is_convincing(against: Int, count: Int) -> Bool {
+  var ways: i128 = 1, outcomes: i128 = 1
+  for chosen in 0..against { ways = ways * (count - chosen) / (chosen + 1) }
+  for _ in 0..count { outcomes *= 2 }
+  2 * against < count and outcomes >= ways * 100 * (count + 1)
+}
+
+test "every split of up to 80 pairs gets just the verdict that its odds earn" {
+  for count in 12..=80 {
+    for slow in 0..=count {
+      expected: Verdict = if is_convincing(slow, count) {
+        :faster
+      } else if is_convincing(count - slow, count) {
+        :slower
+      } else {
+        :undecided
+      }
+
+      finding = judge(pairs_taking(1100, slow) + pairs_taking(900, count - slow), usual)
+      expect finding.verdict == expected and finding.is_final == (expected != :undecided)
+    }
+  }
+}
