@@ -37,7 +37,17 @@ pub fn name_in(folder: Str, name: Str) -> Text {
 }
 
 test "an editor's and git's files are ignored at any depth" {
-  name = each(".git/index", "lib/.git", "src/.a.c.swp", "a.c~", ".#a.c", "#a.c#")
+  name = each(
+    ".git/index",
+    "lib/.git",
+    ".hg/a",
+    ".jj/a",
+    ".svn/a",
+    "src/.a.c.swp",
+    "a.c~",
+    ".#a.c",
+    "#a.c#",
+  )
   expect Ignored.new([]).has(name, false)
   expect not Ignored.new([]).has(each(".gitignore", "src/a.c", "a.swp"), false)
 }

@@ -155,6 +155,27 @@ test "the first run pins the tree as the baseline, and later runs keep it" with 
   })
 }
 
+test "the baseline is pinned without build output, and later options don't alter it"
+    with scenarios {
+  with_tree(old_sources, () => {
+    write_file("tree/.gitignore", "*.o")
+    for name in ["a.o", "out/a", "notes", "kept~"] { write_file("tree/{name}", "") }
+    options = "--build-folder tree/out --ignore notes --ignore !kept~"
+    first = measure("{options} {each("", "--baseline tree")}")
+    expect first.stdout.ends_with("nothing to compare\n") and measure(options) == first
+    expect measure("--ignore code").stdout.lines()[0] == first.stdout.lines()[0]
+  })
+}
+
+test "each tree has a baseline of its own, however its path is spelled" with scenarios {
+  with_tree(faster_sources, () => {
+    _ = measure()
+    write_file("other/code", faster_sources)
+    expect run_command("other --once -b parse=parse").stdout.ends_with("nothing to compare\n")
+    expect run_command("./old/../{both} --once").stdout.contains("with 24 earlier pairs")
+  })
+}
+
 test "samples outlast a run, and serve only the same baseline and commands" with scenarios {
   with_tree("make 1\nparse 5\nemit 10\nother 10", () => {
     _ = measure()

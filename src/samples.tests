@@ -8,6 +8,11 @@ test "a pool gives back its own pairs, in order" (pool: Pool, other: Pool, pairs
   expect other == pool or load(".", other) == []
 }
 
+test "a pool's file is named by the whole digest of its key" (pool: Pool) {
+  add(".", pool, Pair { baseline: 1, candidate: 1 })
+  expect io.list_names(".") == ["{codec.hex(sha256.sha256(pool.key()))}.jsonl"]
+}
+
 test "a damaged sample is skipped with a warning" (pool: Pool) {
   damaged = each(`{"baseline_micros":0,"candidate_micros":5}`, `{"baseline_micros":5}`, "\0\0")
   io.save(pool.file_in("."), damaged + "\n" + `{"baseline_micros":3,"candidate_micros":4}` + "\n")

@@ -45,6 +45,24 @@ test "any difference makes another version" {
   expect scan_tree().version() != first
 }
 
+test "every byte of a large file counts, and is copied" {
+  var contents = List.filled(3_000_001, u8(7))
+  Fs.files["tree/large"] = contents
+  first = scan_tree().version()
+  contents[each(0, 65_536, 1_500_000, 3_000_000)] = 8
+  Fs.files["tree/large"] = contents
+  snapshot = scan_tree()
+  expect snapshot.version() != first
+  expect snapshot.sources[0].content == :file(sha256.sha256(contents), false)
+  snapshot.copy_files("tree", "copy")
+  expect io.read("copy/large") == contents
+}
+
+test "a source isn't mistaken for a build folder or a .gitignore whose name is like its own" {
+  for name in ["out/debug.c", "lib/out/debug/x", "lib/.gitignore/x"] { write(name, "*") }
+  expect scan_tree().sources.size == 3
+}
+
 test "build output and ignored files aren't sources" {
   write(".gitignore", "*.o\n/target/\n")
   write("lib/.gitignore", "!kept.o\n")

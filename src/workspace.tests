@@ -20,6 +20,12 @@ test "the baseline stays as it was pinned, whatever happens to its folder" {
   expect workspace.pinned_baseline()?.version() == second
 }
 
+test "a version's build folder is named by its whole digest" (version: Version) {
+  folder = Workspace.open("state").build_folder(version)
+  io.make_folders(folder)
+  expect io.list_names("state/builds") == [version.hex()] and version.hex().size == 64
+}
+
 test "a power cut leaves the old baseline or the new one" {
   (before, after) = (fill("old", "one"), fill("new", "two"))
   _ = Workspace.open("state").pin_baseline("old", :everything)

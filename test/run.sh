@@ -22,3 +22,10 @@ expect_text 'emit +slower'
   -b parse=./parse > 'lull[1].log' 2> errors)
 mv 'tree/lull[1].log' out
 expect_text 'earlier pairs'
+
+# A deeper file of the same name is still a source.
+mkdir tree/lib
+: > tree/lib/errors
+(cd tree && "$PROGRAM" --baseline . --once --quiet 50ms -b a=true > ../out 2> errors)
+[ -f state/lull/*/baseline/lib/errors ] || fail "a source was taken for its own output"
+[ ! -e state/lull/*/baseline/errors ] || fail "its own output was taken for a source"
