@@ -177,6 +177,29 @@ test "an edit and its undoing may come at any stage of the work" {
   ])
 }
 
+const max_operations = 400
+
+test "a save between any two file operations fails nothing, and mixes no versions" {
+  with_tree(() => {
+    one_pair = "{arguments} --once --min-pairs 1 --max-pairs 1"
+    operation = each(1..=max_operations)
+    (result, was_saved) = sim.pause_at_file_operation(
+      operation,
+      1m,
+      () => run_command(one_pair),
+      _ => {
+        save("tree/code", "slow")
+        true
+      },
+    )
+
+    if operation == max_operations { expect was_saved is none }  // So none was left out.
+    expect result.exit_code == 0
+    expect result.stderr.lines().all(line => line.contains("discarded a pair"))
+    expect check_samples([]).values() == [1]
+  })
+}
+
 test "after a crash or a failing disk, the next run ends up with sound samples" {
   set_time_limit(120s)
   with_tree(() => {

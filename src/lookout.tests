@@ -171,6 +171,27 @@ test "a tree with too many folders to watch is refused, and not partly watched" 
   expect settled() fails error.Error { .. }
 }
 
+test "an ignored folder takes no watch, and needn't be readable" {
+  io.make_folders("tree/data/deep")
+  file_details.chmod("tree/data", 0)
+  plan = Plan { roots: ["tree"], ignored: Ignored.new([]), markers: "m" }
+  expect Lookout.start(plan) fails io.Error { reason: :denied, .. }
+  Fs.max_watches = 2
+  expect Lookout.start(Plan { ..plan, ignored: Ignored.new(["data/"]) }) succeeds
+}
+
+test "a root that's replaced with no event of its own is activity, and is watched anew" {
+  io.make_folders("above/out")
+  var lookout = Lookout.start(Plan { roots: ["above/out"], ignored: Ignored.new([]), markers: "m" })
+  lookout.settle(2s)
+  io.rename("above", "aside")
+  io.make_folders("above/out")
+  expect not lookout.is_still_quiet()
+  lookout.settle(2s)
+  io.save("above/out/a.o", "")
+  expect not lookout.is_still_quiet()
+}
+
 test "the quiet spell starts again at each save" {
   var lookout = settled()
   (settled_at, saved_at) = tasks.all(

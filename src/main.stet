@@ -26,7 +26,7 @@ claim before samples.add(_, pool, pair) {
 }
 
 // Every command is started as a tree, whose processes all end with it, or with this program.
-claim before exec.start(_, start) { start.group is :tree(_) }
+claim before exec.start(_, start) { start.group is :tree(wait) and wait == 0s }
 claim never uses programs except [shell.run]
 
 // Times the code that you save against a baseline, whenever your tree goes quiet.

@@ -1,6 +1,7 @@
 // These tests run the real main on a simulated machine. The scripts in test/ use a real one.
 import exec
 import sim
+import unix
 import server/scenarios {
   CommandResult, HostProcess, main_host, run_command, start_command, wait, write_file,
 }
@@ -208,6 +209,19 @@ test "a build that fails is reported" with scenarios {
   })
 }
 
+test "a tree that can't be copied is reported, and nothing is run in it" with scenarios {
+  with_tree(faster_sources, () => {
+    main_host().run_function(() => {
+      tree = io.Folder.open_to_edit("tree") catch e { panic("{e}") }
+      _ = FileControl.any_link_in("../old", tree.handle, "link")
+    })
+
+    result = measure()
+    expect result.exit_code == 1 and result.stderr.contains("may lead out of the tree")
+    expect Runs.finished.all(run => run.code == old_sources)
+  })
+}
+
 test "a wrong command line exits with 2, and says why" with scenarios {
   (arguments, message) = each(
     ("tree", "--bench"),
@@ -394,6 +408,26 @@ test "a fix that's saved while a build is failing gets measured" with scenarios 
     save("tree/code", faster_sources)
     wait(10m)
     expect lines_of(watcher.stdout()).last_items(2) == [parse_is_faster, emit_is_level]
+  })
+}
+
+fn count_builds() -> Size {
+  main_host().run_function(() => {
+    io.list_names("/state/lull/{io.list_names("/state/lull")[0]}/builds").size catch e {
+      panic("can't list the builds: {e}")
+    }
+  })
+}
+
+test "the builds of earlier versions and earlier runs don't pile up" with scenarios {
+  with_tree("make 1", () => {
+    _ = measure()
+    save("tree/code", "make 2")
+    _ = start_watching()
+    wait(1m)
+    save("tree/code", "make 3")
+    wait(1m)
+    expect count_builds() == 2
   })
 }
 

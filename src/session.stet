@@ -77,6 +77,11 @@ fn Session.use_quiet_spell(edit self, edit latest: Trial?) -> Ending {
     last sources.scan(_, _) returned snapshot and snapshot.version() == series.pool.candidate
   }
 
+  // A scan that a save overlapped may have parts of two versions, so it begins no trial.
+  claim before Session.begin_trial(_, _) {
+    after sources.scan(_, _) returned _ { Lookout.is_still_quiet returned true }
+  }
+
   // Each pair goes to the benchmark that the scheduler has just picked.
   claim before Session.add_pair(_, series) {
     last schedule.least_clear(findings) returned some(at)

@@ -32,8 +32,10 @@ pub fn time(job: Job, timeout: Duration) -> Outcome {
 }
 
 fn run(job: Job, options: exec.Start, timeout: Duration) -> Outcome {
-  // Only a command that ran to its end, and succeeded, gives a timing.
+  // Only a command that ran to its end, and succeeded, gives a timing. One that's told to stop may
+  // exit with 0 too.
   claim if succeeds and result is :took(_) { exec.wait_for_end returned :exited(0) }
+  claim if succeeds and result is :took(_) { exec.stop never called }
   claim before exec.start(_, start) { start.priority == options.priority }
 
   // Emptying the log here keeps the cost of that out of the timing.

@@ -28,6 +28,11 @@ test "a run that fails gives no timing" {
   expect build(job_that(Script { code: 2 })) == :failed("exited with 2")
 }
 
+test "a build may take as long as it needs" {
+  // The fake's wait times out by itself after a day.
+  expect build(job_that(Script { steps: [:sleep(23h)] })) is :took(_)
+}
+
 test "a run that takes too long is stopped, even if it ignores SIGTERM" {
   job = job_that(Script { steps: [:sleep(1h)], ignores_signals: true })
   expect time(job, 5s) == :failed("ran for over 5s")
