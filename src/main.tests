@@ -458,6 +458,17 @@ test "after a signal or a power cut, the next run goes on from the clean pairs" 
   })
 }
 
+test "after a signal, a command has a second to clean up before it's killed" with scenarios {
+  with_tree(faster_sources, () => {
+    Exec.register("sh", exec.Script { steps: [:sleep(1h)], ignores_signals: true })
+    watcher = start_watching()
+    wait(1m)
+    watcher.signal(:term)
+    expect watcher.wait_for_exit(900ms) is none and not Exec.signals.has(:kill)
+    expect watcher.wait_for_exit(200ms) == 143 and Exec.signals.has(:kill)
+  })
+}
+
 test "the watcher stops if its tree is removed" with scenarios {
   with_tree(old_sources, () => {
     watcher = start_watching()
