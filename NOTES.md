@@ -43,6 +43,8 @@
 - Events that the system lost count as activity. A write through a memory map is seen only when the
   file is closed, and one from another machine isn't seen. Nor is a build folder that's made and
   removed within one pair, in a place that isn't watched.
+- If a folder can't be watched, as when it's unreadable or there are too many, lull stops and says so.
+- A command that's stopped has a second to clean up before it's killed.
 - After five minutes without a quiet spell, lull says once what keeps changing.
 - Only one lull watches a tree at a time. Samples are never removed, and a damaged one is skipped
   with a warning.

@@ -43,24 +43,54 @@ It exits with 2 if it can't go on, as when the baseline doesn't build. The basel
 samples are in ~/.local/state/lull, or under `$XDG_STATE_HOME`. Remove that folder to start afresh.
 
 ## What's proved
-- A benchmark with fewer than the minimum number of pairs is judged undecided, with no figure.
-- It's judged faster or slower only if most of its pairs were, by more than the margin.
-- The scheduler picks an unfinished benchmark if there is one: first those with no range yet, and
-  then the one with the widest.
+These say what never happens. That lull does get on with measuring is only tested.
+
+**Verdicts**
+- A benchmark with fewer than your minimum number of pairs is judged undecided, with no figure.
+- It's judged faster or slower only if most of its pairs were, by more than your margin.
+- Printing what was judged is only tested.
+
+**Where the runs go**
+- Each pair goes to the benchmark that the scheduler has just picked. That's an unfinished one: first
+  those with no range yet, and then the one with the widest.
+- The sides take turns to go first in a benchmark's pairs, and each timing is of its own side's run.
+
+**Activity**
 - A pair is saved or counted only if the tree was quiet before it, and a check after both runs found
-  no activity. That the check notices all activity is only tested.
-- A pair is saved only to the pool whose two build folders and command it was run with. Two pools,
-  or two lists of sources, never give SHA-256 the same input. Listing and copying the sources is only
-  tested, and each copied file is checked against its digest on every copy.
+  no activity.
+- That check reads the system's events as far as a marker that it has just sent, and passes over only
+  its own markers and ignored names. An event for a folder that's made or moved, or one that says
+  that events were lost, marks the watches as outdated, and the tree isn't quiet while they are.
+- That every folder gets a watch, and which names are ignored, is only tested.
+
+**Pooling**
+- A pair is timed only for the version that the latest scan found. Each side counts as built only
+  after a copy of its sources has succeeded, and any build of that copy has exited with 0 without
+  being stopped. That the folder is then left alone is only tested.
+- A pair is saved only to the pool whose two build folders and command it was run with. A benchmark
+  starts with what's loaded for the pool of its own baseline, version and commands.
+- Two pools, or two lists of sources, never give SHA-256 the same input.
+- Listing, hashing and copying the sources, naming folders and files by their digests, and reading
+  samples back are only tested.
+
+**Your commands**
+- A build is started at the lowest priority, and a benchmark at lull's own.
+- Every command is started as a process tree that's to be killed when it ends. That it's killed, and
+  that the right line is run in the right folder, is only tested.
 
 ## What's only tested
 - The 99%: that noise alone earns a verdict less than 1% of the time. This is worked out exactly for
-  up to 1,000 independent pairs.
-- That undisturbed pairs are kept, that real changes get a verdict, and that the report prints what
-  was judged.
-- Undoing an edit, restarts and power cuts, on a simulated machine.
-- Activity at the last instant of a pair, an overflowing event queue, signals, leftover processes and
-  a tree of 20,000 files, on the real one, by the scripts in test/.
+  up to 1,000 independent pairs. Every split of 12 to 80 pairs gets the verdict that its odds earn.
+- On a simulated machine, generated histories of edits, undos, builds, signals and power cuts. Each
+  saved pair is compared with what really ran and when, and no step may cost more than one pair.
+  There's also a save before each of lull's file operations, crashes and a failing disk, and folders
+  that are moved into, out of and around the tree.
+- On the real one, by the scripts in test/: activity at the last instant of a pair, moved folders,
+  linked build folders, an overflowing event queue, priorities, signals, leftover processes and a tree
+  of 20,000 files.
 
-lull itself can write only in its own folder, which is enforced as it runs. Your commands have your
-rights.
+## What's checked as it runs
+Each copied file is checked against its digest, on every copy.
+
+lull itself can write only in its own folder, and won't start if that's in a watched one. Your
+commands have your rights.
