@@ -59,16 +59,16 @@ These say what never happens. That lull does get on with measuring is only teste
 - A pair is saved or counted only if the tree was quiet before it, and a check after both runs found
   no activity.
 - That check reads the system's events as far as a marker that it has just sent, and passes over only
-  its own markers and ignored names. An event for a folder that's made or moved, or one that says
-  that events were lost, marks the watches as outdated, and the tree isn't quiet while they are.
+  its own markers and ignored names. Any other event for a folder that's made or moved, or one that
+  says that events were lost, marks the watches as outdated, and the tree isn't quiet while they are.
 - That every folder gets a watch, and which names are ignored, is only tested.
 
 **Pooling**
 - A pair is timed only for the version that the latest scan found. Each side counts as built only
   after a copy of its sources has succeeded, and any build of that copy has exited with 0 without
   being stopped. That the folder is then left alone is only tested.
-- A pair is saved only to the pool whose two build folders and command it was run with. A benchmark
-  starts with what's loaded for the pool of its own baseline, version and commands.
+- A pair is saved only to the pool whose two build folders and command it was run with. A benchmark's
+  samples are loaded only from the pool of its own baseline, version and commands.
 - Two pools, or two lists of sources, never give SHA-256 the same input.
 - Listing, hashing and copying the sources, naming folders and files by their digests, and reading
   samples back are only tested.

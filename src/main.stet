@@ -25,6 +25,11 @@ claim before samples.add(_, pool, pair) {
     and outcome == :clean(pair)
 }
 
+// There's no way around the claims on these functions.
+claim never uses shell.time except [session.Session.add_pair]
+claim never uses session.Session.add_pair except [session.Session.use_quiet_spell]
+claim never uses samples.load except [session.Session.load_series]
+
 // Every command is started as a tree, whose processes all end with it, or with this program.
 claim before exec.start(_, start) { start.group is :tree(wait) and wait == 0s }
 claim never uses programs except [shell.run]

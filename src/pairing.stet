@@ -24,6 +24,7 @@ pub fn attempt(edit lookout: Lookout, plan: Plan) -> Attempt {
 
   claim before shell.time(_, _) { Lookout.is_still_quiet never called }
   claim Lookout.settle never called
+  claim before run_both(passed) { passed.first == plan.first }
   claim if succeeds and result is :clean(pair) { was_timed(plan, pair) }
 
   if lookout.is_disturbed { return :spoiled }

@@ -280,6 +280,8 @@ fn Session.add_pair(edit self, edit series: Series) -> Bool {
     outcome is :clean(pair) and series.pairs == old series.pairs + [pair]
   }
 
+  claim before Session.attempt(_, pool, _, _) { pool == (old series).pool }
+
   // The sides take turns to go first. A spoiled pair doesn't use up a turn.
   claim before pairing.attempt(_, plan) {
     (plan.first is :baseline) == ((old series).pairs.size % 2 == 0)

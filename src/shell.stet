@@ -17,7 +17,7 @@ pub const grace = 1s
 // A build gives way to the user's own work, and all that it prints goes to the log.
 pub fn build(job: Job) -> Outcome {
   claim before exec.start(_, start) { start.priority == 19 }
-  claim if succeeds and result is :took(_) { exec.wait_for_end returned :exited(0) }
+  claim if succeeds and result is :took(_) { ran_to_its_end() }
 
   options = exec.Start { output: :file(job.log, :append), error: :same_as_output, priority: 19 }
   run(job, options, forever)
@@ -26,16 +26,18 @@ pub fn build(job: Job) -> Outcome {
 // A benchmark's output is discarded, so that the disk doesn't slow it. Its errors go to the log.
 pub fn time(job: Job, timeout: Duration) -> Outcome {
   claim before exec.start(_, start) { start.priority is none }
-  claim if succeeds and result is :took(_) { exec.wait_for_end returned :exited(0) }
+  claim if succeeds and result is :took(_) { ran_to_its_end() }
 
   run(job, exec.Start { output: :discard, error: :file(job.log, :append) }, timeout)
 }
 
+// Only such a command gives a timing. One that's told to stop may exit with 0 too.
+spec fn ran_to_its_end() -> Bool {
+  exec.wait_for_end returned :exited(0) and exec.stop never called
+}
+
 fn run(job: Job, options: exec.Start, timeout: Duration) -> Outcome {
-  // Only a command that ran to its end, and succeeded, gives a timing. One that's told to stop may
-  // exit with 0 too.
-  claim if succeeds and result is :took(_) { exec.wait_for_end returned :exited(0) }
-  claim if succeeds and result is :took(_) { exec.stop never called }
+  claim if succeeds and result is :took(_) { ran_to_its_end() }
   claim before exec.start(_, start) { start.priority == options.priority }
 
   // Emptying the log here keeps the cost of that out of the timing.
