@@ -200,14 +200,31 @@ test "a save between any two file operations fails nothing, and mixes no version
   })
 }
 
+// Without the timeout, a benchmark that hangs for a while would rightly be timed with its hang.
+const two_pairs = "{arguments} --once --timeout 1m --min-pairs 2 --max-pairs 2"
+
+fn check_next_run() {
+  result = run_command(two_pairs)
+  expect result.exit_code == 0 and result.stdout.ends_with("2 pairs, out of runs\n")
+  expect check_samples([]).get(:quick) == 2
+}
+
 test "after a crash or a failing disk, the next run ends up with sound samples" {
   set_time_limit(120s)
   with_tree(() => {
-    // Without the timeout, a benchmark that hangs for a while would rightly be timed with its hang.
-    two_pairs = "{arguments} --once --timeout 1m --min-pairs 2 --max-pairs 2"
     _ = simulate(() => run_command(two_pairs))
-    result = run_command(two_pairs)
-    expect result.exit_code == 0 and result.stdout.ends_with("2 pairs, out of runs\n")
-    expect check_samples([]).get(:quick) == 2
+    check_next_run()
+  })
+}
+
+test "a pair that could be neither synced nor taken back doesn't cost the later ones" {
+  with_tree(() => {
+    first = simulate(
+      replay: "error(Disk.sync_yielding, 20, failed(other)), error(Disk.size, 4, failed(other)), late_power_loss(after_failed_sync, 1)",
+      () => run_command(two_pairs),
+    )
+
+    expect first.exit_code == 2 and first.stderr.contains("/samples/")
+    check_next_run()
   })
 }

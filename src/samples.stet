@@ -25,7 +25,11 @@ pub fn add(folder: Path, pool: Pool, pair: Pair) {
 pub fn load(folder: Path, pool: Pool) -> List<Pair> {
   file = pool.file_in(folder)
   contents = io.read(file) catch io.Error { reason: :missing, .. } { return [] }
-  io.sync(file)  // The run that added the last pair may have been killed before it could do this.
+
+  // An earlier run may have been killed before its sync, or had it fail. Another sync wouldn't mend
+  // the second of those, so what's about to be relied on is written afresh.
+  io.save(file, contents)
+
   var pairs = List<Pair>()
   for line in contents.utf8_lossy().lines() {
     if json.try_decode<SavedPair>(line) is some(saved) {
