@@ -29,3 +29,13 @@ mkdir tree/lib
 (cd tree && "$PROGRAM" --baseline . --once --quiet 50ms -b a=true > ../out 2> errors)
 [ -f state/lull/*/baseline/lib/errors ] || fail "a source was taken for its own output"
 [ ! -e state/lull/*/baseline/errors ] || fail "its own output was taken for a source"
+
+# An output that's among the sources is rebuilt if it's out of date, on either side, as by make.
+mkdir stale fresh
+echo 'sleep 0.15' | tee stale/work.c > fresh/work.o
+echo true | tee stale/work.o > fresh/work.c
+touch -d '1 hour ago' stale/work.o fresh/work.o
+"$PROGRAM" fresh --baseline stale --once --quiet 50ms --max-pairs 20 \
+  --build '[ ! work.c -nt work.o ] || cp work.c work.o' -b 'work=sh work.o' > out 2>&1 \
+  || fail "it exited with $?"
+expect_text 'work +faster'
