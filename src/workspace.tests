@@ -1,3 +1,4 @@
+import file_details
 import system { FakeDisk }
 
 with Fs, Disk, FileInfo, FileControl = FakeDisk.new()
@@ -51,4 +52,32 @@ test "only one watcher has a workspace at a time" {
   expect Workspace.open("state") fails error.Error { .. }
   _ = take first
   _ = Workspace.open("state")
+}
+
+// The files of a tree, by their numbers, with all that a build tool may go by.
+data Made { contents: List<u8>, is_executable: Bool, seconds: u32, nanos: u16 }
+
+test "a build finds each file as it was in the tree, even by way of the baseline" (
+  files: Map<u8, Made>,
+) {
+  io.make_folders("tree/deep")
+  names = files.map((number, _) => if number % 2 == 0 { "{number}" } else { "deep/{number}" })
+  tree = io.Folder.open_to_edit("tree")
+  for at, made in files.values() {
+    tree.save(names[at], made.contents)
+    mode = if made.is_executable { 0o755 } else { 0o644 }
+    modified = system.FileTime.from_seconds(made.seconds, made.nanos)
+    file_details.set_metadata(tree, names[at], mode: mode, modified: modified)
+  }
+
+  workspace = Workspace.open("state")
+  snapshot = workspace.pin_baseline("tree", :everything)
+  snapshot.copy_files(each("tree", workspace.baseline()), "copy")
+  copied = io.Folder.open_to_read("copy")
+  for name in names {
+    before = file_details.metadata_of(tree.open(name))
+    after = file_details.metadata_of(copied.open(name))
+    expect copied.read(name) == tree.read(name)
+    expect after.mode == before.mode and after.modified == before.modified
+  }
 }
