@@ -21,7 +21,8 @@
 
 ## Other rules that a user would notice
 - A version is the names, bytes and executable bits of the files, and the targets of the links.
-  Times, empty folders, pipes and sockets are neither counted nor copied.
+  A file's time is copied, so that make can tell what's stale, but isn't counted. Empty folders, pipes
+  and sockets are neither counted nor copied.
 - What a .gitignore in the tree lists isn't copied, even if git tracks it. Git's other ignore files
   aren't read.
 - .git, .hg, .jj, .svn, editors' swap and backup files, and a file that lull's own output is
@@ -32,7 +33,7 @@
 - A link that may lead out of the tree fails the copy, since what's there isn't in the version.
 - A pool also needs the same baseline, build command and benchmark command. A change of compiler or
   environment isn't noticed.
-- Each version is built from scratch, at the lowest priority. A build goes on through activity, and is
+- Each version is built in a fresh copy, at the lowest priority. A build goes on through activity, and is
   dropped when the tree settles on another version. The tree has to settle again after a build.
 - A build or benchmark that fails isn't tried again until the version changes. A benchmark that
   fails is undecided, and the others go on.

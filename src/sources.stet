@@ -15,7 +15,7 @@ import ./ignoring { Ignored, name_in }
 // are named from the top of the tree.
 pub type Selection = everything | sources(ignored: Ignored, build_folders: List<Text>)
 
-// All that a copy of the sources has. It leaves out times, so an undone edit leaves no trace.
+// What a copy of the sources has, but for its times, so an undone edit leaves no trace.
 pub type Snapshot { sources: List<Source> }
 
 data Source { name: Text, content: Content }
@@ -112,10 +112,13 @@ pub fn Snapshot.copy_files(self, from: Path, to: Path) {
     match source.content {
       :file(digest, is_executable) => {
         written = target.create_new(source.name, none, if is_executable { 0o755 } else { 0o644 })
-        if digest_of(tree.open(source.name), piece => written.add(piece)) != digest {
+        original = tree.open(source.name)
+        if digest_of(original, piece => written.add(piece)) != digest {
           fail tree.error(source.name, :changed)
         }
 
+        // Tools such as make go by the times, to tell whether an output among the sources is stale.
+        file_details.set_metadata(written, modified: file_details.metadata_of(original).modified)
         written.close()
       }
       :link(leads_to) => copy_link(target, source.name, leads_to)
