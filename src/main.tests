@@ -211,11 +211,7 @@ test "a build that fails is reported" with scenarios {
 
 test "a tree that can't be copied is reported, and nothing is run in it" with scenarios {
   with_tree(faster_sources, () => {
-    main_host().run_function(() => {
-      tree = io.Folder.open_to_edit("tree") catch e { panic("{e}") }
-      _ = FileControl.any_link_in("../old", tree.handle, "link")
-    })
-
+    link("tree", "link", "../old")
     result = measure()
     expect result.exit_code == 1 and result.stderr.contains("may lead out of the tree")
     expect Runs.finished.all(run => run.code == old_sources)
@@ -312,15 +308,7 @@ test "a build of the user's spoils the pair in progress, and isn't a new version
     if each(true, false) { write_file(output, "from an earlier build") }
     watcher = start_watching(option)
     wait(50s)
-    main_host()
-      .run_function(
-        () => {
-          io.make_folders(system.any_path(output.cut_last('/').0))
-          io.save(system.any_path(output), "")
-        } catch e {
-          panic("can't build: {e}")
-        }
-      )
+    build_in(output.cut_last('/').0)
     wait(10m)
     expect lines_of(watcher.stdout())[1..]
       == ["version", "{parse_is_faster}, 1 discarded", emit_is_level]
@@ -475,5 +463,29 @@ test "the watcher stops if its tree is removed" with scenarios {
     wait(1m)
     main_host().run_function(() => io.remove_tree("tree") catch e { panic("can't remove: {e}") })
     expect watcher.wait_for_exit(1m) == 2
+  })
+}
+
+fn link(folder: Path, name: Str, target: Str) {
+  main_host().run_function(() => {
+    parent = io.Folder.open_to_edit(folder) catch e { panic("can't link: {e}") }
+    if FileControl.any_link_in(target, parent.handle, name) is :failed(reason) { panic("{reason}") }
+  })
+}
+
+fn build_in(folder: Str) {
+  main_host().run_function(() => io.make_folders(system.any_path(folder)) catch e { panic("{e}") })
+  save(system.any_path("{folder}/a.o"), "")
+}
+
+test "a build folder that's named through a link, and made later, isn't a source" with scenarios {
+  with_tree(faster_sources, () => {
+    link(".", "alias", "tree")
+    watcher = start_watching("--build-folder alias/out")
+    wait(50s)
+    build_in("tree/out")
+    wait(10m)
+    expect lines_of(watcher.stdout())[1..]
+      == ["version", "{parse_is_faster}, 1 discarded", emit_is_level]
   })
 }
