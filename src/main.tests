@@ -489,3 +489,33 @@ test "a build folder that's named through a link, and made later, isn't a source
       == ["version", "{parse_is_faster}, 1 discarded", emit_is_level]
   })
 }
+
+test "a folder is left out of the sources just if --build-folder leads there now" with scenarios {
+  top = each("tree", "/here/alias", "old/../alias")
+  folder = "{top}/{each("out", "out/.", "near", "near/", "far/../out", "far/../../alias/out")}"
+  with_tree(faster_sources, () => {
+    write_file("tree/.gitignore", "/far")
+    for name in ["elsewhere/deep/a", "elsewhere/out/a"] { write_file(name, "") }
+    link(".", "alias", "tree")
+    link("tree", "far", "../elsewhere/deep")
+
+    // The folder and a link to it are made before the watcher starts, or while it runs.
+    (is_folder_early, is_link_early) = (each(true, false), each(true, false))
+    if is_folder_early { build_in("tree/out") }
+    if is_link_early { link("tree", "near", "out") }
+    watcher = start_watching("--build-folder {folder}")
+    wait(20s)
+    if not is_folder_early { build_in("tree/out") }
+    if not is_link_early { link("tree", "near", "out") }
+    wait(20s)
+
+    versions = watcher.stdout().count("version")
+    save("tree/out/b.o", "")
+    wait(20s)
+    is_named = main_host().run_function(() => {
+      io.is_same_file("tree/out", system.any_path(folder)) catch e { panic("{e}") }
+    })
+
+    expect watcher.stdout().count("version") == if is_named { versions } else { versions + 1 }
+  })
+}
