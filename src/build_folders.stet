@@ -1,34 +1,41 @@
 // Works out how the folders that the user builds in relate to the tree.
 import error
 import io
-
-// `spelling` is the path as the user wrote it. The folder needn't exist yet.
-pub data BuildFolder { path: Path, spelling: Text }
+import system { Setting }
 
 // Returns the names, from the top of the tree, of the folders that are in it and so aren't sources.
-// A link in the tree that leads to a folder elsewhere is among them.
-pub fn names_in(tree: Path, folders: [BuildFolder]) -> List<Text> {
-  (here, top) = (io.real_path("."), io.real_path(tree))
+// A link in the tree that leads to a folder elsewhere is among them. A folder needn't exist yet.
+// The answer holds only until a link on the way is made or changed.
+pub fn names_in(tree: Path, folders: [Setting]) -> List<Text> {
+  top = io.real_path(tree)
   var names = List<Text>()
   for folder in folders {
-    if io.is_within(tree, folder.path) {
-      fail error.other("the build folder {folder.spelling} holds the whole tree")
+    if io.is_within(tree, "{folder}") {
+      fail error.other("the build folder {folder} holds the whole tree")
     }
 
-    written = if folder.spelling.starts_with("/") {
-      folder.spelling
-    } else {
-      "{here}/{folder.spelling}"
-    }
-
-    if name_below(top, written) is some(name) { names.push_unique(name) }
-    if io.stat(folder.path) is not none
-        and name_below(top, io.real_path(folder.path)) is some(name) {
-      names.push_unique(name)
+    for follows_last in [false, true] {
+      if name_below(top, resolve(folder, follows_last)) is some(name) { names.push_unique(name) }
     }
   }
 
   names
+}
+
+// Returns an absolute path with no links. From the first name that's missing, it's as written.
+fn resolve(path: Setting, follows_last: Bool) -> Text {
+  steps = path.split_settings("/").filter(step => step != "" and step != ".")
+  var found: Setting = if path.starts_with("/") { "/" } else { "." }
+  for at, step in steps {
+    next = found.join_path(step)
+    if (at == steps.size - 1 and not follows_last) or io.stat("{next}") is none {
+      return "{io.real_path("{found}")}/{steps[at..].map(rest => "{rest}").join("/")}"
+    }
+
+    found = next
+  }
+
+  io.real_path("{found}")
 }
 
 // Both paths are absolute. This goes by their text alone.

@@ -5,7 +5,7 @@ with Fs, Disk, FileInfo, FileControl = FakeDisk.new()
 
 fn names_for(spelling: Str) -> List<Text> {
   io.make_folders("tree/real")
-  names_in("tree", [BuildFolder { path: system.any_path(spelling), spelling }])
+  names_in("tree", [system.any_setting(spelling)])
 }
 
 fn link(name: Str, target: Str) {

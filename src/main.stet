@@ -8,7 +8,7 @@ import io
 import sockets
 import system
 import tasks
-import ./build_folders { BuildFolder }
+import ./build_folders
 import ./ignoring { Ignored }
 import ./lookout { Lookout }
 import ./samples
@@ -81,14 +81,12 @@ fn watch(options: Options) -> session.Ending {
 
   tree = options.tree?.path() else "."
   ignored = Ignored.new(options.ignore + ignoring.own_output(tree))
-  folders =
-    options.build_folder.map(folder => BuildFolder { path: folder.path(), spelling: folder.text() })
-
+  folders = options.build_folder.map(folder => folder.setting())
   selection: Selection = :sources(ignored, build_folders.names_in(tree, folders))
 
   // Even a build folder in the tree is a root, since it may later be a link to somewhere else.
   var roots: List<Path> = [tree]
-  roots.extend(folders.map(folder => folder.path))
+  roots.extend(options.build_folder.map(folder => folder.path()))
   state = workspace.folder_for(tree)
   if roots.any(root => io.is_within(state, root)) {
     fail error.other("{state.display()} would be watched; set XDG_STATE_HOME to somewhere else")
@@ -104,7 +102,8 @@ fn watch(options: Options) -> session.Ending {
 
   settings = session.Settings {
     tree,
-    selection,
+    ignored,
+    build_folders: folders,
     build_line: options.build,
     benchmarks: options.benchmarks.map(((name, line)) => Benchmark { name, line }),
     policy: Policy {

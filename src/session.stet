@@ -3,13 +3,15 @@ import error
 import io
 import system
 import tasks
+import ./build_folders
+import ./ignoring { Ignored }
 import ./lookout { Lookout }
 import ./pairing { Attempt }
 import ./samples { Pool }
 import ./schedule
 import ./series { Series }
 import ./shell { Job }
-import ./sources { Selection, Snapshot, Version }
+import ./sources { Snapshot, Version }
 import ./verdicts { Pair, Policy }
 import ./workspace { Workspace }
 
@@ -17,13 +19,19 @@ pub data Benchmark { name: Text, line: Text }
 
 pub data Settings {
   tree: Path,
-  selection: Selection,
+  ignored: Ignored,
+  build_folders: List<system.Setting>,
   build_line: Text?,
   benchmarks: List<Benchmark>,
   policy: Policy,
   quiet: Duration,
   timeout: Duration,
   once: Bool,
+}
+
+// A build folder's path may lead somewhere else than it did at the last scan.
+fn Settings.scan_tree(self) -> Snapshot {
+  sources.scan(@tree, :sources(@ignored, build_folders.names_in(@tree, @build_folders)))
 }
 
 // How a quiet spell ended. After `measured` or `failed`, there's nothing to do until the next save.
@@ -98,7 +106,7 @@ fn Session.use_quiet_spell(edit self, edit latest: Trial?) -> Ending {
     old @is_baseline_built or (old self).has_built(@baseline.version())
   }
 
-  snapshot = sources.scan(@settings.tree, @settings.selection) catch e { return @unreadable(e) }
+  snapshot = @settings.scan_tree() catch e { return @unreadable(e) }
   if not @lookout.is_still_quiet() { return :interrupted }
 
   version = snapshot.version()
@@ -269,7 +277,7 @@ fn wait_for_other_version(edit watching: Lookout, settings: Settings, version: V
   loop {
     watching.wait_for_activity()
     watching.settle(settings.quiet)
-    if sources.scan(settings.tree, settings.selection).version() != version { return }
+    if settings.scan_tree().version() != version { return }
   }
 }
 
