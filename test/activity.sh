@@ -14,6 +14,7 @@ check() {
   rm -rf state && : > runs
   "$PROGRAM" tree --baseline old --once --quiet 20ms --min-pairs 7 --max-pairs 7 \
     --build-folder elsewhere --build-folder tree/link --ignore cache --build-folder tree/cache/obj \
+    --ignore /debug \
     -b "a=echo >> \$TOP/runs; [ \$((\$(wc -l < \$TOP/runs) % 4)) != 0 ] || { $2; }" > out 2>&1 \
     || fail "$2: it exited with $?"
   expect_text "7 pairs, $1"
@@ -46,6 +47,10 @@ rm tree/link
 # A build folder that's named is watched even below a folder that's ignored.
 check '6 discarded' 'mkdir -p $TOP/tree/cache/obj; : > $TOP/tree/cache/obj/a.o'
 check 'out of runs' ': > $TOP/tree/cache/other'
+
+# A pattern for the top of the tree says nothing of the top of a build folder.
+mkdir elsewhere/debug
+check '6 discarded' ': > $TOP/elsewhere/debug/a.o'
 
 check 'out of runs' ': > $TOP/tree/.git/index; : > $TOP/tree/.side.swp; cat $TOP/tree/side'
 

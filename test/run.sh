@@ -39,3 +39,10 @@ touch -d '1 hour ago' stale/work.o fresh/work.o
   --build '[ ! work.c -nt work.o ] || cp work.c work.o' -b 'work=sh work.o' > out 2>&1 \
   || fail "it exited with $?"
 expect_text 'work +faster'
+
+# Its own output isn't activity in a build folder outside the tree, either.
+mkdir build
+"$PROGRAM" fresh --once --quiet 50ms --max-pairs 13 --build-folder build -b a=true -b b=: \
+  > build/log 2>&1
+mv build/log out
+! grep -q discarded out || fail "its own output spoiled a pair"
