@@ -211,3 +211,40 @@ test "the quiet spell starts again at each save" {
 
   expect 2s <= settled_at - saved_at <= 2100ms
 }
+
+// How a build folder is named, where that leads from the top of the tree, and a pattern for a
+// folder above it.
+table Place | given: Str       | name: Str    | above: Str {
+  inside    | "tree/lib/out"   | "lib/out"    | "/other"
+  hidden    | "tree/cache/out" | "cache/out"  | "cache"
+  emptied   | "tree/cache/out" | "cache/out"  | "cache/**"
+  outside   | "far/out"        | "../far/out" | "far"
+  linked    | "tree/link"      | "../far/out" | "link"
+}
+
+test "a pattern hides a file in a build folder just if it singles that file out" {
+  place = each(Place.all)
+  (pattern, is_hidden) = each(
+    ("*.o", true),
+    ("/{place.name}/debug/out/a.o", true),
+    ("/{place.name}/debug/", true),
+    ("/debug", false),
+    ("debug/out/a.o", false),
+    (".*", false),
+    ("out", false),
+    ("/{place.name}/", false),
+    ("/{place.name}/*", false),
+    ("/{place.name}/**", false),
+  )
+
+  deepest = system.any_path("tree/{place.name}/debug/out")
+  io.make_folders("tree")
+  io.make_folders(deepest)
+  _ = FileControl.any_link_in("../far/out", io.Folder.open_to_edit("tree").handle, "link")
+  roots: List<Path> = ["tree", system.any_path(place.given)]
+  ignored = Ignored.new([place.above, pattern])
+  var lookout = Lookout.start(Plan { roots, ignored, markers: "m" })
+  lookout.settle(2s)
+  io.open_to_write("{deepest}/a.o").close()
+  expect lookout.is_still_quiet() == is_hidden
+}
