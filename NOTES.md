@@ -27,9 +27,10 @@
   aren't read.
 - .git, .hg, .jj, .svn, editors' swap and backup files, and a file that lull's own output is
   redirected to are neither sources nor activity. A log that's written through `tee` needs `--ignore`.
-- A folder that's named by `--build-folder` is watched wherever a link takes it, even if `--ignore`
-  matches it. No other link is followed, so a build folder that .gitignore lists has to be named too
-  if it's a link out of the tree.
+- A folder that's named by `--build-folder` is watched wherever a link takes it. No other link is
+  followed, so a build folder that .gitignore lists has to be named too if it's a link out of the tree.
+- `--ignore` goes by the real path from the top of the tree, such as `/../out/log`. In a named build
+  folder it hides what it singles out, as `*.log` does, but never the folder or everything in it.
 - A link that may lead out of the tree fails the copy, since what's there isn't in the version.
 - A pool also needs the same baseline, build command and benchmark command. A change of compiler or
   environment isn't noticed.

@@ -2,6 +2,7 @@
 import error
 import io
 import system { Setting }
+import ./ignoring { name_from }
 
 // Returns the names, from the top of the tree, of the folders that are in it and so aren't sources.
 // A link in the tree that leads to a folder elsewhere is among them. A folder needn't exist yet.
@@ -15,7 +16,8 @@ pub fn names_in(tree: Path, folders: [Setting]) -> List<Text> {
     }
 
     for follows_last in [false, true] {
-      if name_below(top, resolve(folder, follows_last)) is some(name) { names.push_unique(name) }
+      name = name_from(top, resolve(folder, follows_last))
+      if not name.starts_with("../") { names.push_unique(name) }
     }
   }
 
@@ -37,31 +39,3 @@ fn resolve(path: Setting, follows_last: Bool) -> Text {
 
   io.real_path("{found}")
 }
-
-// Both paths are absolute. This goes by their text alone.
-fn name_below(top: Str, path: Str) -> Text? {
-  (above, steps) = (steps_of(top), steps_of(path))
-  if steps.size > above.size and steps[..above.size] == above {
-    steps[above.size..].join("/")
-  } else {
-    none
-  }
-}
-
-fn steps_of(path: Str) -> List<Text> {
-  var steps = List<Text>()
-  for step in path.split('/') {
-    match step {
-      "" | "." => {}
-      ".." => _ = steps.pop()
-      else => steps.push(step)
-    }
-  }
-
-  steps
-}
-
-expect name_below("/a/lib", "/a/lib/./out//debug/") == "out/debug"
-expect name_below("/a/lib", "/a/b/../lib/out") == "out"
-expect name_below("/a/lib", "/a/lib/../out") is none
-expect name_below("/a/lib", "/a/lib-out/x") is none

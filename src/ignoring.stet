@@ -2,39 +2,92 @@
 import glob
 import io
 
-pub type Ignored { rules: glob.Gitignore }
+pub type Ignored {
+  patterns: List<Text>,
+  rules: glob.Gitignore,
+  own_files: List<Text>,
+  spared: List<Spared> = [],
+}
+
+// A folder that's watched whatever the patterns say of it, and the rules that still apply in it.
+data Spared { folder: Text, rules: glob.Gitignore }
 
 // Version control and editors write these in the background, while nothing is being saved.
 const usual_patterns: List<Text> = [".git", ".hg", ".jj", ".svn", ".*.sw?", "*~", ".#*", `\#*#`]
 
-// Each pattern is written as a line of a .gitignore file.
-pub fn Ignored.new(patterns: [Text]) -> Ignored {
-  Ignored { rules: glob.parse_gitignore((usual_patterns + patterns).join("\n")) }
+// Each pattern is written as a line of a .gitignore file, and each of `own_files` is a plain name.
+pub fn Ignored.new(patterns: [Text], own_files: List<Text> = []) -> Ignored {
+  all = usual_patterns + patterns
+  Ignored { patterns: all, rules: glob.parse_gitignore(all.join("\n")), own_files }
 }
 
-pub fn Ignored.has(self, name: Str, is_folder: Bool) -> Bool { @rules.ignores(name, is_folder) }
+// From now on, what's in `folder` is ignored only if a pattern singles it out.
+pub fn Ignored.spare(edit self, folder: Str) {
+  any_entry = name_in(folder, "\0\0")  // No file has this name, so only a wildcard matches it.
+  narrow = @patterns.filter(line => {
+    pattern = glob.GitPattern.parse(line) else return true
+    not pattern.matches(folder, true) and not pattern.matches(any_entry, false)
+  })
 
-// Returns a pattern for each file in the tree that this program's own output goes to. Otherwise,
-// after `> lull.log`, each line that it printed would make a new version.
+  @spared.push(Spared { folder, rules: glob.parse_gitignore(narrow.join("\n")) })
+}
+
+// `name` is a path from the top of the tree.
+pub fn Ignored.has(self, name: Str, is_folder: Bool) -> Bool {
+  if @own_files.has(name) { return true }
+  @rules.ignores(name, is_folder) and not @spared.any(spared => spared.keeps(name, is_folder))
+}
+
+fn Spared.keeps(self, name: Str, is_folder: Bool) -> Bool {
+  "{name}/".starts_with("{@folder}/") and @rules.last_match(name, is_folder) is not :ignored
+}
+
+// Names the files that this program's own output goes to. If they weren't ignored, then after
+// `> lull.log` each line that it printed would make a new version.
 pub fn own_output(tree: Path) -> List<Text> {
-  top = "{io.real_path(tree)}/"
-  var patterns = List<Text>()
+  top = io.real_path(tree)
+  var names = List<Text>()
   streams: List<Path> = ["/proc/self/fd/1", "/proc/self/fd/2"]
   for stream in streams {
     // A pipe has no path, and nor has anything if /proc is missing.
     path = io.real_path(stream) catch io.Error { reason: :missing, .. } { continue }
-    if path.strip_prefix(top) is some(name) and glob.escape_gitignore(name) is some(pattern) {
-      patterns.push("/{pattern}")  // The slash spares deeper files of the same name.
-    }
+    names.push(name_from(top, path))
   }
 
-  patterns
+  names
 }
 
 // Joins a name to the path of its folder, which is "" for the top of a tree.
 pub fn name_in(folder: Str, name: Str) -> Text {
   if folder == "" { name } else { "{folder}/{name}" }
 }
+
+// Returns the way from `top` to `path`, which are both absolute. This goes by their text alone.
+pub fn name_from(top: Str, path: Str) -> Text {
+  (above, steps) = (steps_of(top), steps_of(path))
+  var common = 0
+  while common < min(above.size, steps.size) and above[common] == steps[common] { common += 1 }
+  (List<Text>.filled(above.size - common, "..") + steps[common..]).join("/")
+}
+
+fn steps_of(path: Str) -> List<Text> {
+  var steps = List<Text>()
+  for step in path.split('/') {
+    match step {
+      "" | "." => {}
+      ".." => _ = steps.pop()
+      else => steps.push(step)
+    }
+  }
+
+  steps
+}
+
+expect name_from("/a/lib", "/a/lib/./out//debug/") == "out/debug"
+expect name_from("/a/lib", "/a/b/../lib/out") == "out"
+expect name_from("/a/lib", "/a/lib/../out") == "../out"
+expect name_from("/a/lib", "/a/lib-out/x") == "../lib-out/x"
+expect name_from("/a/lib", "/a/lib") == ""
 
 test "an editor's and git's files are ignored at any depth" {
   name = each(

@@ -7,9 +7,10 @@ import io
 import system
 import tasks
 import unix
-import ./ignoring { Ignored, name_in }
+import ./ignoring { Ignored, name_from, name_in }
 
-// `markers` is a folder of this program's own, outside the `roots`.
+// The `roots` are the tree and then its build folders. `markers` is a folder of this program's own,
+// outside them.
 pub data Plan { roots: List<Path>, ignored: Ignored, markers: Path }
 
 // How long the tree may stay busy before the user is told why nothing is being measured.
@@ -26,7 +27,9 @@ type Watches {
   watcher: unix.Watcher,
   marker_id: Int,
   markers_sent: Int = 0,
-  // Each watched folder's path below the first root that has it.
+  // The plan's, with the build folders spared.
+  ignored: Ignored,
+  // Each watched folder's path from the top of the tree, with no links, such as ../out.
   folders: Map<Int, Text> = Map(),
   // What was at each root's path. A build folder may be missing.
   roots: List<io.Stat?> = [],
@@ -49,7 +52,7 @@ pub fn Lookout.settle(edit self, quiet: Duration) {
   @is_disturbed = true
   var tell_at: MonotonicTime? = Clock.monotonic() + patience
   loop {
-    while tasks.limit_waits(quiet, () => @watches.wait_for_activity(@plan.ignored)) {
+    while tasks.limit_waits(quiet, () => @watches.wait_for_activity()) {
       if tell_at is some(time) and Clock.monotonic() >= time {
         Log.line("lull: still waiting for quiet, as {@culprit()} keeps changing")
         tell_at = none
@@ -79,7 +82,7 @@ pub fn Lookout.wait_for_activity(edit self) {
 
   // If changes can't be read, there may have been some. The next `settle` reports that failure.
   if not @is_disturbed {
-    @is_disturbed = @watches.wait_for_activity(@plan.ignored) catch _ { true }
+    @is_disturbed = @watches.wait_for_activity() catch _ { true }
   }
 }
 
@@ -93,9 +96,9 @@ pub fn Lookout.is_still_quiet(edit self) -> Bool {
 }
 
 // Returns false if the wait was cut short first.
-fn Watches.wait_for_activity(edit self, ignored: Ignored) -> Bool {
+fn Watches.wait_for_activity(edit self) -> Bool {
   while @next_changes() is some(changes) {
-    if @note_activity(changes, ignored) { return true }
+    if @note_activity(changes) { return true }
   }
 
   false
@@ -114,7 +117,7 @@ fn Watches.catch_up(edit self, plan: Plan) -> Bool {
 
   claim if succeeds and not result {
     last Watches.send_marker returned marker
-      and last Watches.note_activity(_, changes, _) returned false
+      and last Watches.note_activity(_, changes) returned false
       and changes.any(change => change.id == @marker_id and change.name == marker.bytes)
   }
 
@@ -124,7 +127,7 @@ fn Watches.catch_up(edit self, plan: Plan) -> Bool {
   marker = @send_marker(plan.markers)
   loop {
     changes = @next_changes() else fail io.error(plan.markers, :canceled)
-    if @note_activity(changes, plan.ignored) { return true }
+    if @note_activity(changes) { return true }
     if changes.any(change => change.id == @marker_id and change.name == marker.bytes) {
       return false
     }
@@ -142,16 +145,16 @@ fn Watches.next_changes(self) -> List<unix.Change>? {
 }
 
 // Returns whether any of the changes is activity.
-fn Watches.note_activity(edit self, changes: [unix.Change], ignored: Ignored) -> Bool {
+fn Watches.note_activity(edit self, changes: [unix.Change]) -> Bool {
   claim every change in changes {
-    if (old self).is_activity(change, ignored) {
+    if (old self).is_activity(change) {
       result and if may_move_folders(change) { @is_outdated }
     }
   }
 
   claim if old @is_outdated { @is_outdated }
 
-  activity = changes.filter(change => @is_activity(change, ignored))
+  activity = changes.filter(change => @is_activity(change))
   if activity.any(change => outdates_watches(change)) { @is_outdated = true }
   if activity.last() is some(change) { @latest = @name_of(change) }
   not activity.is_empty()
@@ -179,20 +182,35 @@ fn Watches.open(plan: Plan) -> Watches {
   }
 
   marker_id = add_watch(watcher, plan.markers)
-  var watches = Watches { watcher, marker_id }
-  for root in plan.roots {
-    watches.roots.push(io.stat(root))
-    watches.add_tree(root, plan.ignored)
+  roots = plan.roots.map(root => io.stat(root))
+  var watches = Watches { watcher, marker_id, ignored: plan.ignored, roots }
+  names = plan.roots.map(root => plan.name_of(root))
+  for name in names[1..] {
+    if name is some(folder) { watches.ignored.spare(folder) }
+  }
+
+  for at, root in plan.roots {
+    if names[at] is some(name) { watches.add_tree(root, name) }
   }
 
   watches
 }
 
+// Returns none if the root is missing, or the tree is.
+fn Plan.name_of(self, root: Path) -> Text? {
+  name_from(io.real_path(@roots[0]), io.real_path(root)) catch io.Error {
+    reason: :missing | :not_folder,
+    ..,
+  } {
+    none
+  }
+}
+
 // A folder is watched before it's listed, so a new subfolder shows up in one way or the other.
-fn Watches.add_tree(edit self, root: Path, ignored: Ignored) {
-  var folders: List<Text> = [""]
-  while folders.pop() is some(folder) {
-    path = if folder == "" { root } else { root.inside(folder) else panic("it was listed") }
+fn Watches.add_tree(edit self, root: Path, root_name: Str) {
+  var folders: List<(Text, Text)> = [("", root_name)]
+  while folders.pop() is some((below, folder)) {
+    path = if below == "" { root } else { root.inside(below) else panic("it was listed") }
     entries = {
       id = add_watch(@watcher, path)
       if @folders.has(id) { continue }  // An earlier root covers it.
@@ -204,7 +222,9 @@ fn Watches.add_tree(edit self, root: Path, ignored: Ignored) {
 
     for entry in entries {
       name = name_in(folder, entry.name)
-      if entry.stat.kind is :folder and not ignored.has(name, true) { folders.push(name) }
+      if entry.stat.kind is :folder and not @ignored.has(name, true) {
+        folders.push((name_in(below, entry.name), name))
+      }
     }
   }
 }
@@ -244,17 +264,17 @@ fn Watches.send_marker(edit self, markers: Path) -> Text {
   name
 }
 
-fn Watches.is_activity(self, change: unix.Change, ignored: Ignored) -> Bool {
+fn Watches.is_activity(self, change: unix.Change) -> Bool {
   // Nothing is passed over but this program's own markers, and the names that are ignored.
   claim if change.kind is :events_lost | :watch_ended { result }
   claim result
     or change.id == @marker_id
-    or (@name_of(change) is some(name) and ignored.has(name, change.is_folder))
+    or (@name_of(change) is some(name) and @ignored.has(name, change.is_folder))
 
   if change.kind is :events_lost | :watch_ended { return true }
   if change.id == @marker_id { return false }
   name = @name_of(change) else return true
-  not ignored.has(name, change.is_folder)
+  not @ignored.has(name, change.is_folder)
 }
 
 // Returns none unless the change is to an entry of a watched folder.

@@ -80,7 +80,7 @@ fn watch(options: Options) -> session.Ending {
   }
 
   tree = options.tree?.path() else "."
-  ignored = Ignored.new(options.ignore + ignoring.own_output(tree))
+  ignored = Ignored.new(options.ignore, ignoring.own_output(tree))
   folders = options.build_folder.map(folder => folder.setting())
   selection: Selection = :sources(ignored, build_folders.names_in(tree, folders))
 
