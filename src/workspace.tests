@@ -81,3 +81,11 @@ test "a build finds each file as it was in the tree, even by way of the baseline
     expect after.mode == before.mode and after.modified == before.modified
   }
 }
+
+test "an earlier run's build is removed even if it made a folder read-only" (version: Version) {
+  cache: Path = "{Workspace.open("state").build_folder(version)}/cache"
+  _ = fill(cache, "module")
+  file_details.chmod(cache, 0o555)
+  _ = Workspace.open("state")
+  expect not io.exists(cache)
+}
