@@ -1,5 +1,6 @@
 // These tests run the real main on a simulated machine. The scripts in test/ use a real one.
 import exec
+import file_details
 import sim
 import unix
 import server/scenarios {
@@ -33,6 +34,7 @@ fn fake_shell(_program: Str) -> u8 {
     line = code.lines().first_where(line => line.starts_with("{command} ")) else return 3
     if command != "make" and not io.exists("make.runs") { return 4 }
 
+    if command == "make" { leave_locked_folders() }
     runs = (io.read("./{command}.runs").size catch io.Error { reason: :missing, .. } { 0 })
     times = line.words().filter_map(word => word.to_int())
     if tasks.sleep(Duration.from_seconds(times[runs % times.size])) is not :woke { return 5 }
@@ -42,6 +44,13 @@ fn fake_shell(_program: Str) -> u8 {
   } catch _ {
     6
   }
+}
+
+// Every build does this first, so that whatever removes a copy has to cope with it.
+fn leave_locked_folders() {
+  io.make_folders("cache/sealed/inner", durable: false)
+  file_details.chmod("cache/sealed", 0)
+  file_details.chmod("cache", 0o555)
 }
 
 fn with_tree(code: Str, scene: fn()) {
