@@ -30,6 +30,9 @@ claim never uses shell.time except [session.Session.add_pair]
 claim never uses session.Session.add_pair except [session.Session.use_quiet_spell]
 claim never uses samples.load except [session.Session.load_series]
 
+// A build may leave folders that a plain removal fails on.
+claim never uses io.remove_tree except [sources.remove_copy]
+
 // Every command is started as a tree, whose processes all end with it, or with this program.
 claim before exec.start(_, start) { start.group is :tree(wait) and wait == 0s }
 claim never uses programs except [shell.run]

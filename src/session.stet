@@ -192,9 +192,7 @@ fn Session.load_series(self, benchmark: Benchmark, version: Version) -> Series {
 }
 
 fn Session.remove_build(self, version: Version) {
-  if version != @baseline.version() {
-    io.remove_tree(@workspace.build_folder(version), durable: false)
-  }
+  if version != @baseline.version() { sources.remove_copy(@workspace.build_folder(version)) }
 }
 
 // Whether a version's folder was given that version's sources, and any build of it ran to its end.

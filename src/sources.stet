@@ -102,7 +102,7 @@ fn digest_of(file: io.File, also: fn([u8]) fails io.Error) -> Digest {
 // this fails with `changed` if a file in `from` was saved since the scan.
 pub fn Snapshot.copy_files(self, from: Path, to: Path) {
   tree = io.Folder.open_to_read(from)
-  io.remove_tree(to, durable: false)
+  remove_copy(to)
   target = io.Folder.open_or_create(to)
   for source in @sources {
     if source.name.cut_last('/') is (folder, some(_)) {
@@ -123,6 +123,20 @@ pub fn Snapshot.copy_files(self, from: Path, to: Path) {
       }
       :link(leads_to) => copy_link(target, source.name, leads_to)
     }
+  }
+}
+
+// Removes a copy, even if its build has taken away the right to change or read a folder.
+pub fn remove_copy(top: Path) {
+  io.remove_tree(top, durable: false) catch io.Error { reason: :denied, .. } {
+    folder = io.Folder.open_to_edit(top)
+    file_details.set_metadata(folder, mode: 0o700)
+    _ = io.walk(top, below => {
+      file_details.set_metadata(folder, below, mode: 0o700)
+      true
+    })
+
+    io.remove_tree(top, durable: false)
   }
 }
 

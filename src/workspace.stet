@@ -31,7 +31,7 @@ pub fn Workspace.open(top: Path) -> Workspace {
   workspace = Workspace { top, _lock: lock }
 
   // Nothing says whether an earlier run's builds were finished.
-  io.remove_tree(workspace.builds(), durable: false)
+  sources.remove_copy(workspace.builds())
   io.make_folders(workspace.samples())
   io.make_folders("{top}/logs")
   workspace
@@ -61,7 +61,7 @@ pub fn Workspace.pin_baseline(self, folder: Path, selection: Selection) -> Snaps
   if not io.exists(@baseline()) {
     io.rename(draft, @baseline())
   } else if io.swap(draft, @baseline()) {
-    io.remove_tree(draft, durable: false)
+    sources.remove_copy(draft)
   } else {
     fail error.other("this disk can't swap folders, so remove {@baseline().display()} first")
   }
