@@ -248,3 +248,12 @@ test "a pattern hides a file in a build folder just if it singles that file out"
   io.open_to_write("{deepest}/a.o").close()
   expect lookout.is_still_quiet() == is_hidden
 }
+
+test "a tree that takes most of the watches can still gain a folder" {
+  Fs.max_watches = 7
+  var lookout = settled()
+  io.make_folders("tree/new")
+  lookout.settle(2s)
+  io.save("tree/new/a.c", "")
+  expect not lookout.is_still_quiet()
+}
