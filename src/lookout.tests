@@ -101,11 +101,21 @@ fn take_step(step: Step) {
   }
 }
 
-// After each step, this saves in every folder that there is.
+// One for each folder that isn't ignored, and one for the markers.
+fn watches_needed() -> Int {
+  roots: List<Path> = ["tree", "out"]
+  1 + roots.filter(root => io.exists(root)).sum(root => {
+    below = io.walk(root, _ => true).filter(entry => entry.stat.kind is :folder)
+    1 + below.count(entry => not entry.name.starts_with(".git") and not entry.name.contains("~"))
+  })
+}
+
+// After each step, this saves in every folder that there is. The system has no watch to spare.
 fn check_saves_after(steps: [Step]) {
   var lookout = settled()
   for step in steps {
     take_step(step)
+    Fs.max_watches = watches_needed()
     for spot in Spot.all.filter(spot => io.exists(spot.folder())) {
       for folder in [spot.folder(), "{spot.folder()}/inner"] {
         lookout.settle(2s)
