@@ -61,6 +61,7 @@ pub fn Lookout.settle(edit self, quiet: Duration) {
 
     if tasks.is_canceled() { fail io.error(@plan.markers, :canceled) }
     if @watches.is_outdated {
+      @watches.release()
       @watches = Watches.open(@plan)
     } else if not @watches.catch_up(@plan) {
       break
@@ -194,6 +195,14 @@ fn Watches.open(plan: Plan) -> Watches {
   }
 
   watches
+}
+
+// The system limits a user's watches, so old ones have to go before new ones are made.
+fn Watches.release(self) {
+  proved require @is_outdated  // So they're never relied on again.
+
+  // This fails only for a watch that has ended already.
+  for id in @folders.keys() + [@marker_id] { _ = Watch.remove(@watcher, id) }
 }
 
 // Returns none if the root is missing, or the tree is.
