@@ -5,7 +5,7 @@ import json
 import sim
 import system
 import tasks
-import server/scenarios { HostProcess, main_host, run_command, start_command, wait }
+import server/scenarios { HostProcess, main_host, run_command, start_command, wait, write_file }
 import ./main
 
 // The file `code` in each tree holds one of these names. The baseline's is `original`.
@@ -226,5 +226,24 @@ test "a pair that could be neither synced nor taken back doesn't cost the later 
 
     expect first.exit_code == 2 and first.stderr.contains("/samples/")
     check_next_run()
+  })
+}
+
+fn swap_for_link(folder: Path) {
+  io.remove_tree("{folder}/lib")
+  _ = FileControl.any_link_in("/tmp", io.Folder.open_to_edit(folder).handle, "lib")
+}
+
+test "a folder that's swapped for a link just as it's about to be watched doesn't stop lull" {
+  with_tree(() => {
+    write_file("out/lib/deep/a.o", "")
+    (result, _) = sim.pause_at_file_operation(
+      each(1..=max_operations),
+      1m,
+      () => run_command("{arguments} --once --min-pairs 1 --max-pairs 1"),
+      _ => main_host().run_function(() => swap_for_link("out") catch e { panic("{e}") }),
+    )
+
+    expect result.exit_code == 0
   })
 }
