@@ -229,21 +229,34 @@ test "a pair that could be neither synced nor taken back doesn't cost the later 
   })
 }
 
-fn swap_for_link(folder: Path) {
-  io.remove_tree("{folder}/lib")
-  _ = FileControl.any_link_in("/tmp", io.Folder.open_to_edit(folder).handle, "lib")
+// What a build tool may put in place of a folder of its own.
+type Replacement = link_out | link_to_itself | file | nothing
+
+fn replace_folder(replacement: Replacement) {
+  io.remove_tree("out/lib")
+  parent = io.Folder.open_to_edit("out")
+  match replacement {
+    :link_out => _ = FileControl.any_link_in("/tmp", parent.handle, "lib")
+    :link_to_itself => _ = FileControl.any_link_in("lib", parent.handle, "lib")
+    :file => parent.save("lib", "")
+    :nothing => {}
+  }
 }
 
-test "a folder that's swapped for a link just as it's about to be watched doesn't stop lull" {
+test "a folder that's replaced between any two file operations doesn't stop lull" {
+  set_time_limit(120s)
   with_tree(() => {
     write_file("out/lib/deep/a.o", "")
-    (result, _) = sim.pause_at_file_operation(
-      each(1..=max_operations),
+    (replacement, operation) = (each(Replacement.all), each(1..=max_operations))
+    (result, was_replaced) = sim.pause_at_file_operation(
+      operation,
       1m,
       () => run_command("{arguments} --once --min-pairs 1 --max-pairs 1"),
-      _ => main_host().run_function(() => swap_for_link("out") catch e { panic("{e}") }),
+      _ => main_host().run_function(() => replace_folder(replacement) catch e { panic("{e}") }),
     )
 
+    if operation == max_operations { expect was_replaced is none }  // So none was left out.
     expect result.exit_code == 0
+    expect check_samples([]).values() == [1]
   })
 }
