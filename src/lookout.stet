@@ -191,7 +191,12 @@ fn Watches.open(plan: Plan) -> Watches {
   }
 
   for at, root in plan.roots {
-    if names[at] is some(name) { watches.add_tree(root, name) }
+    name = names[at] else continue
+    watches.add_tree(root, name) catch e {
+      // A failure is expected if a change got in the way. If it lasts, the next try reports it.
+      if not watches.catch_up(plan) { fail e }
+      watches.is_outdated = true
+    }
   }
 
   watches
