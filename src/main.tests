@@ -528,3 +528,16 @@ test "a folder is left out of the sources just if --build-folder leads there now
     expect watcher.stdout().count("version") == if is_named { versions } else { versions + 1 }
   })
 }
+
+test "a tree that's named through a link is followed when the link is changed" with scenarios {
+  with_tree(old_sources, () => {
+    write_file("next/code", faster_sources)
+    link(".", "current", "tree")
+    watcher = start_command("current --build make -b parse=parse")
+    wait(1m)
+    main_host().run_function(() => io.remove("current") catch e { panic("{e}") })
+    link(".", "current", "next")
+    wait(10m)
+    expect lines_of(watcher.stdout()).last() == parse_is_faster
+  })
+}
