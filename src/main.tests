@@ -529,14 +529,31 @@ test "a folder is left out of the sources just if --build-folder leads there now
   })
 }
 
-test "a tree that's named through a link is followed when the link is changed" with scenarios {
+// Ways for a/current to come to be another folder.
+type Switch = repoint_link | swap_parent | swap_target
+
+fn make_switch(switch: Switch) {
+  match switch {
+    :repoint_link => {
+      io.remove("a/current")
+      _ = FileControl.any_link_in("../b/real", io.Folder.open_to_edit("a").handle, "current")
+    }
+    :swap_parent => _ = io.swap("a", "b")
+    :swap_target => _ = io.swap("a/real", "b/real")
+  }
+}
+
+test "whenever the tree's path comes to lead elsewhere, what's there now is measured"
+    with scenarios {
   with_tree(old_sources, () => {
-    write_file("next/code", faster_sources)
-    link(".", "current", "tree")
-    watcher = start_command("current --build make -b parse=parse")
-    wait(1m)
-    main_host().run_function(() => io.remove("current") catch e { panic("{e}") })
-    link(".", "current", "next")
+    write_file("a/real/code", "make 9\nparse 20")
+    write_file("b/real/code", faster_sources)
+    link("a", "current", "real")
+    link("b", "current", "real")
+    watcher = start_command("a/current --baseline old --build make -b parse=parse")
+    wait(each(1s, 10s, 1m, 10m))  // It's settling, building, timing or idle.
+    switch = each(Switch.all)
+    main_host().run_function(() => make_switch(switch) catch e { panic("{e}") })
     wait(10m)
     expect lines_of(watcher.stdout()).last() == parse_is_faster
   })
