@@ -48,5 +48,7 @@
 - If a folder can't be watched, as when it's unreadable or there are too many, lull stops and says so.
 - A command that's stopped has a second to clean up before it's killed.
 - After five minutes without a quiet spell, lull says once what keeps changing.
+- If the tree's path comes to lead to another folder, that one is measured, against the same baseline
+  until lull is restarted.
 - Only one lull watches a tree at a time. Samples are never removed, and a damaged one is skipped
   with a warning.

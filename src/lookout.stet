@@ -87,6 +87,14 @@ pub fn Lookout.wait_for_activity(edit self) {
   }
 }
 
+// Waits for activity, and looks every second for a root that has been replaced with no event.
+pub fn Lookout.idle(edit self) {
+  while not @is_disturbed and not tasks.is_canceled() {
+    tasks.limit_waits(1s, () => @wait_for_activity())
+    if not @watches.has_same_roots(@plan) { @is_disturbed = true }
+  }
+}
+
 // Whether there has been no activity from when the tree settled until this call.
 pub fn Lookout.is_still_quiet(edit self) -> Bool {
   claim if succeeds and result { not old @is_disturbed and Watches.catch_up returned false }

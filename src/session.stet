@@ -71,7 +71,7 @@ pub fn Session.run(edit self) -> Ending {
     ending = @use_quiet_spell(edit trial)
     if ending is :interrupted { continue }
     if @settings.once { return ending }
-    @lookout.wait_for_activity()
+    @lookout.idle()
   }
 }
 
