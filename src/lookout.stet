@@ -81,6 +81,9 @@ pub fn Lookout.culprit(self) -> LogLine {
 pub fn Lookout.wait_for_activity(edit self) {
   claim if old @is_disturbed { @is_disturbed }
 
+  // No later check will see the changes that are read here, so none of their activity is forgotten.
+  claim if Watches.note_activity returned true { @is_disturbed }
+
   // If changes can't be read, there may have been some. The next `settle` reports that failure.
   if not @is_disturbed {
     @is_disturbed = @watches.wait_for_activity() catch _ { true }
@@ -106,6 +109,9 @@ pub fn Lookout.is_still_quiet(edit self) -> Bool {
 
 // Returns false if the wait was cut short first.
 fn Watches.wait_for_activity(edit self) -> Bool {
+  claim if Watches.note_activity returned true { succeeds and result }
+  claim after Watches.next_changes(_) returned some(changes) { was_noted(changes) }
+
   while @next_changes() is some(changes) {
     if @note_activity(changes) { return true }
   }
@@ -130,6 +136,8 @@ fn Watches.catch_up(edit self, plan: Plan) -> Bool {
       and changes.any(change => change.id == @marker_id and change.name == marker.bytes)
   }
 
+  claim after Watches.next_changes(_) returned some(changes) { was_noted(changes) }
+
   if not @has_same_roots(plan) { @is_outdated = true }
   if @is_outdated { return true }
 
@@ -141,6 +149,11 @@ fn Watches.catch_up(edit self, plan: Plan) -> Bool {
       return false
     }
   }
+}
+
+// Whether all of these changes were looked through for activity.
+spec fn was_noted(changes: [unix.Change]) -> Bool {
+  any Watches.note_activity(_, noted) returned _ { noted == changes }
 }
 
 // Returns none if the wait was cut short.
