@@ -6,8 +6,19 @@
 - **Which is "the build folder"?** It's taken to be the maintainer's own, such as target/, and not
   the one where the watcher builds its copy.
 - **What is "other work"?** Only what shows as a change to a watched file. Load from elsewhere on
-  the machine isn't looked for.
+  the machine isn't looked for, not even from a lull on another tree. A run during which lull was
+  paused, as by Ctrl-Z, is kept with the pause in its time. Lull could watch the CPUs' load as well.
 - **What is the minimum number of clean pairs?** It's 12, unless the user chooses another.
+- **Should git decide what a source is?** Only the .gitignore files in the tree do. So output that
+  a repository above the tree ignores is copied, with whatever flags it was built, and each build makes a
+  new version. A tracked file that's also ignored can't be brought back. Lull could ask git instead.
+- **Should a link that .gitignore lists be followed?** It isn't, since it may lead anywhere. So builds in
+  a target/ that's a link to another disk spoil nothing, with no warning, until it's named by
+  `--build-folder`. Lull could warn of such a link, or follow it.
+- **Should the environment be part of a pool?** It isn't, so after a change of compiler or flags the
+  old verdict comes back. And if a variable such as CARGO_TARGET_DIR sends both builds to one place,
+  both sides run the same program, and any edit is "within 2%". Lull could take a list of variables
+  to pool by, and clear the rest.
 
 ## Rules that must always hold
 1. My samples are pooled only with those of byte-identical sources, and undoing an edit gets its
@@ -33,7 +44,7 @@
   folder it hides what it singles out, as `*.log` does, but never the folder or everything in it.
 - A link that may lead out of the tree fails the copy, since what's there isn't in the version.
 - A pool also needs the same baseline, build command and benchmark command. A change of compiler or
-  environment isn't noticed.
+  environment isn't noticed. Two benchmarks with the same command share a pool.
 - Each version is built in a fresh copy, at the lowest priority. A build goes on through activity, and is
   dropped when the tree settles on another version. The tree has to settle again after a build.
 - A build or benchmark that fails isn't tried again until the version changes. A benchmark that
@@ -43,8 +54,8 @@
 - Measuring ends at a verdict, at a range that's all within the margin, or at `--max-pairs`.
 - The count of discarded pairs starts again with each change of version, and isn't saved.
 - Events that the system lost count as activity. A write through a memory map is seen only when the
-  file is closed, and one from another machine isn't seen. Nor is a build folder that's made and
-  removed within one pair, in a place that isn't watched.
+  file is closed. One from another machine, or through a hard link in an unwatched folder, isn't
+  seen. Nor is a build folder that's made and removed within one pair, in a place that isn't watched.
 - If a folder can't be watched, as when it's unreadable or there are too many, lull stops and says so.
 - A command that's stopped has a second to clean up before it's killed.
 - After five minutes without a quiet spell, lull says once what keeps changing.

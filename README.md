@@ -23,7 +23,8 @@ benchmark is **faster** or **slower** once that whole range is beyond the margin
 
 A save, or any change in your build folder, stops the pair in progress and discards both of its
 timings. Samples are kept by the bytes of the sources, so if you undo an edit, its results come
-straight back, even after a restart.
+straight back, even after a restart. Your own build's output counts as sources unless a .gitignore in
+the tree lists it, or you leave it out with `--build-folder` or `--ignore`.
 
 | Option | What it does |
 |-|-|
@@ -54,14 +55,16 @@ These say what never happens. That lull does get on with measuring is only teste
 - Each pair goes to the benchmark that the scheduler has just picked. That's an unfinished one: first
   those with no range yet, and then the one with the widest.
 - The sides take turns to go first in a benchmark's pairs, and each timing is of its own side's run.
+  Reading the clock around that run is only tested.
 
 **Activity**
-- A pair is saved or counted only if the tree was quiet before it, and a check after both runs found
-  no activity.
+- A pair is saved or counted only if the tree was quiet before it, no activity was seen while it ran,
+  and a check after both runs found none.
 - That check reads the system's events as far as a marker that it has just sent, and passes over only
   its own markers and ignored names. Any other event for a folder that's made or moved, or one that
   says that events were lost, marks the watches as outdated, and the tree isn't quiet while they are.
-- That every folder gets a watch, and which names are ignored, is only tested.
+- That every folder gets a watch, which names are ignored, and that a quiet spell lasts as long as
+  you asked, are only tested.
 
 **Pooling**
 - A pair is timed only for the version that the latest scan found. Each side counts as built only
@@ -70,7 +73,7 @@ These say what never happens. That lull does get on with measuring is only teste
 - A pair is saved only to the pool whose two build folders and command it was run with. A benchmark's
   samples are loaded only from the pool of its own baseline, version and commands.
 - Two pools, or two lists of sources, never give SHA-256 the same input.
-- Listing, hashing and copying the sources, naming folders and files by their digests, and reading
+- Choosing, hashing and copying the sources, naming folders and files by their digests, and reading
   samples back are only tested.
 
 **Your commands**
@@ -84,10 +87,11 @@ These say what never happens. That lull does get on with measuring is only teste
 - On a simulated machine, generated histories of edits, undos, builds, signals and power cuts. Each
   saved pair is compared with what really ran and when, and no step may cost more than one pair.
   There's also a save before each of lull's file operations, crashes and a failing disk, and folders
-  that are moved into, out of and around the tree.
+  that are moved into, out of and around the tree, replaced by links, or locked by a build. Build
+  folders are named through links, and tried against each kind of `--ignore` pattern.
 - On the real one, by the scripts in test/: activity at the last instant of a pair, moved folders,
-  linked build folders, an overflowing event queue, priorities, signals, leftover processes and a tree
-  of 20,000 files.
+  linked build folders, stale build output, an overflowing event queue, priorities, signals, leftover
+  processes and a tree of 20,000 files.
 
 ## What's checked as it runs
 Each copied file is checked against its digest, on every copy.
