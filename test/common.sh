@@ -19,3 +19,19 @@ make_trees() {
   echo old > old/side
   echo new > tree/side
 }
+
+# Makes old/ and tree/, whose b.sh is four times as slow.
+make_sleepers() {
+  mkdir old tree
+  echo 'sleep 0.02' > old/b.sh
+  echo 'sleep 0.08' > tree/b.sh
+}
+
+# Measures tree/ against old/, with a fresh state folder. Standard error goes to the file `errors`.
+compare() {
+  rm -rf state
+  timeout 60 "$PROGRAM" tree --baseline old --once --quiet 50ms "$@" > out 2> errors \
+    || fail "$*: it exited with $?: $(cat errors)"
+}
+
+expect_errors() { [ "$(cat errors)" = "$1" ] || fail "expected '$1', and not '$(cat errors)'"; }
