@@ -20,3 +20,10 @@ done
 export CARGO_BUILD_TARGET_DIR=x CFLAGS=-O1
 line='test -z "${CARGO_BUILD_TARGET_DIR+set}" && test "$CFLAGS" = -O1 && touch out'
 compare --max-pairs 12 --build "$line" -b "a=$line"
+
+# Each build and benchmark, on each side, gets all that a shell would but for those two.
+export TOP="$PWD" CARGO_HOME=home CARGO_TARGET_DIRS=near CARGO_BUILD_TARGET=wasm EMPTY=
+list='env | grep -vE "^(STET_.*|OLDPWD|PWD|SHLVL|_)=" | sort'
+sh -c "$list" | grep -vE '^CARGO_(BUILD_)?TARGET_DIR=' > wanted
+line="$list | diff \$TOP/wanted - > out"
+compare --min-pairs 1 --max-pairs 1 --build "$line" -b "a=$line"
