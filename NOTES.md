@@ -15,10 +15,6 @@
 - **Should a link that .gitignore lists be followed?** It isn't, since it may lead anywhere. So builds in
   a target/ that's a link to another disk spoil nothing, with no warning, until it's named by
   `--build-folder`. Lull could warn of such a link, or follow it.
-- **Should the environment be part of a pool?** It isn't, so after a change of compiler or flags the
-  old verdict comes back. And if a variable such as CARGO_TARGET_DIR sends both builds to one place,
-  both sides run the same program, and any edit is "within 2%". Lull could take a list of variables
-  to pool by, and clear the rest.
 
 ## Rules that must always hold
 1. My samples are pooled only with those of byte-identical sources, and undoing an edit gets its
@@ -29,6 +25,7 @@
    noise alone seldom earns either.
 5. Further runs go to the benchmark whose answer is least clear.
 6. The watcher never writes to my tree, and leaves nothing running behind it.
+7. CARGO_TARGET_DIR and CARGO_BUILD_TARGET_DIR never reach a build or a benchmark.
 
 ## Other rules that a user would notice
 - A version is the names, bytes and executable bits of the files, and the targets of the links.

@@ -26,6 +26,10 @@ timings. Samples are kept by the bytes of the sources, so if you undo an edit, i
 straight back, even after a restart. Your own build's output counts as sources unless a .gitignore in
 the tree lists it, or you leave it out with `--build-folder` or `--ignore`.
 
+Builds and benchmarks get your environment, without CARGO_TARGET_DIR and CARGO_BUILD_TARGET_DIR, which
+would send both sides' output to one place. Samples aren't kept by the environment, so put the flags
+that matter in the command, as in `--build 'make CFLAGS=-O2'`.
+
 | Option | What it does |
 |-|-|
 | `TREE` | The sources, if they aren't in this folder |
@@ -78,6 +82,8 @@ These say what never happens. That lull does get on with measuring is only teste
 
 **Your commands**
 - A build is started at the lowest priority, and a benchmark at lull's own.
+- Every command is started with CARGO_TARGET_DIR and CARGO_BUILD_TARGET_DIR unset, and lull asks for no
+  other change to its environment. What the command then finds there is only tested.
 - Every command is started as a process tree that's to be killed when it ends. That it's killed, and
   that the right line is run in the right folder, is only tested.
 

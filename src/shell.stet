@@ -45,8 +45,15 @@ fn run(job: Job, options: exec.Start, timeout: Duration) -> Outcome {
     return :canceled
   }
 
-  // In a tree, whatever the command leaves running is killed, and can't disturb the next one.
-  start = exec.Start { ..options, folder: job.folder.any_links(), group: :tree(0s) }
+  start = exec.Start {
+    ..options,
+    folder: job.folder.any_links(),
+    // In a tree, whatever the command leaves running is killed, and can't disturb the next one.
+    group: :tree(0s),
+    // With either of these, Cargo would build both sides in one place.
+    settings: [exec.unset("CARGO_TARGET_DIR"), exec.unset("CARGO_BUILD_TARGET_DIR")],
+  }
+
   started_at = Clock.monotonic_micros()
   child = match exec.start(exec.any_program("sh", ["-c", job.line]), start) {
     :started(child) => child
