@@ -1,9 +1,26 @@
 #!/bin/sh
-# Checks that each side's build output stays in its own copy.
+# Checks that each side's build output stays in its own copy, or else that the user is told.
 set -eu
 . "$(dirname "$0")/common.sh"
 
 make_sleepers
+
+# A build that adds no file is told of once, and measuring goes on.
+compare --build true -b 'a=sh b.sh'
+expect_text 'a +slower'
+expect_errors "lull: the build added no file to its copy; if its output goes elsewhere, both sides \
+run the same program"
+
+# Nothing is said of a file that .gitignore lists, of no build, or of one that fails.
+echo out | tee old/.gitignore > tree/.gitignore
+compare --build 'mkdir out && touch out/a.o' -b 'a=sh b.sh'
+expect_errors ''
+compare -b 'a=sh b.sh'
+expect_errors ''
+! "$PROGRAM" tree --baseline old --once --quiet 50ms --build false -b 'a=sh b.sh' > out 2>&1 \
+  || fail "a failed build passed"
+expect_text "the baseline's build exited with 1"
+! grep -q 'added no file' out || fail "it told of a failed build's output"
 
 # Cargo's variable would send both builds to one folder, outside the tree or in it.
 target='${CARGO_TARGET_DIR:-target}'
