@@ -44,6 +44,8 @@
   environment isn't noticed. Two benchmarks with the same command share a pool.
 - Each version is built in a fresh copy, at the lowest priority. A build goes on through activity, and is
   dropped when the tree settles on another version. The tree has to settle again after a build.
+- For the warning that a build added no file, a new folder or link isn't a file. There's no warning if
+  the build left a folder that lull can't list.
 - A build or benchmark that fails isn't tried again until the version changes. A benchmark that
   fails is undecided, and the others go on.
 - The two sides take turns to go first in a pair. A timing includes starting the shell.

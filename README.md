@@ -30,6 +30,12 @@ Builds and benchmarks get your environment, without CARGO_TARGET_DIR and CARGO_B
 would send both sides' output to one place. Samples aren't kept by the environment, so put the flags
 that matter in the command, as in `--build 'make CFLAGS=-O2'`.
 
+Output can be sent elsewhere in other ways, as by a config file. If a build succeeds and adds no file to
+its copy, lull says so once, and goes on measuring. That's all that it looks for. A build that adds any
+file, even a log or a lock file, gets no warning, though its program may have gone elsewhere and both
+sides may run the same one. Nor does a benchmark that does its own building. A build that only checks
+or rewrites files gets the warning, though nothing may be wrong.
+
 | Option | What it does |
 |-|-|
 | `TREE` | The sources, if they aren't in this folder |

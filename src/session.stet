@@ -13,6 +13,7 @@ import ./series { Series }
 import ./shell { Job }
 import ./sources { Snapshot, Version }
 import ./verdicts { Pair, Policy }
+import ./warnings { Warnings }
 import ./workspace { Workspace }
 
 pub data Benchmark { name: Text, line: Text }
@@ -43,6 +44,7 @@ pub type Session {
   lookout: Lookout,
   baseline: Snapshot,
   is_baseline_built: Bool = false,
+  warnings: Warnings = Warnings.new(),
 }
 
 // One version of the tree, and what's known of it.
@@ -221,7 +223,7 @@ fn Session.build_baseline(edit self) -> Ending {
   if @settings.build_line is some(line) {
     log = @workspace.log("build-baseline")
     match shell.build(Job { line, folder, log }) {
-      :took(_) => {}
+      :took(_) => @warnings.check_build(@baseline, folder)
       :canceled => return :interrupted
       :failed(reason) => {
         problem: LogLine = "the baseline's build {system.unquoted_line(reason)}"
@@ -256,7 +258,7 @@ fn Session.build_candidate(edit self, snapshot: Snapshot, edit trial: Trial) -> 
     )
 
     match outcome {
-      :took(_) => {}
+      :took(_) => @warnings.check_build(snapshot, folder)
       :canceled => return :interrupted
       :failed(reason) => {
         say("  the build {reason}; see {log.display()}")

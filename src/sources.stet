@@ -126,6 +126,17 @@ pub fn Snapshot.copy_files(self, from: Path, to: Path) {
   }
 }
 
+// Whether a copy of this snapshot may have gained a file. A new link isn't one, since that's a way
+// to send output elsewhere. A folder that's locked, or too deep to list, may hold anything.
+pub fn Snapshot.may_have_new_file(self, top: Path) -> Bool {
+  entries = io.walk(top, _ => true) catch io.Error { reason: :denied | :invalid, .. } {
+    return true
+  }
+
+  copied = Set.of(@sources.filter(source => source.content is :file(_, _)).map(file => file.name))
+  entries.any(entry => entry.stat.kind is :file and not copied.has(entry.name))
+}
+
 // Removes a copy, even if its build has taken away the right to change or read a folder.
 pub fn remove_copy(top: Path) {
   io.remove_tree(top, durable: false) catch io.Error { reason: :denied, .. } {
