@@ -558,3 +558,58 @@ test "whenever the tree's path comes to lead elsewhere, what's there now is meas
     expect lines_of(watcher.stdout()).last() == parse_is_faster
   })
 }
+
+// Makes repo/lib a tree like tree/, in a repository that ignores objects.
+fn make_repository() {
+  write_file("repo/.git", "")
+  write_file("repo/.gitignore", "*.o")
+  write_file("repo/lib/code", faster_sources)
+}
+
+const in_repository = "repo/lib --build make -b parse=parse"
+
+test "a build whose output is listed above the tree spoils a pair, and isn't a new version"
+    with scenarios {
+  with_tree(old_sources, () => {
+    make_repository()
+    watcher = start_command("{in_repository} --baseline old")
+    wait(50s)
+    build_in("repo/lib")
+    wait(10m)
+    expect lines_of(watcher.stdout())[1..] == ["version", "{parse_is_faster}, 1 discarded"]
+  })
+}
+
+test "an edit to a .gitignore above the tree isn't activity, and counts from the next look"
+    with scenarios {
+  with_tree(old_sources, () => {
+    make_repository()
+    build_in("repo/lib")
+    watcher = start_command("{in_repository} --baseline old")
+    wait(50s)
+    save("repo/.gitignore", "")
+    wait(10m)
+    expect lines_of(watcher.stdout())[1..] == ["version", parse_is_faster]
+    save("repo/lib/code", faster_sources)
+    wait(3s)
+    expect lines_of(watcher.stdout())[3..] == ["version"]
+  })
+}
+
+test "a baseline goes by the .gitignore files above its folder, and once it's kept, by none"
+    with scenarios {
+  with_tree(faster_sources, () => {
+    make_repository()
+    write_file("repo/lib/a.o", "")
+    first = measure("--baseline repo/lib")
+    expect first.stdout.ends_with("nothing to compare\n")
+
+    // Lull's own folder may be in a repository too.
+    for folder in ["repo", "/state"] {
+      write_file("{folder}/.git", "")
+      write_file("{folder}/.gitignore", "code")
+    }
+
+    expect measure("") == first
+  })
+}

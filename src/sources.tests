@@ -100,3 +100,78 @@ test "a link out of the tree fails the copy" {
 test "a link may climb as far as the top" {
   expect stays_inside("a/b/l", "../../c") and not stays_inside("a/b/l", "../../../c")
 }
+
+// The folders from the outermost down to a tree.
+const levels: List<Text> = ["a", "a/b", "a/b/c", "a/b/c/lib"]
+
+type Git = missing | folder | file
+
+table Line    | text: Str {
+  objects     | "*.o"
+  kept        | "!keep.o"
+  top_object  | "/a.o"
+  gen_folders | "gen/"
+  kept_gen    | "!gen"
+  from_c      | "/lib/gen"
+  from_b      | "c/lib/a.o"
+  from_a      | "b/**/x"
+  contents    | "lib/*"
+  tree        | "lib/"
+  kept_tree   | "!lib"
+  on_the_way  | "/c"
+  everything  | "*"
+  all_folders | "!*/"
+}
+
+type Lines = List<Line> where it.size <= 3
+data Level { git: Git, lines: Lines }
+
+fn source_names(top: Path) -> List<Text> {
+  scan(top, :sources(Ignored.new([]), [])).sources.map(source => source.name).sorted()
+}
+
+fn check_layout(layout: [Level; 4]) {
+  for at, level in layout {
+    Fs.files["{levels[at]}/.gitignore"] = level.lines.map(line => line.text).join("\n").bytes
+    match level.git {
+      :missing => {}
+      :folder => Fs.files["{levels[at]}/.git/HEAD"] = []
+      :file => Fs.files["{levels[at]}/.git"] = []
+    }
+  }
+
+  // Only a rule for a folder that it's in can leave out `marker`.
+  io.append_lines("a/b/c/lib/.gitignore", "!/marker\n")
+  for name in ["marker", "a.c", "a.o", "keep.o", "gen/x", "src/a.o", "src/gen"] {
+    Fs.files["a/b/c/lib/{name}"] = []
+  }
+
+  _ = FileControl.any_link_in("a/b/c/lib", io.Folder.open_to_edit(".").handle, "alias")
+  (found, found_by_link) = (source_names("a/b/c/lib"), source_names("alias"))
+  expect found_by_link == found
+
+  if layout.find_last_where(level => level.git is not :missing) is some(at) {
+    way = "{levels[3]}/"[levels[at].size + 1..]
+    whole = source_names(system.any_path(levels[at]))
+    if whole.has("{way}marker") {
+      expect found == whole.filter(name => name.starts_with(way)).map(name => "{name[way.size..]}")
+      return
+    }
+  }
+
+  io.rename("a/b/c/lib", "alone")
+  expect found == source_names("alone")
+}
+
+test "a tree has the sources that its repository has there, or else those that it would have alone" (
+  layout: [Level; 4],
+) {
+  check_layout(layout)
+}
+
+test "any line above the tree counts as it does for the repository, wherever that begins" {
+  var layout = [Level { git: :missing, lines: [] }; 4]
+  layout[each(0..4)].git = :folder
+  layout[each(0..3)].lines = [:objects, each(Line.all)]
+  check_layout(layout)
+}
