@@ -9,9 +9,6 @@
   the machine isn't looked for, not even from a lull on another tree. A run during which lull was
   paused, as by Ctrl-Z, is kept with the pause in its time. Lull could watch the CPUs' load as well.
 - **What is the minimum number of clean pairs?** It's 12, unless the user chooses another.
-- **Should git decide what a source is?** Only the .gitignore files in the tree do. So output that
-  a repository above the tree ignores is copied, with whatever flags it was built, and each build makes a
-  new version. A tracked file that's also ignored can't be brought back. Lull could ask git instead.
 - **Should a link that .gitignore lists be followed?** It isn't, since it may lead anywhere. So builds in
   a target/ that's a link to another disk spoil nothing, with no warning, until it's named by
   `--build-folder`. Lull could warn of such a link, or follow it.
@@ -26,13 +23,15 @@
 5. Further runs go to the benchmark whose answer is least clear.
 6. The watcher never writes to my tree, and leaves nothing running behind it.
 7. CARGO_TARGET_DIR and CARGO_BUILD_TARGET_DIR never reach a build or a benchmark.
+8. A build of mine, whose output a .gitignore that counts lists, never makes a new version.
 
 ## Other rules that a user would notice
 - A version is the names, bytes and executable bits of the files, and the targets of the links.
   A file's time is copied, so that make can tell what's stale, but isn't counted. Empty folders, pipes
   and sockets are neither counted nor copied.
-- What a .gitignore in the tree lists isn't copied, even if git tracks it. Git's other ignore files
-  aren't read.
+- Git isn't asked, and its other ignore files aren't read. A .gitignore that's a link has no rules. One
+  that counts and can't be read is reported, and nothing is measured.
+- Editing a .gitignore above the tree isn't activity. It takes effect when the tree is next looked at.
 - .git, .hg, .jj, .svn, editors' swap and backup files, and a file that lull's own output is
   redirected to are neither sources nor activity. A log that's written through `tee` needs `--ignore`.
 - A folder that's named by `--build-folder` is watched wherever a link takes it. No other link is

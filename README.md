@@ -23,8 +23,13 @@ benchmark is **faster** or **slower** once that whole range is beyond the margin
 
 A save, or any change in your build folder, stops the pair in progress and discards both of its
 timings. Samples are kept by the bytes of the sources, so if you undo an edit, its results come
-straight back, even after a restart. Your own build's output counts as sources unless a .gitignore in
-the tree lists it, or you leave it out with `--build-folder` or `--ignore`.
+straight back, even after a restart. Your own build's output counts as sources unless a .gitignore
+lists it, or you leave it out with `--build-folder` or `--ignore`.
+
+The .gitignore files above the tree's real path count too, up to the nearest folder that has a .git. None
+of those counts if the tree has its own .git, if it's in no repository, or if they ignore the tree or a
+folder on the way to it. A `--baseline` folder goes by the files above it, and a baseline that's already
+kept stays as it is. What's listed isn't copied even if git tracks it, but a `!` line brings it back.
 
 Builds and benchmarks get your environment, without CARGO_TARGET_DIR and CARGO_BUILD_TARGET_DIR, which
 would send both sides' output to one place. Samples aren't kept by the environment, so put the flags

@@ -70,7 +70,7 @@ pub fn name_from(top: Str, path: Str) -> Text {
   (List<Text>.filled(above.size - common, "..") + steps[common..]).join("/")
 }
 
-fn steps_of(path: Str) -> List<Text> {
+pub fn steps_of(path: Str) -> List<Text> {
   var steps = List<Text>()
   for step in path.split('/') {
     match step {

@@ -3,12 +3,12 @@ import bytes { Bytes }
 import codec
 import error
 import file_details
-import glob
 import io
 import sha256 { Sha256 }
 import system
 import tasks
 import unix
+import ./gitignores { Gitignores }
 import ./ignoring { Ignored, name_in }
 
 // Build output isn't a source. That's what .gitignore files list, and the `build_folders`, which
@@ -46,17 +46,17 @@ pub proof fn manifests_differ(a: Snapshot, b: Snapshot) {
 
 pub fn scan(top: Path, selection: Selection) -> Snapshot {
   tree = io.Folder.open_to_read(top)
-  var sources = List<Source>(), gitignores = glob.GitignoreTree.new(), folders: List<Text> = [""]
+  var listed = if selection is :everything { Gitignores.new() } else { Gitignores.above(top) }
+  var sources = List<Source>(), folders: List<Text> = [""]
   while folders.pop() is some(folder) {
     entries = tree.list(folder)
     if entries.any(entry => entry.name == ".gitignore" and entry.stat.kind is :file) {
-      rules = tree.read(name_in(folder, ".gitignore"))
-      gitignores.add(folder, glob.parse_gitignore(system.decode_file_name(rules)))
+      listed.add(folder, tree.read(name_in(folder, ".gitignore")))
     }
 
     for entry in entries {
       name = name_in(folder, entry.name)
-      if not selection.has(name, entry.stat.kind is :folder, gitignores) { continue }
+      if not selection.has(name, entry.stat.kind is :folder, listed) { continue }
       match entry.stat.kind {
         :folder => folders.push(name)
         :file => sources.push(Source { name, content: scan_file(tree, name) })
@@ -69,11 +69,9 @@ pub fn scan(top: Path, selection: Selection) -> Snapshot {
   Snapshot { sources }
 }
 
-fn Selection.has(self, name: Str, is_folder: Bool, gitignores: glob.GitignoreTree) -> Bool {
+fn Selection.has(self, name: Str, is_folder: Bool, listed: Gitignores) -> Bool {
   :sources(ignored, build_folders) = self else return true
-  not (ignored.has(name, is_folder)
-    or build_folders.has(name)
-    or gitignores.ignores(name, is_folder))
+  not (ignored.has(name, is_folder) or build_folders.has(name) or listed.has(name, is_folder))
 }
 
 fn scan_file(tree: io.Folder, name: Str) -> Content {

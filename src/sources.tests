@@ -175,3 +175,21 @@ test "any line above the tree counts as it does for the repository, wherever tha
   layout[each(0..3)].lines = [:objects, each(Line.all)]
   check_layout(layout)
 }
+
+test "a folder above the tree needn't be listable, but a .gitignore that counts has to be read" {
+  for name in [".git", "lib/a.c", "lib/a.o"] { write(name, "") }
+  write(".gitignore", "*.o")
+  file_details.chmod("tree", 0o100)
+  expect source_names("tree/lib") == ["a.c"]
+  file_details.chmod("tree/.gitignore", 0)
+  expect source_names("tree/lib") fails io.Error { reason: :denied, .. }
+  file_details.chmod("tree", 0o700)
+  io.remove("tree/.git")
+  expect source_names("tree/lib") == ["a.c", "a.o"]
+}
+
+test "a .gitignore above the tree has no rules if it's a link or a folder" {
+  for name in [".git", "lib/a.o", "rules"] { write(name, "*.o") }
+  if each(true, false) { link(".gitignore", "rules") } else { write(".gitignore/x", "*.o") }
+  expect source_names("tree/lib") == ["a.o"]
+}
