@@ -122,3 +122,104 @@ test "a later version's build is told of too, but only the first in a run" {
     expect watcher.stderr() == no_file and watcher.stdout().count("within 2%") == 4
   })
 }
+
+fn unseen(name: Str) -> Text {
+  "lull: builds in \"{name}\" aren't seen, as it's a link out of the tree; name it with --build-folder, or leave it out with --ignore\n"
+}
+
+const one_pair = "--once --min-pairs 1 --max-pairs 1"
+
+// Where a link in tree/lib leads. `hop` is a link to disk/, and `back` is one to the tree.
+table Target | path: Str          | is_folder_outside: Bool {
+  disk       | "../../disk"       | true
+  deep       | "/here/disk/deep"  | true
+  by_link    | "../../hop"        | true
+  like_tree  | "../../tree-out"   | true
+  above      | "../.."            | true
+  file       | "../../disk/a.o"   | false
+  past_file  | "../../disk/a.o/x" | false
+  missing    | "../../missing"    | false
+  itself     | "target"           | false
+  top        | ".."               | false
+  round_trip | "../../back/lib"   | false
+}
+
+test "a listed link is told of just if a build through it would spoil nothing" {
+  target = each(Target.all)
+  option = each("", "--build-folder hop", "--build-folder disk/deep", "--build-folder dis")
+  with_trees(:file, :file, () => {
+    for name in ["disk/deep/a.o", "tree-out/a.o"] { write_file(name, "") }
+    write_file("tree/.gitignore", "target\n*.o")
+    link(".", "hop", "disk")
+    link(".", "back", "tree")
+    link("tree/lib", "target", target.path)
+    watcher = start_command("{arguments} {option}")
+    wait(10500ms)  // A pair is being timed.
+    said = watcher.stderr()
+    if target.is_folder_outside { save("tree/lib/target/b.o", "") }
+    wait(1m)
+    is_unseen = target.is_folder_outside and not watcher.stdout().contains("1 discarded")
+    expect said == if is_unseen { unseen("lib/target") } else { "" }
+    expect watcher.stdout().ends_with("within 2%\n")
+  })
+}
+
+test "a link is told of if any .gitignore that counts lists it, and nothing else leaves it out" {
+  (folder, lines, option, is_told_of) = each(
+    ("tree/lib", "/target", "", true),
+    ("tree", "/lib/target", "", true),
+    (".", "/tree/lib/target", "", true),
+    ("tree", "/lib/*", "", true),
+    ("tree", "target", "--ignore /target", true),
+    ("tree", "target", "--build-folder tree/lib/target/debug", true),
+    ("tree", "target", "--build-folder tree/lib/target", false),
+    ("tree", "target", "--ignore target", false),
+    ("tree", "target", "--ignore lib", false),
+    ("tree", "target", "--build-folder tree/lib", false),
+    ("tree", "target\nlib", "", false),
+    (".", "target\nlib", "", false),
+  )
+
+  with_trees(:file, :file, () => {
+    write_file(".git", "")
+    write_file("{folder}/.gitignore", lines)
+    link("tree/lib", "target", "../../disk")
+    link("old", "b.o", "../disk")  // The user doesn't build in the baseline.
+    result = run_command("{arguments} {one_pair} {option}")
+    expect result.exit_code == 0
+    expect result.stderr == if is_told_of { unseen("lib/target") } else { "" }
+  })
+}
+
+test "each link is told of once, before another pair, whenever it comes to lead out" {
+  with_trees(:file, :file, () => {
+    link("tree", "first.o", "../disk")
+
+    // Either the link or its folder comes late. Only the link's coming is activity.
+    is_link_late = each(true, false)
+    if is_link_late { write_file("far/a", "") } else { link("tree", "second.o", "../far") }
+    watcher = start_command(arguments)
+    wait(500ms + 1s * each(0..=12))  // It's settling, building or timing.
+    if is_link_late { link("tree", "second.o", "../far") } else { write_file("far/a", "") }
+
+    // At most the rest of the pair in progress is run first.
+    runs = Exec.calls.size
+    while not watcher.stderr().contains("second.o") and Exec.calls.size <= runs + 1 { wait(100ms) }
+    expect watcher.stderr().contains("second.o")
+
+    wait(1m)
+    save("tree/lib/a.c", "edited")
+    wait(1m)
+    expect watcher.stderr().count(unseen("first.o")) == 1
+    expect watcher.stderr().count(unseen("second.o")) == 1
+    expect watcher.stdout().count("within 2%") == 2
+  })
+}
+
+test "a link is told of even if there's nothing to compare" {
+  with_trees(:file, :file, () => {
+    link("tree", "out.o", "../disk")
+    result = run_command("tree --once -b bench=bench")
+    expect result.stdout.ends_with("nothing to compare\n") and result.stderr == unseen("out.o")
+  })
+}
