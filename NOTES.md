@@ -9,9 +9,6 @@
   the machine isn't looked for, not even from a lull on another tree. A run during which lull was
   paused, as by Ctrl-Z, is kept with the pause in its time. Lull could watch the CPUs' load as well.
 - **What is the minimum number of clean pairs?** It's 12, unless the user chooses another.
-- **Should a link that .gitignore lists be followed?** It isn't, since it may lead anywhere. So builds in
-  a target/ that's a link to another disk spoil nothing, with no warning, until it's named by
-  `--build-folder`. Lull could warn of such a link, or follow it.
 
 ## Rules that must always hold
 1. My samples are pooled only with those of byte-identical sources, and undoing an edit gets its
@@ -34,8 +31,10 @@
 - Editing a .gitignore above the tree isn't activity. It takes effect when the tree is next looked at.
 - .git, .hg, .jj, .svn, editors' swap and backup files, and a file that lull's own output is
   redirected to are neither sources nor activity. A log that's written through `tee` needs `--ignore`.
-- A folder that's named by `--build-folder` is watched wherever a link takes it. No other link is
-  followed, so a build folder that .gitignore lists has to be named too if it's a link out of the tree.
+- A folder that's named by `--build-folder` is watched wherever a link takes it. No other link is.
+- A listed link out of the tree is told of once for each path, even if it's pointed elsewhere later. If
+  its folder is made later, it's told of before the next pair. There's no warning for one that can't be
+  followed, or that's inside a folder that .gitignore, `--ignore` or `--build-folder` leaves out.
 - `--ignore` goes by the real path from the top of the tree, such as `/../out/log`. In a named build
   folder it hides what it singles out, as `*.log` does, but never the folder or everything in it.
 - A link that may lead out of the tree fails the copy, since what's there isn't in the version.

@@ -31,6 +31,10 @@ of those counts if the tree has its own .git, if it's in no repository, or if th
 folder on the way to it. A `--baseline` folder goes by the files above it, and a baseline that's already
 kept stays as it is. What's listed isn't copied even if git tracks it, but a `!` line brings it back.
 
+If a .gitignore lists a link to a folder outside the tree, such as a target/ on another disk, your builds
+there aren't seen. Lull says so once for each such link, and goes on measuring. Name it with
+`--build-folder`, or leave it out with `--ignore`.
+
 Builds and benchmarks get your environment, without CARGO_TARGET_DIR and CARGO_BUILD_TARGET_DIR, which
 would send both sides' output to one place. Samples aren't kept by the environment, so put the flags
 that matter in the command, as in `--build 'make CFLAGS=-O2'`.

@@ -24,6 +24,19 @@ pub fn names_in(tree: Path, folders: [Setting]) -> List<Text> {
   names
 }
 
+// Whether a link in the tree now leads to a folder that's in neither the tree nor one of `folders`.
+// One that can't be followed, such as a loop, leads nowhere.
+pub fn leads_elsewhere(tree: Path, link: Str, folders: [Setting]) -> Bool {
+  path = (tree.inside(link) else panic("it was listed")).any_links()
+  {
+    io.stat(path)?.kind is some(:folder)
+      and not io.is_within(path, tree)
+      and not folders.any(folder => io.is_within(path, "{folder}"))
+  } catch _ {
+    false
+  }
+}
+
 // Returns an absolute path with no links. From the first name that's missing, it's as written.
 fn resolve(path: Setting, follows_last: Bool) -> Text {
   steps = path.split_settings("/").filter(step => step != "" and step != ".")

@@ -11,7 +11,7 @@ import ./samples { Pool }
 import ./schedule
 import ./series { Series }
 import ./shell { Job }
-import ./sources { Snapshot, Version }
+import ./sources { Snapshot, Survey, Version }
 import ./verdicts { Pair, Policy }
 import ./warnings { Warnings }
 import ./workspace { Workspace }
@@ -31,8 +31,8 @@ pub data Settings {
 }
 
 // A build folder's path may lead somewhere else than it did at the last scan.
-fn Settings.scan_tree(self) -> Snapshot {
-  sources.scan(@tree, :sources(@ignored, build_folders.names_in(@tree, @build_folders)))
+fn Settings.scan_tree(self) -> Survey {
+  sources.survey(@tree, :sources(@ignored, build_folders.names_in(@tree, @build_folders)))
 }
 
 // How a quiet spell ended. After `measured` or `failed`, there's nothing to do until the next save.
@@ -84,12 +84,12 @@ fn Session.use_quiet_spell(edit self, edit latest: Trial?) -> Ending {
   }
 
   claim before Session.add_pair(_, series) {
-    last sources.scan(_, _) returned snapshot and snapshot.version() == series.pool.candidate
+    last sources.survey(_, _) returned found and found.snapshot.version() == series.pool.candidate
   }
 
   // A scan that a save overlapped may have parts of two versions, so it begins no trial.
   claim before Session.begin_trial(_, _) {
-    after sources.scan(_, _) returned _ { Lookout.is_still_quiet returned true }
+    after sources.survey(_, _) returned _ { Lookout.is_still_quiet returned true }
   }
 
   // Each pair goes to the benchmark that the scheduler has just picked.
@@ -108,8 +108,9 @@ fn Session.use_quiet_spell(edit self, edit latest: Trial?) -> Ending {
     old @is_baseline_built or (old self).has_built(@baseline.version())
   }
 
-  snapshot = @settings.scan_tree() catch e { return @unreadable(e) }
+  Survey { snapshot, listed_links } = @settings.scan_tree() catch e { return @unreadable(e) }
   if not @lookout.is_still_quiet() { return :interrupted }
+  @check_links(listed_links)
 
   version = snapshot.version()
   if latest?.version != version {
@@ -125,7 +126,10 @@ fn Session.use_quiet_spell(edit self, edit latest: Trial?) -> Ending {
     match trial.build {
       :needed => return @build_candidate(snapshot, edit trial)
       :failed => return :failed
-      :done => if not @add_pair(edit trial.series[at]) { return :interrupted }
+      :done => {
+        @check_links(listed_links)  // No event says that the folder at a link's end has been made.
+        if not @add_pair(edit trial.series[at]) { return :interrupted }
+      }
     }
   }
 
@@ -134,6 +138,10 @@ fn Session.use_quiet_spell(edit self, edit latest: Trial?) -> Ending {
 
 spec fn is_built(latest: Trial?, version: Version) -> Bool {
   latest is some(trial) and trial.version == version and trial.build is :done
+}
+
+fn Session.check_links(edit self, links: [Text]) {
+  @warnings.check_links(@settings.tree, links, @settings.build_folders)
 }
 
 // A failure to read the tree is expected if a save got in the way, and is reported otherwise.
@@ -277,7 +285,7 @@ fn wait_for_other_version(edit watching: Lookout, settings: Settings, version: V
   loop {
     watching.wait_for_activity()
     watching.settle(settings.quiet)
-    if settings.scan_tree().version() != version { return }
+    if settings.scan_tree().snapshot.version() != version { return }
   }
 }
 

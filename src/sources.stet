@@ -44,10 +44,15 @@ pub proof fn manifests_differ(a: Snapshot, b: Snapshot) {
   prove bytes.try_decode<Snapshot>(a.manifest()) == a  // A manifest can be read back.
 }
 
-pub fn scan(top: Path, selection: Selection) -> Snapshot {
+// The `listed_links` are those that would be sources, if a .gitignore didn't list them.
+pub data Survey { snapshot: Snapshot, listed_links: List<Text> }
+
+pub fn scan(top: Path, selection: Selection) -> Snapshot { survey(top, selection).snapshot }
+
+pub fn survey(top: Path, selection: Selection) -> Survey {
   tree = io.Folder.open_to_read(top)
   var listed = if selection is :everything { Gitignores.new() } else { Gitignores.above(top) }
-  var sources = List<Source>(), folders: List<Text> = [""]
+  var sources = List<Source>(), listed_links = List<Text>(), folders: List<Text> = [""]
   while folders.pop() is some(folder) {
     entries = tree.list(folder)
     if entries.any(entry => entry.name == ".gitignore" and entry.stat.kind is :file) {
@@ -55,8 +60,15 @@ pub fn scan(top: Path, selection: Selection) -> Snapshot {
     }
 
     for entry in entries {
-      name = name_in(folder, entry.name)
-      if not selection.has(name, entry.stat.kind is :folder, listed) { continue }
+      (name, is_folder) = (name_in(folder, entry.name), entry.stat.kind is :folder)
+      if selection is :sources(ignored, build_folders) {
+        if ignored.has(name, is_folder) or build_folders.has(name) { continue }
+        if listed.has(name, is_folder) {
+          if entry.stat.kind is :link { listed_links.push(name) }
+          continue
+        }
+      }
+
       match entry.stat.kind {
         :folder => folders.push(name)
         :file => sources.push(Source { name, content: scan_file(tree, name) })
@@ -66,12 +78,7 @@ pub fn scan(top: Path, selection: Selection) -> Snapshot {
     }
   }
 
-  Snapshot { sources }
-}
-
-fn Selection.has(self, name: Str, is_folder: Bool, listed: Gitignores) -> Bool {
-  :sources(ignored, build_folders) = self else return true
-  not (ignored.has(name, is_folder) or build_folders.has(name) or listed.has(name, is_folder))
+  Survey { snapshot: Snapshot { sources }, listed_links }
 }
 
 fn scan_file(tree: io.Folder, name: Str) -> Content {

@@ -1,8 +1,9 @@
 // Tells the user when the results may not mean what they seem to. Nothing is said twice in a run.
-import system
+import system { Setting }
+import ./build_folders
 import ./sources { Snapshot }
 
-pub type Warnings { has_told_of_build: Bool = false }
+pub type Warnings { has_told_of_build: Bool = false, told_links: Set<Text> = Set() }
 
 pub fn Warnings.new() -> Warnings { Warnings {} }
 
@@ -13,4 +14,15 @@ pub fn Warnings.check_build(edit self, snapshot: Snapshot, folder: Path) {
   Log.line(
     "lull: the build added no file to its copy; if its output goes elsewhere, both sides run the same program"
   )
+}
+
+// `links` are paths from the top of `tree`, and `folders` are the named build folders.
+pub fn Warnings.check_links(edit self, tree: Path, links: [Text], folders: [Setting]) {
+  for link in links {
+    if @told_links.has(link) or not build_folders.leads_elsewhere(tree, link, folders) { continue }
+    @told_links.add(link)
+    Log.line(
+      "lull: builds in \"{system.unquoted_line(link)}\" aren't seen, as it's a link out of the tree; name it with --build-folder, or leave it out with --ignore"
+    )
+  }
 }
