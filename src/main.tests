@@ -232,6 +232,7 @@ test "a wrong command line exits with 2, and says why" with scenarios {
     ("tree", "--bench"),
     ("tree -b a/b=x", "needs a name of letters"),
     ("tree -b a=x -b a=y", "needs a different name each time"),
+    ("tree -b 'a=sh b.sh' -b 'b=sh b.sh'", "needs a different command each time"),
     ("tree -b a=x --min-pairs 0", "has to be at least 1"),
     ("tree -b a=x --min-pairs 201", "--min-pairs is above --max-pairs"),
     ("tree -b a=x --margin 100", "has to be from 0 to 99"),
@@ -243,8 +244,8 @@ test "a wrong command line exits with 2, and says why" with scenarios {
   )
 
   with_tree(old_sources, () => {
-    result = run_command(arguments)
-    expect result.exit_code == 2 and result.stderr.contains(message)
+    result = run_command("--once {arguments}")
+    expect result.exit_code == 2 and result.stderr.contains(message) and Exec.calls.is_empty()
   })
 }
 
