@@ -614,3 +614,23 @@ test "a baseline goes by the .gitignore files above its folder, and once it's ke
     expect measure("") == first
   })
 }
+
+test "benchmarks are refused just if they repeat, and otherwise each pair is counted once"
+    with scenarios {
+  names = ["a", "b", each("a", "c")]
+  commands = ["parse", each("parse", "emit"), each("parse", "emit", "other")]
+  arguments = "-b {names[0]}={commands[0]} -b {names[1]}={commands[1]} -b {names[2]}={commands[2]}"
+  with_tree("make 1\nparse 5\nemit 5\nother 5", () => {
+    write_file("old/code", "{old_sources}\nother 10")
+    line = "tree --baseline old --build make --once {arguments}"
+    first = run_command(line)
+    if first.exit_code == 2 {
+      expect Exec.calls.is_empty() and (Set.of(names).size < 3 or Set.of(commands).size < 3)
+    } else {
+      timed = Runs.finished.count(run => run.command != "make") / 2
+      expect lines_of(run_command(line).stdout)[1..]
+        == ["version, with {timed} earlier pairs"] + lines_of(first.stdout)[2..]
+      expect Set.of(names).size == 3
+    }
+  })
+}
