@@ -39,7 +39,7 @@
   folder it hides what it singles out, as `*.log` does, but never the folder or everything in it.
 - A link that may lead out of the tree fails the copy, since what's there isn't in the version.
 - A pool also needs the same baseline, build command and benchmark command. A change of compiler or
-  environment isn't noticed. Two benchmarks with the same command share a pool.
+  environment isn't noticed.
 - Each version is built in a fresh copy, at the lowest priority. A build goes on through activity, and is
   dropped when the tree settles on another version. The tree has to settle again after a build.
 - For the warning that a build added no file, a new folder or link isn't a file. There's no warning if

@@ -48,7 +48,7 @@ or rewrites files gets the warning, though nothing may be wrong.
 | Option | What it does |
 |-|-|
 | `TREE` | The sources, if they aren't in this folder |
-| `-b`, `--bench NAME=COMMAND` | A shell line to time from start to exit, at the top of each copy |
+| `-b`, `--bench NAME=COMMAND` | A shell line to time from start to exit, at the top of each copy. No two may have the same name or command |
 | `--build COMMAND` | A shell line that builds a copy. It has to keep its output inside that copy |
 | `--baseline FOLDER` | Makes that folder's sources the baseline from now on. `.` is the tree as it is now |
 | `--build-folder FOLDER` | Where you build, in the tree or not. What .gitignore lists counts already, unless it's a link out of the tree |

@@ -72,10 +72,12 @@ Options is cli.Cli {
 
 type Wait = Duration where it > 0s, "has to be more than 0s"
 
+// Samples are pooled by the command, so two benchmarks with one would count each other's pairs.
 type Benchmarks = List<(Text, Text)>
   where it.size > 0, "is needed",
     it.all(((name, _)) => is_name(name)), "needs a name of letters, digits, -, _ and .",
-    Set.of(it.map(((name, _)) => name)).size == it.size, "needs a different name each time"
+    Set.of(it.map(((name, _)) => name)).size == it.size, "needs a different name each time",
+    Set.of(it.map(((_, line)) => line)).size == it.size, "needs a different command each time"
 
 // A name goes into the report, and into the name of a log file.
 fn is_name(text: Str) -> Bool {
