@@ -1,14 +1,7 @@
 # Notes
 
 ## Open questions about the spec
-- **What is the baseline?** The spec doesn't say. It's the tree as it was when it was first watched,
-  until the user names another folder.
-- **Which is "the build folder"?** It's taken to be the maintainer's own, such as target/, and not
-  the one where the watcher builds its copy.
-- **What is "other work"?** Only what shows as a change to a watched file. Load from elsewhere on
-  the machine isn't looked for, not even from a lull on another tree. A run during which lull was
-  paused, as by Ctrl-Z, is kept with the pause in its time. Lull could watch the CPUs' load as well.
-- **What is the minimum number of clean pairs?** It's 12, unless the user chooses another.
+None.
 
 ## Rules that must always hold
 1. My samples are pooled only with those of byte-identical sources, and undoing an edit gets its
@@ -23,6 +16,9 @@
 8. A build of mine, whose output a .gitignore that counts lists, never makes a new version.
 
 ## Other rules that a user would notice
+- Other work is only what shows as a change to a watched file. Load from elsewhere on the machine isn't
+  looked for, not even from a lull on another tree. A run during which lull was paused, as by Ctrl-Z,
+  is kept with the pause in its time.
 - A version is the names, bytes and executable bits of the files, and the targets of the links.
   A file's time is copied, so that make can tell what's stale, but isn't counted. Empty folders, pipes
   and sockets are neither counted nor copied.

@@ -110,9 +110,12 @@ These say what never happens. That lull does get on with measuring is only teste
   There's also a save before each of lull's file operations, crashes and a failing disk, and folders
   that are moved into, out of and around the tree, replaced by links, or locked by a build. Build
   folders are named through links, and tried against each kind of `--ignore` pattern.
+- Which .gitignore files count: a tree's sources are compared with its whole repository's, for generated
+  lines and places of .git. Both warnings, for each kind of build and of link. That benchmarks with one
+  command are refused.
 - On the real one, by the scripts in test/: activity at the last instant of a pair, moved folders,
   linked build folders, stale build output, an overflowing event queue, priorities, signals, leftover
-  processes and a tree of 20,000 files.
+  processes, the commands' environment and a tree of 20,000 files.
 
 ## What's checked as it runs
 Each copied file is checked against its digest, on every copy.
