@@ -21,8 +21,9 @@ pub fn Warnings.check_links(edit self, tree: Path, links: [Text], folders: [Sett
   for link in links {
     if @told_links.has(link) or not build_folders.leads_elsewhere(tree, link, folders) { continue }
     @told_links.add(link)
+    quoted: LogLine = "{link}"  // Within a line, a plain word would get no quotes.
     Log.line(
-      "lull: builds in \"{system.unquoted_line(link)}\" aren't seen, as it's a link out of the tree; name it with --build-folder, or leave it out with --ignore"
+      "lull: builds in {quoted} aren't seen, as it's a link out of the tree; name it with --build-folder, or leave it out with --ignore"
     )
   }
 }
