@@ -22,3 +22,14 @@ echo edited > tree/1000/20
 "$PROGRAM" tree --once --quiet 20ms -b 'a=grep -q edited 1000/20 || sleep 0.15' > out 2>&1 \
   || fail "it exited with $?"
 expect_text 'a +faster'
+
+# Next it's in a repository that lists a link in each folder, and its build adds no file.
+mkdir .git disk
+echo target > .gitignore
+for folder in $(seq 1000); do ln -s ../../disk tree/$folder/target; done
+ln -s ../../disk "$odd/target"
+"$PROGRAM" tree --once --quiet 20ms --build true -b 'a=grep -q edited 1000/20 || sleep 0.15' \
+  > out 2>&1 || fail "it exited with $?"
+expect_text 'a +faster'
+expect_text 'added no file'
+[ "$(grep -c "aren't seen" out)" = 1001 ] || fail "each link wasn't told of once"
