@@ -43,6 +43,7 @@ claim before exec.start(_, start) {
   start.settings == [exec.unset("CARGO_TARGET_DIR"), exec.unset("CARGO_BUILD_TARGET_DIR")]
     and start.env.is_empty()
     and start.inherits
+    and start.overrides is none
 }
 
 // Times the code that you save against a baseline, whenever your tree goes quiet.
