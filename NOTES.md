@@ -1,19 +1,24 @@
 # Notes
 
 ## Open questions about the spec
-None.
+- Which of a suite's earlier pairs count after I lower `--max-pairs` or `--min-pairs`? For now, all of
+  them: a benchmark goes by its own pairs until it's finished, even those beyond the suite's new maximum.
+- Are a `--bench`'s rows among those that are "printed together"? For now, they line up with the suites'
+  rows, but keep the command line's order. After an undo or a restart, the suites follow them, sorted.
 
 ## Rules that must always hold
 1. My samples are pooled only with those of byte-identical sources, and undoing an edit gets its
    earlier samples back.
 2. If a save or a build of mine overlapped either timing of a pair, neither timing counts.
-3. I see no verdict before the minimum number of clean pairs.
+3. No benchmark gets a verdict before it has the minimum number of clean pairs of its own.
 4. I'm never told "faster" unless most pairs were faster, nor "slower" unless most were slower, and
    noise alone seldom earns either.
-5. Further runs go to the benchmark whose answer is least clear.
+5. Further runs go to the benchmark whose answer is least clear, or to the suite that has it.
 6. The watcher never writes to my tree, and leaves nothing running behind it.
-7. CARGO_TARGET_DIR and CARGO_BUILD_TARGET_DIR never reach a build or a benchmark.
+7. CARGO_TARGET_DIR and CARGO_BUILD_TARGET_DIR never reach a build, a benchmark or a suite.
 8. A build of mine, whose output a .gitignore that counts lists, never makes a new version.
+9. A printed time is compared only with the same name's, from the other run of the same pair.
+10. A suite's pair is kept for all of its benchmarks or for none, even through a crash.
 
 ## Other rules that a user would notice
 - Other work is only what shows as a change to a watched file. Load from elsewhere on the machine isn't
@@ -34,14 +39,14 @@ None.
 - `--ignore` goes by the real path from the top of the tree, such as `/../out/log`. In a named build
   folder it hides what it singles out, as `*.log` does, but never the folder or everything in it.
 - A link that may lead out of the tree fails the copy, since what's there isn't in the version.
-- A pool also needs the same baseline, build command and benchmark command. A change of compiler or
-  environment isn't noticed.
+- A pool also needs the same baseline, build command and benchmark command, and a suite never shares
+  one with a `--bench`. A change of compiler or environment isn't noticed.
 - Each version is built in a fresh copy, at the lowest priority. A build goes on through activity, and is
   dropped when the tree settles on another version. The tree has to settle again after a build.
 - For the warning that a build added no file, a new folder or link isn't a file. There's no warning if
   the build left a folder that lull can't list.
-- A build or benchmark that fails isn't tried again until the version changes. A benchmark that
-  fails is undecided, and the others go on.
+- A build, benchmark or suite that fails isn't tried again until the version changes or lull is
+  restarted. A benchmark that fails is undecided, and the others go on.
 - The two sides take turns to go first in a pair. A timing includes starting the shell.
 - 99% confidence takes at least 11 pairs, so a lower `--min-pairs` brings no earlier verdict.
 - Measuring ends at a verdict, at a range that's all within the margin, or at `--max-pairs`.
@@ -56,3 +61,13 @@ None.
   until lull is restarted.
 - Only one lull watches a tree at a time. Samples are never removed, and a damaged one is skipped
   with a warning.
+- A printed time has no sign, and may leave out the digits on one side of its point. Its commas have to
+  part groups of three digits. Nothing may follow a `lull-time` line's unit. A line may end in CR LF.
+- A suite that exits with an error fails for that, whatever it printed. If its only line is a bad time,
+  it `printed a bad time`. A suite that fails prints no last row for its unfinished benchmarks.
+- A suite's run lasts until its standard output closes, which matters only if it has passed that to a
+  process that lull can't kill.
+- Printed names are told apart by their bytes. Control characters, and bytes that aren't UTF-8, are
+  shown as U+FFFD.
+- A suite's discarded pairs are counted in each of its rows. When suites and benchmarks are equally
+  unclear, the benchmarks go first, and each kind goes in the command line's order.
