@@ -2,7 +2,7 @@
 import tasks
 import ./lookout { Lookout }
 import ./shell { Job }
-import ./verdicts { Micros, Pair }
+import ./verdicts { Micros, Pair, Timing }
 
 pub type Side = baseline | candidate
 
@@ -44,9 +44,12 @@ spec fn was_timed(plan: Plan, pair: Pair) -> Bool {
   took(plan.baseline, pair.baseline) and took(plan.candidate, pair.candidate)
 }
 
-spec fn took(job: Job, micros: Micros) -> Bool {
+spec fn took(job: Job, timing: Timing) -> Bool {
   any shell.time(timed, _) returned outcome {
-    timed.folder == job.folder and timed.line == job.line and outcome == :took(micros)
+    timed.folder == job.folder
+      and timed.line == job.line
+      and outcome is :took(micros)
+      and micros == timing
   }
 }
 

@@ -16,8 +16,9 @@ data SavedPair { baseline_micros: Micros, candidate_micros: Micros }
 
 SavedPair is Json { is_saved = true }
 
+// The pair's timings are in microseconds.
 pub fn add(folder: Path, pool: Pool, pair: Pair) {
-  saved = SavedPair { baseline_micros: pair.baseline, candidate_micros: pair.candidate }
+  saved = SavedPair { baseline_micros: Int(pair.baseline), candidate_micros: Int(pair.candidate) }
   io.append_lines(pool.file_in(folder), "{json.encode(saved)}\n")
 }
 

@@ -2,7 +2,12 @@ import system { FakeDisk, FakeLog }
 
 with Fs, Disk, FileInfo, FileControl = FakeDisk.new(), Log = FakeLog.new()
 
-test "a pool gives back its own pairs, in order" (pool: Pool, other: Pool, pairs: List<Pair>) {
+test "a pool gives back its own pairs, in order" (
+  pool: Pool,
+  other: Pool,
+  timings: List<(Micros, Micros)>,
+) {
+  pairs = timings.map(((baseline, candidate)) => Pair { baseline, candidate })
   for pair in pairs { add(".", pool, pair) }
   expect load(".", pool) == pairs
   expect other == pool or load(".", other) == []

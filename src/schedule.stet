@@ -21,7 +21,7 @@ pub fn least_clear(findings: [Finding]) -> Size? {
   if findings[at].is_final { none } else { at }
 }
 
-fn clarity(finding: Finding) -> (Int, Int) {
+fn clarity(finding: Finding) -> (Int, i128) {
   if finding.is_final { return (2, 0) }
   if finding.estimate is some(estimate) { (1, -estimate.width()) } else { (0, finding.pairs) }
 }

@@ -52,5 +52,5 @@ fn why_undecided(finding: Finding, policy: Policy) -> Text {
 }
 
 fn percent(change: Change) -> Text {
-  "{if change < 0 { "-" } else { "+" }}{change.abs() / 100}.{(change.abs() % 100).zero_pad(2)}%"
+  "{if change < 0 { "-" } else { "+" }}{change.abs() / 100}.{Int(change.abs() % 100).zero_pad(2)}%"
 }

@@ -15,6 +15,13 @@ test "a row has the verdict, the change and its range" (pool: Pool) {
     == "  parse  slower     +150.00% (+150.00% to +150.00%), 12 pairs, 3 discarded"
 }
 
+test "a row is exact for timings that are as far apart as can be" (pool: Pool) {
+  pairs = List.filled(12, Pair { baseline: 1, candidate: verdicts.max_timing })
+  change = "+{"9".repeat(29)}00.00%"
+  expect Series { name: "parse", pool, pairs }.row(policy, 5)
+    == "  parse  slower     {change} ({change} to {change}), 12 pairs"
+}
+
 test "an undecided row says why" (pool: Pool) {
   expect series_of(pool, [9995, 10_005], 6).row(policy, 5)
     == "  parse  undecided  +0.00% (-0.05% to +0.05%), 12 pairs, within 2%"

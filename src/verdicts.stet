@@ -3,14 +3,20 @@
 // Each pair gives one change, and the answer is a range for the median change. The range is a sign
 // test's, so it assumes nothing about the shape of the noise, and a few wild timings can't move it.
 
-// Up to three years, which keeps the arithmetic of `change` in range.
+// Up to three years.
 pub type Micros = Int where 1 <= it <= 100_000_000_000_000
 
+// Three years in zeptoseconds, or 10^-21 s. It keeps the arithmetic of `change` in range.
+pub const max_timing: i128 = 100_000_000_000_000_000_000_000_000_000
+
+// A time, in any unit that's the same for both sides of a pair.
+pub type Timing = i128 where 1 <= it <= max_timing
+
 // One run of the baseline and one of the edited code, made back to back.
-pub data Pair { baseline: Micros, candidate: Micros }
+pub data Pair { baseline: Timing, candidate: Timing }
 
 // A change in running time, in hundredths of a percent. Below zero is faster.
-pub type Change = Int where -10_000 <= it <= 1_000_000_000_000_000_000
+pub type Change = i128 where -10_000 <= it <= max_timing * 10_000
 
 pub type PairCount = Int where it >= 1, "has to be at least 1"
 pub type Percent = Int where 0 <= it <= 99, "has to be from 0 to 99"
@@ -81,7 +87,7 @@ pub fn Estimate.is_within(self, margin: Percent) -> Bool {
   -100 * margin <= @low and @high <= 100 * margin
 }
 
-pub fn Estimate.width(self) -> Int { @high - @low }
+pub fn Estimate.width(self) -> i128 { @high - @low }
 
 fn Pair.change(self) -> Change { (@candidate - @baseline) * 10_000 / @baseline }
 
