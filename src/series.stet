@@ -17,7 +17,7 @@ pub fn Series.finding(self, policy: Policy) -> Finding {
   }
 
   if @failure is none { return verdicts.judge(@pairs, policy) }
-  Finding { pairs: @pairs.size, estimate: none, verdict: :undecided, is_final: true }
+  verdicts.without_figure(@pairs.size, is_final: true)
 }
 
 // A row is printed each time that a series reaches a new stage, so there's none while it's

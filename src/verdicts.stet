@@ -34,6 +34,10 @@ pub data Estimate { low: Change, median: Change, high: Change }
 // `is_final` means that no more runs are wanted.
 pub data Finding { pairs: Size, estimate: Estimate?, verdict: Verdict, is_final: Bool }
 
+pub fn without_figure(pairs: Size, is_final: Bool) -> Finding {
+  Finding { pairs, estimate: none, verdict: :undecided, is_final }
+}
+
 // The odds against chance that each end of a range has to reach.
 const required_odds = 100.0
 
@@ -66,13 +70,7 @@ pub fn judge(pairs: [Pair], policy: Policy) -> Finding {
 
   is_spent = pairs.size >= policy.max_pairs
   found = if pairs.size >= policy.min_pairs { estimate_change(pairs) } else { none }
-  estimate = found else return Finding {
-    pairs: pairs.size,
-    estimate: none,
-    verdict: :undecided,
-    is_final: is_spent,
-  }
-
+  estimate = found else return without_figure(pairs.size, is_final: is_spent)
   verdict = estimate.verdict(policy.margin)
   is_final = is_spent or verdict != :undecided or estimate.is_within(policy.margin)
   Finding { pairs: pairs.size, estimate, verdict, is_final }
