@@ -34,3 +34,46 @@ test "a line that's torn anywhere costs only its own pair" (pool: Pool, cut: u8)
   add(".", pool, pair)
   expect load(".", pool) == [pair, pair]
 }
+
+test "a suite's pool gives back its own pairs, in order" (
+  pool: Pool,
+  other: Pool,
+  pairs: List<SuitePair>,
+) {
+  for pair in pairs { add_suite_pair(".", pool, pair) }
+  expect load_suite_pairs(".", pool) == pairs
+  expect other == pool or load_suite_pairs(".", other) == []
+}
+
+fn suite_pair(time: verdicts.Timing) -> SuitePair {
+  times: Times = Map.of_pairs([("a", :once(time)), ("b", :once(time)), ("c", :repeated)])
+  SuitePair { baseline: times, candidate: times }
+}
+
+test "a suite and a benchmark with one command share no samples" (pool: Pool, pair: SuitePair) {
+  timed = Pair { baseline: 1, candidate: 2 }
+  add(".", pool, timed)
+  add_suite_pair(".", pool, pair)
+  expect load(".", pool) == [timed] and load_suite_pairs(".", pool) == [pair]
+  expect Log.line never called
+}
+
+test "a suite's pair that's torn or altered anywhere is lost whole, and costs no other" (
+  pool: Pool,
+  place: u16,
+  is_torn: Bool,
+) {
+  (kept, file) = (suite_pair(1111), pool.suite_file_in("."))
+  add_suite_pair(".", pool, kept)
+  line_size = io.read(file).size
+  add_suite_pair(".", pool, suite_pair(2222))
+  at = line_size + place % (line_size - 1)
+  if is_torn {
+    io.open_to_write(file).resize(at)
+  } else {
+    io.open_to_write(file).write_at(at, if io.read(file)[at] == '1' { "2" } else { "1" })
+  }
+
+  add_suite_pair(".", pool, kept)
+  expect load_suite_pairs(".", pool) == [kept, kept]
+}
