@@ -1,14 +1,19 @@
 // Times one pair of runs, and lets it count only if nothing disturbed it.
 import tasks
 import ./lookout { Lookout }
+import ./printed { Times }
 import ./shell { Job }
+import ./suites { SuitePair }
 import ./verdicts { Micros, Pair, Timing }
 
 pub type Side = baseline | candidate
 
-pub data Plan { baseline: Job, candidate: Job, first: Side, timeout: Duration }
+// A bench is timed from start to exit, and a suite prints times of its own.
+pub type Kind = bench | suite
 
-pub type Attempt = clean(Pair) | failed(Side, Text) | spoiled
+pub data Plan { kind: Kind, baseline: Job, candidate: Job, first: Side, timeout: Duration }
+
+pub type Attempt = clean(Pair) | clean_suite(SuitePair) | failed(Side, Text) | spoiled
 
 // The sides take turns to go first, so that neither always finds the caches warm.
 pub fn first_side(pairs_so_far: Size) -> Side {
@@ -32,7 +37,7 @@ pub fn attempt(edit lookout: Lookout, plan: Plan) -> Attempt {
   // Activity stops the runs at once, to give the machine back to the user.
   outcome = tasks.cancel_when_with(
     edit lookout,
-    () => run_both(plan),
+    () => if plan.kind is :suite { run_both_suites(plan) } else { run_both(plan) },
     (edit watching) => watching.wait_for_activity(),
   )
 
@@ -61,14 +66,8 @@ fn run_both(plan: Plan) -> Attempt {
   }
 
   var timings = List<Micros>()
-  order: [Side; 2] = if plan.first is :baseline {
-    [:baseline, :candidate]
-  } else {
-    [:candidate, :baseline]
-  }
-
-  for side in order {
-    match shell.time(if side is :baseline { plan.baseline } else { plan.candidate }, plan.timeout) {
+  for side in plan.order() {
+    match shell.time(plan.job(side), plan.timeout) {
       :took(micros) => timings.push(micros)
       :failed(reason) => return :failed(side, reason)
       :canceled => return :spoiled
@@ -77,4 +76,26 @@ fn run_both(plan: Plan) -> Attempt {
 
   if plan.first is :candidate { timings.reverse() }
   :clean(Pair { baseline: timings[0], candidate: timings[1] })
+}
+
+fn run_both_suites(plan: Plan) -> Attempt {
+  var runs = List<Times>()
+  for side in plan.order() {
+    match shell.run_suite(plan.job(side), plan.timeout) {
+      :printed(times) => runs.push(times)
+      :failed(reason) => return :failed(side, reason)
+      :canceled => return :spoiled
+    }
+  }
+
+  if plan.first is :candidate { runs.reverse() }
+  :clean_suite(SuitePair { baseline: runs[0], candidate: runs[1] })
+}
+
+fn Plan.order(self) -> [Side; 2] {
+  if @first is :baseline { [:baseline, :candidate] } else { [:candidate, :baseline] }
+}
+
+fn Plan.job(self, side: Side) -> Job {
+  if side is :baseline { @baseline } else { @candidate }
 }

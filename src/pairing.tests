@@ -18,12 +18,16 @@ fn settled() -> Lookout {
   watching
 }
 
-// The baseline takes 30 ms, and the candidate 10 ms.
-fn plan_with(first: Side, candidate_code: Int = 0) -> Plan {
-  Exec.register("sh", Script { steps: [:sleep(30ms)] }, ["old"])
-  Exec.register("sh", Script { steps: [:sleep(10ms)], code: candidate_code }, ["new"])
+// The baseline takes 30 ms, and the candidate 10 ms. Each prints a time under its own name.
+fn plan_with(first: Side, candidate_code: Int = 0, kind: Kind = :bench) -> Plan {
+  Exec.register("sh", Script { steps: [:stdout("lull-time old 0 s"), :sleep(30ms)] }, ["old"])
+  Exec.register(
+    "sh",
+    Script { steps: [:stdout("lull-time new 0 s"), :sleep(10ms)], code: candidate_code },
+    ["new"],
+  )
   baseline = Job { line: "old", folder: ".", log: "log" }
-  Plan { baseline, candidate: Job { ..baseline, line: "new" }, first, timeout: forever }
+  Plan { kind, baseline, candidate: Job { ..baseline, line: "new" }, first, timeout: forever }
 }
 
 test "each side gets its own timing, whichever goes first" {
@@ -37,15 +41,26 @@ test "each side gets its own timing, whichever goes first" {
   expect Exec.calls.map(call => call[2]).join(" ") == "old new new old"
 }
 
+test "each side of a suite gets the times that it printed, whichever goes first" {
+  var watching = settled()
+  for count in 0..2 {
+    expect attempt(edit watching, plan_with(first_side(count), kind: :suite)) is :clean_suite(pair)
+      and pair.baseline.keys() == ["old"]
+      and pair.candidate.keys() == ["new"]
+  }
+
+  expect Exec.calls.map(call => call[2]).join(" ") == "old new new old"
+}
+
 test "a failure names its side" {
   var watching = settled()
-  expect attempt(edit watching, plan_with(each(Side.all), 3))
+  expect attempt(edit watching, plan_with(each(Side.all), 3, each(Kind.all)))
     == :failed(:candidate, "exited with 3")
 }
 
 test "a save at any moment of a pair spoils all of it, and hides its failure" {
   var watching = settled()
-  plan = plan_with(:baseline, each(0, 3))
+  plan = plan_with(:baseline, each(0, 3), each(Kind.all))
   delay = Duration.from_ms(each(0..=40))
   (outcome, _) = tasks.all(
     () => attempt(edit watching, plan),
@@ -60,7 +75,7 @@ test "a save at any moment of a pair spoils all of it, and hides its failure" {
 
 test "a save stops the run that's in progress" {
   var watching = settled()
-  plan = plan_with(:baseline)
+  plan = plan_with(:baseline, kind: each(Kind.all))
   Watch.after(15ms, :written, "tree/a.c")
   expect attempt(edit watching, plan) == :spoiled
   expect Exec.calls.size == 1 and Exec.signals.has(:term)

@@ -310,6 +310,7 @@ fn Session.add_pair(edit self, edit series: Series) -> Bool {
       samples.add(@workspace.samples(), series.pool, pair)
       series.pairs.push(pair)
     }
+    :clean_suite(_) => panic("no suite was run")
     :failed(side, reason) => {
       who = if side is :baseline { "the baseline" } else { "this version" }
       series.failure = "{who} {reason}; see {log.display()}"
@@ -342,6 +343,7 @@ fn Session.attempt(edit self, pool: Pool, first: pairing.Side, log: Path) -> Att
   baseline = Job { line: pool.benchmark_line, folder: @workspace.build_folder(pool.baseline), log }
   candidate = Job { ..baseline, folder: @workspace.build_folder(pool.candidate) }
   pairing.attempt(edit @lookout, pairing.Plan {
+    kind: :bench,
     baseline,
     candidate,
     first,

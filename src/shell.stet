@@ -1,15 +1,19 @@
 // Runs the user's shell lines, and times them.
 import error
 import exec
+import file_details
 import io
+import net
 import system
 import tasks
+import ./printed { Times }
 import ./verdicts { Micros }
 
 pub data Job { line: Text, folder: Path, log: Path }
 
 // `failed` holds words that can follow the command's name, such as "exited with 2".
 pub type Outcome = took(Micros) | failed(Text) | canceled
+pub type SuiteOutcome = printed(Times) | failed(Text) | canceled
 
 // How long a command has to clean up, between SIGTERM and SIGKILL.
 pub const grace = 1s
@@ -20,7 +24,7 @@ pub fn build(job: Job) -> Outcome {
   claim if succeeds and result is :took(_) { ran_to_its_end() }
 
   options = exec.Start { output: :file(job.log, :append), error: :same_as_output, priority: 19 }
-  run(job, options, forever)
+  run(job, options, forever, _ => {})
 }
 
 // A benchmark's output is discarded, so that the disk doesn't slow it. Its errors go to the log.
@@ -28,7 +32,19 @@ pub fn time(job: Job, timeout: Duration) -> Outcome {
   claim before exec.start(_, start) { start.priority is none }
   claim if succeeds and result is :took(_) { ran_to_its_end() }
 
-  run(job, exec.Start { output: :discard, error: :file(job.log, :append) }, timeout)
+  run(job, exec.Start { output: :discard, error: :file(job.log, :append) }, timeout, _ => {})
+}
+
+// A suite's output comes through a pipe, since `> /dev/stdout` would empty a file. It goes to the
+// log too, along with the errors.
+pub fn run_suite(job: Job, timeout: Duration) -> SuiteOutcome {
+  var reader = printed.Reader.new()
+  options = exec.Start { output: :pipe, error: :file(job.log, :append) }
+  match run(job, options, timeout, chunk => reader.add(chunk)) {
+    :took(_) => :printed(reader.finish() catch problem { return :failed(problem.reason) })
+    :failed(reason) => :failed(reason)
+    :canceled => :canceled
+  }
 }
 
 // Only such a command gives a timing. One that's told to stop may exit with 0 too.
@@ -36,7 +52,7 @@ spec fn ran_to_its_end() -> Bool {
   exec.wait_for_end returned :exited(0) and exec.stop never called
 }
 
-fn run(job: Job, options: exec.Start, timeout: Duration) -> Outcome {
+fn run(job: Job, options: exec.Start, timeout: Duration, on_output: fn([u8])) -> Outcome {
   claim if succeeds and result is :took(_) { ran_to_its_end() }
   claim before exec.start(_, start) { start.priority == options.priority }
 
@@ -62,7 +78,15 @@ fn run(job: Job, options: exec.Start, timeout: Duration) -> Outcome {
     :failed(reason) => fail error.other("can't start sh in {job.folder.display()}: {reason}")
   }
 
-  ending = tasks.limit_waits(timeout, () => exec.wait_for_end(child))
+  ending = tasks.limit_waits(timeout, () => {
+    // Output that was cut short doesn't count, even if the command has exited meanwhile.
+    if Exec.stream(child, :output) is some(pipe) and not read_to_end(pipe, job.log, on_output) {
+      return :timed_out
+    }
+
+    exec.wait_for_end(child)
+  })
+
   elapsed = Clock.monotonic_micros() - started_at
   match ending {
     // The clock counts whole microseconds, so less than one counts as one.
@@ -74,5 +98,20 @@ fn run(job: Job, options: exec.Start, timeout: Duration) -> Outcome {
       if tasks.is_canceled() { :canceled } else { :failed("ran for over {timeout}") }
     }
     :gone => panic("nothing else waits for the child")
+  }
+}
+
+// Returns false if the wait was cut short first.
+fn read_to_end(pipe: net.Conn, log: Path, on_output: fn([u8])) -> Bool {
+  {
+    while pipe.next() is some(chunk) {
+      file_details.append(log, chunk, 0o666)
+      on_output(chunk)
+    }
+
+    true
+  } catch e {
+    if not tasks.is_canceled() { fail e }
+    false
   }
 }

@@ -44,3 +44,41 @@ test "a canceled run is stopped, and isn't a failure" {
   expect tasks.cancel_when(() => time(job, 5s), () => { _ = tasks.sleep(1s) }) == :canceled
   expect Exec.signals.has(:term)
 }
+
+test "a suite's times come from its output alone, which goes to its log too" {
+  steps: List<exec.ScriptStep> = [
+    :stdout("lull-time a"),
+    :sleep(1s),
+    :stderr("lull-time b 1 s\n"),
+    :stdout(" 0 s"),
+  ]
+  expect run_suite(job_that(Script { steps }), forever)
+    == :printed(Map.of_pairs([("a", :too_short)]))
+  expect io.read_text("log") == "lull-time a 0 s"
+
+  // The fake writes to no file, so the log's errors are left to test/suites.sh.
+  expect Exec.start_settings[0].error is :file(_, :append)
+    and Exec.start_settings[0].priority is none
+}
+
+test "a suite fails for how it ended, and otherwise for what it printed" {
+  (output, code, reason) = each(
+    (each("lull-time a 1 s", "PASS", "lull-time"), 3, "exited with 3"),
+    (each("", "PASS"), 0, "printed no times"),
+    ("lull-time a 1 s\nlull-time b 2,5 ms", 0, "printed a bad time"),
+  )
+
+  expect run_suite(job_that(Script { steps: [:stdout(output)], code }), forever) == :failed(reason)
+  expect io.read_text("log") == output
+}
+
+test "a suite that's stopped gives no times, whatever it has printed" {
+  job = job_that(Script { steps: [:stdout("lull-time a 1 s\n"), :sleep(1h)] })
+  if each(true, false) {
+    expect run_suite(job, 5s) == :failed("ran for over 5s")
+  } else {
+    expect tasks.cancel_when(() => run_suite(job, 5s), () => { _ = tasks.sleep(1s) }) == :canceled
+  }
+
+  expect Exec.signals.has(:term) and io.read_text("log") == "lull-time a 1 s\n"
+}
