@@ -20,7 +20,7 @@ import ./workspace { Workspace }
 
 // Whatever is saved is the pair that was just timed for that pool, and found clean.
 claim before samples.add(_, pool, pair) {
-  last session.Session.attempt(_, timed, _, _) returned outcome
+  last session.Session.attempt(_, timed, _, _, _) returned outcome
     and timed == pool
     and outcome == :clean(pair)
 }
@@ -119,7 +119,7 @@ fn watch(options: Options) -> session.Ending {
     ignored,
     build_folders: folders,
     build_line: options.build,
-    benchmarks: options.benchmarks.map(((name, line)) => Benchmark { name, line }),
+    benchmarks: options.benchmarks.map(((name, line)) => Benchmark { kind: :bench, name, line }),
     policy: Policy {
       min_pairs: options.min_pairs,
       max_pairs: options.max_pairs,

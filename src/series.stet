@@ -1,45 +1,126 @@
-// What's known of one benchmark for one version, and how that's reported.
+// What's known of one benchmark or suite for one version, and how that's reported.
+import printf
+import system
+import unicode
+import ./pairing { Kind }
 import ./samples { Pool }
-import ./verdicts { Change, Finding, Pair, Policy }
+import ./suites { Suite }
+import ./verdicts { Change, Finding, Pair, Policy, Verdict }
 
 pub data Series {
   name: Text,
   pool: Pool,
-  pairs: List<Pair>,
+  pairs: Pairs,
   discarded: Size = 0,
   // Why it can't be timed.
   failure: Text? = none,
 }
 
+pub type Pairs = bench(List<Pair>) | suite(Suite)
+
+pub fn Pairs.kind(self) -> Kind {
+  if self is :bench(_) { :bench } else { :suite }
+}
+
+pub fn Pairs.count(self) -> Size {
+  match self {
+    :bench(pairs) => pairs.size
+    :suite(suite) => suite.pair_count
+  }
+}
+
 pub fn Series.finding(self, policy: Policy) -> Finding {
-  claim if @pairs.size < policy.min_pairs or @failure is not none {
+  claim if @pairs.count() < policy.min_pairs or @failure is not none {
     result.verdict == :undecided and result.estimate is none
   }
 
-  if @failure is none { return verdicts.judge(@pairs, policy) }
-  verdicts.without_figure(@pairs.size, is_final: true)
+  if @failure is not none {
+    return verdicts.without_figure(@pairs.count(), is_final: true)
+  }
+
+  match @pairs {
+    :bench(pairs) => verdicts.judge(pairs, policy)
+    :suite(suite) => suite.finding(policy)
+  }
 }
 
-// A row is printed each time that a series reaches a new stage, so there's none while it's
-// starting.
+// `reason` says why it can't be timed.
+data Row { name: Text, finding: Finding, reason: Text? }
+
+// A suite has a row under its own name only if it has failed.
+fn Series.rows(self, policy: Policy) -> List<Row> {
+  var rows = List<Row>()
+  if @pairs is :suite(suite) {
+    rows = suite.members.map((name, member) => Row {
+      name: @full_name(name),
+      finding: suite.finding_of(member, policy),
+      reason: member.obstacle?.reason,
+    })
+
+    if @failure is none { return rows }
+  }
+
+  rows + [Row { name: @name, finding: @finding(policy), reason: @failure }]
+}
+
+fn Series.full_name(self, member: Str) -> Text { "{@name}/{member}" }
+
+// A row is printed each time that it reaches a new stage, so there's none while it's starting.
 pub type Stage = starting | estimated | final
 
-pub fn Series.stage(self, policy: Policy) -> Stage {
-  finding = @finding(policy)
-  if finding.is_final { :final } else if finding.estimate is none { :starting } else { :estimated }
+fn Row.stage(self) -> Stage {
+  if @finding.is_final { return :final }
+  if @finding.estimate is none { :starting } else { :estimated }
 }
 
-pub fn Series.row(self, policy: Policy, name_width: Size) -> Text {
-  finding = @finding(policy)
+pub fn Series.stages(self, policy: Policy) -> Map<Text, Stage> {
+  Map.of(@rows(policy), row => (row.name, row.stage()))
+}
+
+// Returns the rows that have moved on from their `earlier` stages, and then any closing line.
+pub fn Series.report(
+  self,
+  earlier: Map<Text, Stage>,
+  policy: Policy,
+  name_width: Int,
+) -> List<Text> {
+  rows = @rows(policy)
+  var lines = rows
+    .filter(row => row.stage() != (earlier.get(row.name) else :starting))
+    .sorted_by(row => system.raw_name_bytes(row.name))
+    .map(row => row.text(@discarded, policy, name_width))
+  if @pairs is :suite(_) and @failure is none and @finding(policy).is_final {
+    counts = Verdict.all.map(verdict => {
+      "{rows.count(row => row.finding.verdict == verdict)} {verdict.name}"
+    })
+
+    lines.push("  {@name}: {counts.join(", ")}")
+  }
+
+  lines
+}
+
+// The columns that its longest name takes.
+pub fn Series.name_width(self) -> Int {
+  :suite(suite) = @pairs else return @name.size
+  suite.members.map((name, _) => unicode.display_width(shown(@full_name(name)))).max()
+    else @name.size
+}
+
+// A printed name may have anything in it, even a terminal's escapes.
+fn shown(name: Str) -> Text { printf.replace_control_chars(name) }
+
+fn Row.text(self, discarded: Size, policy: Policy, name_width: Int) -> Text {
   var details = List<Text>()
-  if finding.estimate is some(range) {
+  if @finding.estimate is some(range) {
     details.push("{percent(range.median)} ({percent(range.low)} to {percent(range.high)})")
   }
 
-  details.push(finding.pairs.with_noun("pair", "pairs"))
-  if @discarded > 0 { details.push("{@discarded} discarded") }
-  if finding.verdict is :undecided { details.push(@failure else why_undecided(finding, policy)) }
-  "  {@name.pad_end(name_width)}  {finding.verdict.name.pad_end(9)}  {details.join(", ")}"
+  details.push(@finding.pairs.with_noun("pair", "pairs"))
+  if discarded > 0 { details.push("{discarded} discarded") }
+  if @finding.verdict is :undecided { details.push(@reason else why_undecided(@finding, policy)) }
+  name = unicode.pad_end(shown(@name), name_width)
+  "  {name}  {@finding.verdict.name.pad_end(9)}  {details.join(", ")}"
 }
 
 fn why_undecided(finding: Finding, policy: Policy) -> Text {

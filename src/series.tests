@@ -1,3 +1,4 @@
+import ./printed
 import ./verdicts { Micros }
 
 const policy = Policy { min_pairs: 12, max_pairs: 14, margin: 2 }
@@ -5,7 +6,11 @@ const policy = Policy { min_pairs: 12, max_pairs: 14, margin: 2 }
 // The baseline took 10,000 µs each time.
 fn series_of(pool: Pool, timings: [Micros], repeats: Size) -> Series {
   pairs = List.filled(repeats, timings.map(candidate => Pair { baseline: 10_000, candidate }))
-  Series { name: "parse", pool, pairs: pairs.flat_map(round => round) }
+  Series { name: "parse", pool, pairs: :bench(pairs.flat_map(round => round)) }
+}
+
+fn Series.row(self, limits: Policy, name_width: Size) -> Text {
+  @rows(limits)[0].text(@discarded, limits, name_width)
 }
 
 test "a row has the verdict, the change and its range" (pool: Pool) {
@@ -18,7 +23,7 @@ test "a row has the verdict, the change and its range" (pool: Pool) {
 test "a row is exact for timings that are as far apart as can be" (pool: Pool) {
   pairs = List.filled(12, Pair { baseline: 1, candidate: verdicts.max_timing })
   change = "+{"9".repeat(29)}00.00%"
-  expect Series { name: "parse", pool, pairs }.row(policy, 5)
+  expect Series { name: "parse", pool, pairs: :bench(pairs) }.row(policy, 5)
     == "  parse  slower     {change} ({change} to {change}), 12 pairs"
 }
 
@@ -38,6 +43,36 @@ test "a row has no verdict and no figure before the minimum" (pool: Pool) {
 }
 
 test "a series goes through its stages" (pool: Pool) {
-  expect [5, 6, 7].map(repeats => series_of(pool, [9000, 11_000], repeats).stage(policy))
-    == [:starting, :estimated, :final]
+  expect [5, 6, 7].map(
+    repeats => series_of(pool, [9000, 11_000], repeats).stages(policy).values()[0]
+  ) == [:starting, :estimated, :final]
+}
+
+// A suite whose one pair had each of these names in the baseline alone.
+fn suite_of(pool: Pool, names: [List<u8>]) -> Series {
+  baseline = Map.of(names, name => (system.decode_file_name(name), printed.Printed.repeated))
+  pairs = [suites.SuitePair { baseline, candidate: Map() }]
+  Series { name: "s", pool, pairs: :suite(Suite.of(pairs, policy)) }
+}
+
+test "a suite's rows are sorted by their names' bytes, line up and are safe to show" (pool: Pool) {
+  names: List<Text> = ["世界", "é", "b\u{1b}c", "a9", "a10", "Z"]
+  series = suite_of(pool, names.map(name => concat([name])) + [[0x80]])
+  rest = "  undecided  0 pairs, only in the baseline"
+  expect series.report(Map(), policy, series.name_width()) == [
+    "  s/Z   {rest}",
+    "  s/a10 {rest}",
+    "  s/a9  {rest}",
+    "  s/b\u{fffd}c {rest}",
+    "  s/\u{fffd}   {rest}",
+    "  s/é   {rest}",
+    "  s/世界{rest}",
+    "  s: 0 faster, 0 slower, 7 undecided",
+  ]
+}
+
+test "a suite that fails gets a row of its own, in place of the closing line" (pool: Pool) {
+  series = suite_of(pool, [['a']])
+  expect Series { ..series, failure: "it exited with 1" }.report(series.stages(policy), policy, 3)
+    == ["  s    undecided  1 pair, it exited with 1"]
 }

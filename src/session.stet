@@ -6,17 +6,19 @@ import tasks
 import ./build_folders
 import ./ignoring { Ignored }
 import ./lookout { Lookout }
-import ./pairing { Attempt }
+import ./pairing { Attempt, Kind }
 import ./samples { Pool }
 import ./schedule
-import ./series { Series }
+import ./series { Pairs, Series, Stage }
 import ./shell { Job }
 import ./sources { Snapshot, Survey, Version }
+import ./suites { Suite }
 import ./verdicts { Pair, Policy }
 import ./warnings { Warnings }
 import ./workspace { Workspace }
 
-pub data Benchmark { name: Text, line: Text }
+// A --bench or a --suite.
+pub data Benchmark { kind: Kind, name: Text, line: Text }
 
 pub data Settings {
   tree: Path,
@@ -128,7 +130,9 @@ fn Session.use_quiet_spell(edit self, edit latest: Trial?) -> Ending {
       :failed => return :failed
       :done => {
         @check_links(listed_links)  // No event says that the folder at a link's end has been made.
+        stages = trial.series[at].stages(policy)
         if not @add_pair(edit trial.series[at]) { return :interrupted }
+        trial.print(trial.series[at], stages, policy)
       }
     }
   }
@@ -163,7 +167,7 @@ fn Session.begin_trial(self, version: Version) -> Trial {
   }
 
   all_series = @settings.benchmarks.map(benchmark => @load_series(benchmark, version))
-  recovered = all_series.sum(series => series.pairs.size)
+  recovered = all_series.sum(series => series.pairs.count())
   note = if recovered > 0 {
     ", with {recovered.with_noun("earlier pair", "earlier pairs")}"
   } else {
@@ -171,11 +175,17 @@ fn Session.begin_trial(self, version: Version) -> Trial {
   }
 
   say("version {version.short()}{note}")
-  for series in all_series {
-    if series.stage(@settings.policy) is not :starting { @print_row(series) }
+  trial = Trial { version, series: all_series }
+  for series in trial.series.sorted_by(series => place_in_report(series)) {
+    trial.print(series, Map(), @settings.policy)
   }
 
-  Trial { version, series: all_series }
+  trial
+}
+
+// Each --bench keeps its place on the command line. The suites follow, in their rows' order.
+fn place_in_report(series: Series) -> Text {
+  if series.pairs is :suite(_) { "{series.name}/" } else { "" }
 }
 
 fn Session.load_series(self, benchmark: Benchmark, version: Version) -> Series {
@@ -187,8 +197,8 @@ fn Session.load_series(self, benchmark: Benchmark, version: Version) -> Series {
   }
 
   // A series starts with the pairs that were saved for its own pool, and no others.
-  claim if succeeds {
-    last samples.load(_, pool) returned pairs and pool == result.pool and pairs == result.pairs
+  claim if succeeds and result.pairs is :bench(pairs) {
+    last samples.load(_, pool) returned loaded and pool == result.pool and loaded == pairs
   }
 
   pool = Pool {
@@ -198,7 +208,13 @@ fn Session.load_series(self, benchmark: Benchmark, version: Version) -> Series {
     benchmark_line: benchmark.line,
   }
 
-  Series { name: benchmark.name, pool, pairs: samples.load(@workspace.samples(), pool) }
+  folder = @workspace.samples()
+  pairs: Pairs = match benchmark.kind {
+    :bench => :bench(samples.load(folder, pool))
+    :suite => :suite(Suite.of(samples.load_suite_pairs(folder, pool), @settings.policy))
+  }
+
+  Series { name: benchmark.name, pool, pairs }
 }
 
 fn Session.remove_build(self, version: Version) {
@@ -293,24 +309,37 @@ fn wait_for_other_version(edit watching: Lookout, settings: Settings, version: V
 fn Session.add_pair(edit self, edit series: Series) -> Bool {
   // A series gains a pair only if it was clean, and never loses one.
   claim series.pairs == old series.pairs or any pairing.attempt(_, _) returned outcome {
-    outcome is :clean(pair) and series.pairs == old series.pairs + [pair]
+    match (outcome, old series.pairs, series.pairs) {
+      (:clean(pair), :bench(before), :bench(after)) => after == before + [pair]
+      (:clean_suite(_), :suite(before), :suite(after)) => after.pair_count == before.pair_count + 1
+      else => false
+    }
   }
 
-  claim before Session.attempt(_, pool, _, _) { pool == (old series).pool }
+  claim before Session.attempt(_, pool, kind, _, _) {
+    pool == (old series).pool and kind == (old series).pairs.kind()
+  }
 
   // The sides take turns to go first. A spoiled pair doesn't use up a turn.
   claim before pairing.attempt(_, plan) {
-    (plan.first is :baseline) == ((old series).pairs.size % 2 == 0)
+    (plan.first is :baseline) == ((old series).pairs.count() % 2 == 0)
   }
 
-  stage = series.stage(@settings.policy)
-  log = @workspace.log("bench-{series.name}")
-  match @attempt(series.pool, pairing.first_side(series.pairs.size), log) {
+  kind = series.pairs.kind()
+  log = @workspace.log("{kind.name}-{series.name}")
+  match @attempt(series.pool, kind, pairing.first_side(series.pairs.count()), log) {
     :clean(pair) => {
       samples.add(@workspace.samples(), series.pool, pair)
-      series.pairs.push(pair)
+      if edit series.pairs is :bench(pairs) { pairs.push(pair) } else { panic("a bench was run") }
     }
-    :clean_suite(_) => panic("no suite was run")
+    :clean_suite(pair) => {
+      samples.add_suite_pair(@workspace.samples(), series.pool, pair)
+      if edit series.pairs is :suite(suite) {
+        suite.add(pair, @settings.policy)
+      } else {
+        panic("a suite was run")
+      }
+    }
     :failed(side, reason) => {
       who = if side is :baseline { "the baseline" } else { "this version" }
       series.failure = "{who} {reason}; see {log.display()}"
@@ -322,12 +351,11 @@ fn Session.add_pair(edit self, edit series: Series) -> Bool {
     }
   }
 
-  if series.stage(@settings.policy) != stage { @print_row(series) }
   true
 }
 
 // The pool chooses what's run, so a pair can't be filed under other sources than it timed.
-fn Session.attempt(edit self, pool: Pool, first: pairing.Side, log: Path) -> Attempt {
+fn Session.attempt(edit self, pool: Pool, kind: Kind, first: pairing.Side, log: Path) -> Attempt {
   claim if succeeds {
     last pairing.attempt(_, _) returned outcome and outcome == result
   }
@@ -337,13 +365,14 @@ fn Session.attempt(edit self, pool: Pool, first: pairing.Side, log: Path) -> Att
       and plan.candidate.folder == (old @workspace).build_folder(pool.candidate)
       and plan.baseline.line == pool.benchmark_line
       and plan.candidate.line == pool.benchmark_line
+      and plan.kind == kind
       and plan.first == first
   }
 
   baseline = Job { line: pool.benchmark_line, folder: @workspace.build_folder(pool.baseline), log }
   candidate = Job { ..baseline, folder: @workspace.build_folder(pool.candidate) }
   pairing.attempt(edit @lookout, pairing.Plan {
-    kind: :bench,
+    kind,
     baseline,
     candidate,
     first,
@@ -351,9 +380,9 @@ fn Session.attempt(edit self, pool: Pool, first: pairing.Side, log: Path) -> Att
   })
 }
 
-fn Session.print_row(self, series: Series) {
-  name_width = @settings.benchmarks.map(benchmark => benchmark.name.size).max() else 0
-  say(series.row(@settings.policy, name_width))
+fn Trial.print(self, series: Series, earlier: Map<Text, Stage>, policy: Policy) {
+  name_width = @series.map(other => other.name_width()).max() else 0
+  for line in series.report(earlier, policy, name_width) { say(line) }
 }
 
 fn say(line: Str) { io.write_stdout("{line}\n") }
