@@ -1,4 +1,4 @@
-// lull [TREE] --build COMMAND --bench NAME=COMMAND...
+// lull [TREE] --build COMMAND --bench NAME=COMMAND... --suite NAME=COMMAND...
 //
 // Reads the command line, and starts a session.
 import cli
@@ -50,6 +50,7 @@ claim before exec.start(_, start) {
 data Options {
   tree: cli.File?,               // the sources, if not in this folder
   benchmarks: Benchmarks,        // a shell line to time, at the top of each copy
+  suites: Benchmarks,            // a shell line that prints the times of its own benchmarks
   build: Text?,                  // a shell line that builds a copy
   baseline: cli.File?,           // make this folder's sources the baseline from now on
   build_folder: List<cli.File>,  // where you build, if .gitignore doesn't list it
@@ -60,11 +61,18 @@ data Options {
   margin: Percent = 2,           // give no verdict for a change of up to this many percent
   timeout: Wait?,                // fail a benchmark that runs for longer than this
   once: Bool,                    // exit when the tree has been measured
-} where min_pairs <= max_pairs, "--min-pairs is above --max-pairs"
+}
+  where min_pairs <= max_pairs, "--min-pairs is above --max-pairs",
+    benchmarks.size + suites.size > 0, "--bench or --suite is needed",
+    not suites.any(suite => benchmarks.any(bench => bench.0 == suite.0)),
+    "a --bench and a --suite have the same name",
+    not suites.any(suite => benchmarks.any(bench => bench.1 == suite.1)),
+    "a --bench and a --suite have the same command"
 
 Options is cli.Cli {
   tree as "TREE"
   benchmarks as "-b --bench NAME=COMMAND"
+  suites as "--suite NAME=COMMAND"
   build as "--build COMMAND"
   baseline as "--baseline FOLDER"
   build_folder as "--build-folder FOLDER"
@@ -75,8 +83,7 @@ type Wait = Duration where it > 0s, "has to be more than 0s"
 
 // Samples are pooled by the command, so two benchmarks with one would count each other's pairs.
 type Benchmarks = List<(Text, Text)>
-  where it.size > 0, "is needed",
-    it.all(((name, _)) => is_name(name)), "needs a name of letters, digits, -, _ and .",
+  where it.all(((name, _)) => is_name(name)), "needs a name of letters, digits, -, _ and .",
     Set.of(it.map(((name, _)) => name)).size == it.size, "needs a different name each time",
     Set.of(it.map(((_, line)) => line)).size == it.size, "needs a different command each time"
 
@@ -119,7 +126,8 @@ fn watch(options: Options) -> session.Ending {
     ignored,
     build_folders: folders,
     build_line: options.build,
-    benchmarks: options.benchmarks.map(((name, line)) => Benchmark { kind: :bench, name, line }),
+    benchmarks: options.benchmarks.map(((name, line)) => Benchmark { kind: :bench, name, line })
+      + options.suites.map(((name, line)) => Benchmark { kind: :suite, name, line }),
     policy: Policy {
       min_pairs: options.min_pairs,
       max_pairs: options.max_pairs,

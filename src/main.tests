@@ -233,6 +233,11 @@ test "a wrong command line exits with 2, and says why" with scenarios {
     ("tree -b a/b=x", "needs a name of letters"),
     ("tree -b a=x -b a=y", "needs a different name each time"),
     ("tree -b 'a=sh b.sh' -b 'b=sh b.sh'", "needs a different command each time"),
+    ("tree --suite a/b=x", "--suite: needs a name of letters"),
+    ("tree --suite a=x --suite a=y", "needs a different name each time"),
+    ("tree --suite a=x --suite b=x", "needs a different command each time"),
+    ("tree --suite 's=cat times' -b s=true", "have the same name"),
+    ("tree --suite 's=cat times' -b 'w=cat times'", "have the same command"),
     ("tree -b a=x --min-pairs 0", "has to be at least 1"),
     ("tree -b a=x --min-pairs 201", "--min-pairs is above --max-pairs"),
     ("tree -b a=x --margin 100", "has to be from 0 to 99"),

@@ -1,0 +1,279 @@
+// These tests run the real main on a simulated machine, with suites that print their own times.
+import io
+import sim
+import tasks
+import server/scenarios { CommandResult, main_host, run_command, start_command, wait, write_file }
+import ./main
+
+port Runs {
+  // Returns how many times the command had been started on that side.
+  note(command: Text, side: Text) -> Size
+}
+
+shared type RunLog { begun: List<(Text, Text)> = [] }
+
+RunLog is Runs {
+  fn note(edit self, command: Text, side: Text) -> Size {
+    earlier = @begun.count(run => run == (command, side))
+    @begun.push((command, side))
+    earlier
+  }
+}
+
+with scenarios, Runs = RunLog {}
+
+// Stands in for sh. A command names a file, which has a script for each run, parted by "|" and
+// taken in turn. A script's lines are printed, except for "sleep SECONDS" and "exit CODE".
+fn fake_shell(_program: Str) -> u8 {
+  {
+    command = "{Env.args()[1]}"
+    scripts = io.read_text("./{command}").split('|').map(script => "{script}")
+    script = scripts[Runs.note(command, io.read_text("side")) % scripts.size]
+    for at, line in script.lines() {
+      if line.strip_prefix("exit ")?.to_int() is some(code) { return u8(code) }
+      if line.strip_prefix("sleep ")?.to_int() is some(seconds) {
+        if tasks.sleep(1s * seconds) is not :woke { return 4 }
+      } else {
+        io.write_stdout(if at == 0 { line } else { "\n{line}" })
+      }
+    }
+
+    0
+  } catch _ {
+    5
+  }
+}
+
+// Each word such as a=10 stands for the line "lull-time a 10 ms".
+fn times(words: Str) -> Text {
+  words.words().map(word => "lull-time {word.replace("=", " ")} ms\n").join("")
+}
+
+// The command `s` has these scripts.
+fn with_suite(baseline: Str, candidate: Str, scene: fn()) {
+  sim.set_max_delay(0ms)
+  scenarios.run(
+    main.main,
+    autostart: false,
+    settings: ["XDG_STATE_HOME=/state"],
+    files: [("old/side", "b"), ("old/s", baseline), ("tree/side", "c"), ("tree/s", candidate)],
+    other_programs: fake_shell,
+    scene,
+  )
+}
+
+const arguments = "tree --baseline old --quiet 50ms"
+
+fn measure(more: Str = "") -> CommandResult { run_command("{arguments} --once {more} --suite s=s") }
+
+// The lines after the baseline's, without their digests and their padding.
+fn rows_of(output: Str) -> List<Text> {
+  output.lines()[1..].map(line => {
+    if line.starts_with("version ") {
+      "version{line["version 12345678".size..]}"
+    } else {
+      line.words().list().join(" ")
+    }
+  })
+}
+
+const doubled = "slower +100.00% (+100.00% to +100.00%)"
+const halved = "faster -50.00% (-50.00% to -50.00%)"
+
+test "each printed name gets a verdict, and a restart brings them back with no run" {
+  before = """
+    pkg: x
+    BenchmarkParse
+    BenchmarkParse-4   12344   4000 ns/op
+    BenchmarkEmit/size=10-4   85824   766.3 ns/op   652.46 MB/s   0 B/op
+    BenchmarkTiny-4   160861285   0.3390 ns/op
+    test m::t ... ignored
+    test m::walk     ... bench:     1,700.50 ns/iter (+/- 80.49)
+    lull-time load 2.5 ms
+    PASS
+    """.replace("   ", each("   ", "\t"))
+  after = before.lines()
+    .reversed()
+    .join("\n")
+    .replace("4000", "8000")
+    .replace("0.3390", "0.3051")
+    .replace("1,700.50", "850.25")
+    .replace("2.5 ms", "2e-3 s")
+  rows: List<Text> = [
+    "  s/BenchmarkEmit/size=10-4  undecided  +0.00% (+0.00% to +0.00%), 12 pairs, within 2%",
+    "  s/BenchmarkParse-4         slower     +100.00% (+100.00% to +100.00%), 12 pairs",
+    "  s/BenchmarkTiny-4          faster     -10.00% (-10.00% to -10.00%), 12 pairs",
+    "  s/load                     faster     -20.00% (-20.00% to -20.00%), 12 pairs",
+    "  s/m::walk                  faster     -50.00% (-50.00% to -50.00%), 12 pairs",
+    "  s: 3 faster, 1 slower, 1 undecided",
+  ]
+
+  with_suite(before, after, () => {
+    for version in ["version", "version, with 12 earlier pairs"] {
+      result = measure()
+      expect result.exit_code == 0 and result.stderr == "" and rows_of(result.stdout)[0] == version
+      expect result.stdout.lines()[2..].join("\n") == rows.join("\n")
+      expect Runs.begun.map(run => run.1).join("") == "bccb".repeat(6)
+    }
+
+    expect rows_of(run_command("{arguments} --once --bench s=s").stdout)[0] == "version"
+  })
+}
+
+test "a benchmark that can't be compared is undecided at once, and that isn't a failure" {
+  before = times("a=10 gone=10 twice=10 twice=10 zero=0")
+  with_suite(before, times("a=20 new=10 new=10 twice=10 zero=1"), () => {
+    odd: List<Text> = [
+      "s/gone undecided 0 pairs, only in the baseline",
+      "s/new undecided 0 pairs, only in this version",
+      "s/twice undecided 0 pairs, printed more than once",
+      "s/zero undecided 0 pairs, too short to time",
+    ]
+
+    (slower, closing) = ("s/a {doubled}, 12 pairs", "s: 0 faster, 1 slower, 4 undecided")
+    first = measure()
+    expect first.exit_code == 0 and rows_of(first.stdout)[1..] == odd + [slower, closing]
+    expect rows_of(measure().stdout)[1..] == [slower] + odd + [closing] and Runs.begun.size == 24
+  })
+}
+
+test "a row stands while its suite goes on, and later times serve a higher minimum" {
+  with_suite(times("a=10 b=10"), "{times("a=20 b=5")}|{times("a=20 b=15")}", () => {
+    unclear = "s/b undecided +0.00% (-50.00% to +50.00%)"
+    expect rows_of(measure("--max-pairs 30").stdout)[1..] == [
+      "s/a {doubled}, 12 pairs",
+      "{unclear}, 12 pairs, still measuring",
+      "{unclear}, 30 pairs, out of runs",
+      "s: 0 faster, 1 slower, 1 undecided",
+    ]
+    expect rows_of(measure("--min-pairs 20 --max-pairs 30").stdout) == [
+      "version, with 30 earlier pairs",
+      "s/a {doubled}, 20 pairs",
+      "{unclear}, 30 pairs, out of runs",
+      "s: 0 faster, 1 slower, 1 undecided",
+    ]
+    expect Runs.begun.size == 60
+  })
+}
+
+test "a benchmark that stops being printed gets no verdict from its suite's pairs" {
+  scripts = [10, 20].map(time => {
+    "{times("a={time} b={time}")}|".repeat(5) + "{times("a={time}")}|".repeat(15)
+  })
+
+  with_suite(scripts[0], scripts[1], () => {
+    expect rows_of(measure("--max-pairs 20").stdout)[1..] == [
+      "s/a {doubled}, 12 pairs",
+      "s/b undecided 5 pairs, out of runs",
+      "s: 0 faster, 1 slower, 1 undecided",
+    ]
+    expect Runs.begun.size == 40
+  })
+}
+
+test "suites take turns until they have figures, and then the less clear goes first" {
+  with_suite(times("b=10"), "{times("b=5")}|{times("b=15")}", () => {
+    write_file("old/t", times("b=10") + "sleep 10")
+    write_file("tree/t", "{times("b=9")}sleep 9|{times("b=11")}sleep 11")
+    _ = measure("--max-pairs 20 {each("--suite", "--bench")} t=t")
+    expect Runs.begun.map(run => run.0).join("")
+      == "ttss".repeat(12) + "ss".repeat(8) + "tt".repeat(8)
+  })
+}
+
+test "a restart's rows line up, with the suites sorted after the benchmarks" {
+  with_suite(times("b=10"), times("b=20"), () => {
+    for name in ["t", "w", "v"] {
+      write_file("old/{name}", times("long=10") + "sleep 2")
+      write_file("tree/{name}", times("long=5") + "sleep 1")
+    }
+
+    options = "--suite t=t -b w=w -b v=v"
+    _ = measure(options)
+    output = measure(options).stdout
+    expect rows_of(output)[0] == "version, with 48 earlier pairs"
+    expect output.lines()[2..] == [
+      "  w       faster     -50.00% (-50.00% to -50.00%), 12 pairs",
+      "  v       faster     -50.00% (-50.00% to -50.00%), 12 pairs",
+      "  s/b     slower     +100.00% (+100.00% to +100.00%), 12 pairs",
+      "  s: 0 faster, 1 slower, 0 undecided",
+      "  t/long  faster     -50.00% (-50.00% to -50.00%), 12 pairs",
+      "  t: 1 faster, 0 slower, 0 undecided",
+    ]
+  })
+}
+
+test "a suite that fails gets one row, and other work goes on" {
+  (script, reason, logged) = each(
+    (times("a=20") + "broken\nexit 3", "exited with 3", "broken"),
+    ("PASS", "printed no times", "PASS"),
+    (times("a=20 b=2,5"), "printed a bad time", "2,5"),
+    (times("a=20") + "sleep 60", "ran for over 10s", "a 20"),
+  )
+
+  with_suite(times("a=10"), script, () => {
+    write_file("old/w", "sleep 2")
+    write_file("tree/w", "sleep 4")
+    result = measure("-b w=w --timeout 10s")
+    rows = rows_of(result.stdout)
+    expect result.exit_code == 1 and rows[2..] == ["w {doubled}, 12 pairs"]
+    log = rows[1].strip_prefix("s undecided 0 pairs, this version {reason}; see ")
+      else panic("{rows[1]}")
+    expect scenarios.read_file(log) is some(text) and text.contains(logged)
+  })
+}
+
+test "when a suite fails, its finished rows stand, and no time from that pair counts" {
+  before = "{times("a=10 b=10")}|".repeat(13) + "exit 3"
+  with_suite(before, "{times("a=20 b=5")}|{times("a=20 b=15")}", () => {
+    rows = rows_of(measure().stdout)
+    expect rows.size == 4 and rows[1] == "s/a {doubled}, 12 pairs"
+    expect rows[2].ends_with("12 pairs, still measuring")
+    expect rows[3].starts_with("s undecided 13 pairs, the baseline exited with 3; see ")
+    expect rows_of(measure("--max-pairs 13").stdout)[0] == "version, with 13 earlier pairs"
+  })
+}
+
+fn save(path: Path, contents: Str) {
+  main_host().run_function(() => io.save(path, contents) catch e { panic("can't save: {e}") })
+}
+
+test "a save discards a pair for all of its benchmarks, and an undo brings every row back" {
+  original = times("a=20 b=5") + "sleep 10"
+  with_suite(times("a=10 b=10") + "sleep 10", original, () => {
+    watcher = start_command("{arguments} --suite s=s")
+    wait(55s)
+    expect Runs.begun.size == 6
+    save("tree/s", original)
+    wait(10m)
+    closing = "s: 1 faster, 1 slower, 0 undecided"
+    expect rows_of(watcher.stdout())[1..]
+      == ["s/a {doubled}, 12 pairs, 1 discarded", "s/b {halved}, 12 pairs, 1 discarded", closing]
+
+    save("tree/s", times("a=10 b=10"))
+    wait(10m)
+    runs = Runs.begun.size
+    save("tree/s", original)
+    wait(10m)
+    expect Runs.begun.size == runs
+      and rows_of(watcher.stdout())[8..] == [
+        "version, with 12 earlier pairs",
+        "s/a {doubled}, 12 pairs",
+        "s/b {halved}, 12 pairs",
+        closing,
+      ]
+  })
+}
+
+test "the shortest time that has to work can be compared with the longest" {
+  (short, long) = ("lull-time a 0.001 ns", "lull-time a 3600 s")
+  (before, after, row) = each(
+    (short, long, "s/a slower +359999999999999900.00% "),
+    (long, short, "s/a faster -99.99% "),
+    (short, "lull-time a 0.00105 ns", "s/a slower +5.00% "),
+  )
+
+  with_suite(before, after, () => {
+    for _ in 0..2 { expect rows_of(measure().stdout)[1].starts_with(row) }
+  })
+}
