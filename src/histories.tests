@@ -7,6 +7,7 @@ import system
 import tasks
 import server/scenarios { HostProcess, main_host, run_command, start_command, wait, write_file }
 import ./main
+import ./pairing { Kind }
 
 // The file `code` in each tree holds one of these names. The baseline's is `original`.
 table Code | benchmark_time: Duration | verdict: Str {
@@ -37,6 +38,7 @@ RunLog is Runs {
 with scenarios, Runs = RunLog {}
 
 // Each benchmark takes a millisecond longer than the last, so a timing tells which run it's of.
+// It prints that time too, under two names, for when it's run as a suite.
 fn fake_shell(_program: Str) -> u8 {
   {
     code = Code.from_name(io.read_text("code")) else return 3
@@ -46,7 +48,9 @@ fn fake_shell(_program: Str) -> u8 {
     } else {
       (started, was_built) = (Clock.now(), io.exists("built"))
       took = code.benchmark_time + 1ms * Runs.next_number()
+      io.write_stdout("lull-time a {took.ms()} ms\n")
       if tasks.sleep(took) is not :woke { return 4 }
+      io.write_stdout("lull-time b {took.ms()} ms\n")
       Runs.note(Run { code, was_built, took, started, ended: Clock.now() })
     }
 
@@ -68,7 +72,9 @@ fn with_tree(scene: fn()) {
   )
 }
 
-const arguments = "tree --baseline old --build make --build-folder out -b bench=bench"
+fn arguments(kind: Kind) -> Text {
+  "tree --baseline old --build make --build-folder out --{kind.name} bench=bench"
+}
 
 data SavedPair { baseline_micros: Int, candidate_micros: Int }
 
@@ -85,8 +91,24 @@ fn read_pools() -> List<List<SavedPair>> {
     io.read("{folder}/{name}")
       .utf8_lossy()
       .lines()
-      .filter_map(line => json.try_decode<SavedPair>(line))
+      .filter_map(line => json.try_decode<SavedPair>(line) else read_suite_pair(line))
   })
+}
+
+data SavedSuitePair { baseline: Map<Text, SavedTime>, candidate: Map<Text, SavedTime> }
+data SavedTime { once: i128 }
+
+SavedSuitePair is json.Json
+
+fn read_suite_pair(line: Str) -> SavedPair? {
+  saved = try json.try_decode<SavedSuitePair>(try line.cut(' ').1)
+  micros = [saved.baseline, saved.candidate].map(times => {
+    // It's kept for both of its benchmarks, from the same run.
+    expect times.size == 2 and times.get("a") == times.get("b")
+    Int(times.values()[0].once / 1_000_000_000_000_000)
+  })
+
+  SavedPair { baseline_micros: micros[0], candidate_micros: micros[1] }
 }
 
 fn position_of_run(micros: Int) -> Size {
@@ -126,9 +148,9 @@ fn save(path: Path, contents: Str) {
   main_host().run_function(() => io.save(path, contents) catch e { panic("can't save: {e}") })
 }
 
-fn check_history(history: [Step]) {
+fn check_history(kind: Kind, history: [Step]) {
   with_tree(() => {
-    var watcher = start_command(arguments), code = Code.quick, activity = List<Moment>()
+    var watcher = start_command(arguments(kind)), code = Code.quick, activity = List<Moment>()
     for step in history {
       wait(100ms * step.after_tenths)
       if step.action is :save(_) | :build { activity.push(Clock.now()) }
@@ -146,7 +168,7 @@ fn check_history(history: [Step]) {
         :cut_power => main_host().power_loss()
       }
 
-      if step.action is :interrupt | :kill | :cut_power { watcher = start_command(arguments) }
+      if step.action is :interrupt | :kill | :cut_power { watcher = start_command(arguments(kind)) }
     }
 
     wait(3m)
@@ -154,7 +176,13 @@ fn check_history(history: [Step]) {
 
     // The last version has its verdict, and no version was measured again after it had one.
     expect watcher.exit_code() is none
-    expect watcher.stdout().lines().last() is some(line) and line.contains(code.verdict)
+    verdict = if kind is :suite and code != :original {
+      "2 {code.verdict}"
+    } else {
+      "{code.verdict}"
+    }
+
+    expect watcher.stdout().lines().last() is some(line) and line.contains(verdict)
     expect code == :original or counts.get(code) == 12
     expect counts.values().all(count => count <= 12)
 
@@ -166,12 +194,14 @@ fn check_history(history: [Step]) {
 test "whatever the user does, just the clean pairs are kept, each with its version" (
   history: History,
 ) {
-  check_history(history)
+  check_history(:bench, history)
 }
+
+test "the same goes for a suite's pairs" (history: History) { check_history(:suite, history) }
 
 test "an edit and its undoing may come at any stage of the work" {
   // By 14 s both sides are built, and by 20 s there are two pairs.
-  check_history([
+  check_history(each(Kind.all), [
     Step { after_tenths: 15 * each(0..=14), action: :save(each(:slow, :original)) },
     Step { after_tenths: each(10, 30, 200), action: :save(:quick) },
   ])
@@ -181,7 +211,7 @@ const max_operations = 400
 
 test "a save between any two file operations fails nothing, and mixes no versions" {
   with_tree(() => {
-    one_pair = "{arguments} --once --min-pairs 1 --max-pairs 1"
+    one_pair = "{arguments(:bench)} --once --min-pairs 1 --max-pairs 1"
     operation = each(1..=max_operations)
     (result, was_saved) = sim.pause_at_file_operation(
       operation,
@@ -201,19 +231,34 @@ test "a save between any two file operations fails nothing, and mixes no version
 }
 
 // Without the timeout, a benchmark that hangs for a while would rightly be timed with its hang.
-const two_pairs = "{arguments} --once --timeout 1m --min-pairs 2 --max-pairs 2"
+fn two_pairs(kind: Kind) -> Text {
+  "{arguments(kind)} --once --timeout 1m --min-pairs 2 --max-pairs 2"
+}
 
-fn check_next_run() {
-  result = run_command(two_pairs)
-  expect result.exit_code == 0 and result.stdout.ends_with("2 pairs, out of runs\n")
+fn check_next_run(kind: Kind) {
+  result = run_command(two_pairs(kind))
+  ending = match kind {
+    :bench => "2 pairs, out of runs\n"
+    :suite => "a  undecided  2 pairs, out of runs\n  bench/b  undecided  2 pairs, out of runs\n  bench: 0 faster, 0 slower, 2 undecided\n"
+  }
+
+  expect result.exit_code == 0 and result.stdout.ends_with(ending)
   expect check_samples([]).get(:quick) == 2
 }
 
 test "after a crash or a failing disk, the next run ends up with sound samples" {
   set_time_limit(120s)
   with_tree(() => {
-    _ = simulate(() => run_command(two_pairs))
-    check_next_run()
+    _ = simulate(() => run_command(two_pairs(:bench)))
+    check_next_run(:bench)
+  })
+}
+
+test "after a crash or a failing disk, a suite's pair is kept for all of its benchmarks or for none" {
+  set_time_limit(120s)
+  with_tree(() => {
+    _ = simulate(() => run_command(two_pairs(:suite)))
+    check_next_run(:suite)
   })
 }
 
@@ -221,11 +266,11 @@ test "a pair that could be neither synced nor taken back doesn't cost the later 
   with_tree(() => {
     first = simulate(
       replay: "error(Disk.sync_yielding, 20, failed(other)), error(Disk.size, 4, failed(other)), late_power_loss(after_failed_sync, 1)",
-      () => run_command(two_pairs),
+      () => run_command(two_pairs(:bench)),
     )
 
     expect first.exit_code == 2 and first.stderr.contains("/samples/")
-    check_next_run()
+    check_next_run(:bench)
   })
 }
 
@@ -251,7 +296,7 @@ test "a folder that's replaced between any two file operations doesn't stop lull
     (result, was_replaced) = sim.pause_at_file_operation(
       operation,
       1m,
-      () => run_command("{arguments} --once --min-pairs 1 --max-pairs 1"),
+      () => run_command("{arguments(:bench)} --once --min-pairs 1 --max-pairs 1"),
       _ => main_host().run_function(() => replace_folder(replacement) catch e { panic("{e}") }),
     )
 
