@@ -25,10 +25,18 @@ claim before samples.add(_, pool, pair) {
     and outcome == :clean(pair)
 }
 
+claim before samples.add_suite_pair(_, pool, pair) {
+  last session.Session.attempt(_, timed, _, _, _) returned outcome
+    and timed == pool
+    and outcome == :clean_suite(pair)
+}
+
 // There's no way around the claims on these functions.
 claim never uses shell.time except [session.Session.add_pair]
+claim never uses shell.run_suite except [session.Session.add_pair]
 claim never uses session.Session.add_pair except [session.Session.use_quiet_spell]
 claim never uses samples.load except [session.Session.load_series]
+claim never uses samples.load_suite_pairs except [session.Session.load_series]
 
 // A build may leave folders that a plain removal fails on.
 claim never uses io.remove_tree except [sources.remove_copy]

@@ -28,9 +28,14 @@ pub fn attempt(edit lookout: Lookout, plan: Plan) -> Attempt {
   }
 
   claim before shell.time(_, _) { Lookout.is_still_quiet never called }
+  claim before shell.run_suite(_, _) { Lookout.is_still_quiet never called }
   claim Lookout.settle never called
   claim before run_both(passed) { passed.first == plan.first }
-  claim if succeeds and result is :clean(pair) { was_timed(plan, pair) }
+  claim before run_both_suites(passed) { passed.first == plan.first }
+  claim if succeeds and result is :clean(pair) { plan.kind is :bench and was_timed(plan, pair) }
+  claim if succeeds and result is :clean_suite(pair) {
+    plan.kind is :suite and was_printed(plan, pair)
+  }
 
   if lookout.is_disturbed { return :spoiled }
 
@@ -78,7 +83,24 @@ fn run_both(plan: Plan) -> Attempt {
   :clean(Pair { baseline: timings[0], candidate: timings[1] })
 }
 
+// Whether each side's times are all that one run of its own job printed.
+spec fn was_printed(plan: Plan, pair: SuitePair) -> Bool {
+  gave(plan.baseline, pair.baseline) and gave(plan.candidate, pair.candidate)
+}
+
+spec fn gave(job: Job, times: Times) -> Bool {
+  any shell.run_suite(ran, _) returned outcome {
+    ran.folder == job.folder and ran.line == job.line and outcome == :printed(times)
+  }
+}
+
 fn run_both_suites(plan: Plan) -> Attempt {
+  claim if succeeds and result is :clean_suite(pair) { was_printed(plan, pair) }
+  claim before shell.run_suite(job, _) {
+    is_baseline = (plan.first is :baseline) == (shell.run_suite never called)
+    job.folder == if is_baseline { plan.baseline.folder } else { plan.candidate.folder }
+  }
+
   var runs = List<Times>()
   for side in plan.order() {
     match shell.run_suite(plan.job(side), plan.timeout) {

@@ -201,6 +201,16 @@ fn Session.load_series(self, benchmark: Benchmark, version: Version) -> Series {
     last samples.load(_, pool) returned loaded and pool == result.pool and loaded == pairs
   }
 
+  claim if succeeds and result.pairs is :suite(suite) {
+    last samples.load_suite_pairs(_, pool) returned loaded
+      and pool == result.pool
+      and last Suite.of(pairs, _) returned made
+      and pairs == loaded
+      and made == suite
+  }
+
+  claim if succeeds { result.pairs.kind() == benchmark.kind }
+
   pool = Pool {
     baseline: @baseline.version(),
     candidate: version,
@@ -314,6 +324,11 @@ fn Session.add_pair(edit self, edit series: Series) -> Bool {
       (:clean_suite(_), :suite(before), :suite(after)) => after.pair_count == before.pair_count + 1
       else => false
     }
+  }
+
+  // A suite is given just the pair that was saved.
+  claim before Suite.add(_, pair, _) {
+    last samples.add_suite_pair(_, _, saved) returned _ and saved == pair
   }
 
   claim before Session.attempt(_, pool, kind, _, _) {

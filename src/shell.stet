@@ -38,6 +38,9 @@ pub fn time(job: Job, timeout: Duration) -> Outcome {
 // A suite's output comes through a pipe, since `> /dev/stdout` would empty a file. It goes to the
 // log too, along with the errors.
 pub fn run_suite(job: Job, timeout: Duration) -> SuiteOutcome {
+  claim before exec.start(_, start) { start.priority is none }
+  claim if succeeds and result is :printed(_) { ran_to_its_end() }
+
   var reader = printed.Reader.new()
   options = exec.Start { output: :pipe, error: :file(job.log, :append) }
   match run(job, options, timeout, chunk => reader.add(chunk)) {
