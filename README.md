@@ -19,7 +19,8 @@ The first run keeps the tree as it is for the baseline. Leave lull running, and 
 
 A row has the median change in running time, and a range that holds it with 99% confidence. A
 benchmark is **faster** or **slower** once that whole range is beyond the margin, and otherwise
-**undecided**. Further runs go to the one with the widest range.
+**undecided**. Further runs go to the one with the widest range. The 99% is for each row alone, so
+among hundreds of rows, a few may get a verdict by chance.
 
 A save, or any change in your build folder, stops the pair in progress and discards both of its
 timings. Samples are kept by the bytes of the sources, so if you undo an edit, its results come
@@ -49,6 +50,7 @@ or rewrites files gets the warning, though nothing may be wrong.
 |-|-|
 | `TREE` | The sources, if they aren't in this folder |
 | `-b`, `--bench NAME=COMMAND` | A shell line to time from start to exit, at the top of each copy. No two may have the same name or command |
+| `--suite NAME=COMMAND` | A shell line that prints the times of its own benchmarks. No other suite or `--bench` may have its name or command |
 | `--build COMMAND` | A shell line that builds a copy. It has to keep its output inside that copy |
 | `--baseline FOLDER` | Makes that folder's sources the baseline from now on. `.` is the tree as it is now |
 | `--build-folder FOLDER` | Where you build, in the tree or not. What .gitignore lists counts already, unless it's a link out of the tree |
@@ -56,11 +58,44 @@ or rewrites files gets the warning, though nothing may be wrong.
 | `--quiet 2s` | How long nothing has to happen before work starts |
 | `--min-pairs 12`, `--max-pairs 200` | The fewest clean pairs for a verdict, and when to give up |
 | `--margin 2` | The change, in percent, that's too small for a verdict |
-| `--timeout TIME` | Fails a benchmark that runs for longer |
-| `--once` | Exits when the tree is measured: with 0, or 1 if a copy, build or benchmark failed |
+| `--timeout TIME` | Fails a benchmark or suite that runs for longer |
+| `--once` | Exits when the tree is measured: with 0, or 1 if a copy, build, benchmark or suite failed |
 
 It exits with 2 if it can't go on, as when the baseline doesn't build. The baseline, builds, logs and
 samples are in ~/.local/state/lull, or under `$XDG_STATE_HOME`. Remove that folder to start afresh.
+
+## Suites
+If your harness runs many benchmarks in one command and prints their times, give it as a suite, beside
+`--bench` or without it:
+
+    lull --build 'go test -c -o bench' --suite 'go=./bench -test.bench .'
+
+    version 884036fa
+      go/BenchmarkEmit-4   undecided  -0.38% (-1.22% to +1.44%), 12 pairs, within 2%
+      go/BenchmarkParse-4  slower     +98.86% (+95.85% to +101.07%), 12 pairs
+      go: 0 faster, 1 slower, 1 undecided
+
+A suite is run as a benchmark is. Lull reads three kinds of line from its standard output, and passes
+over the rest:
+
+    BenchmarkParse-4   12344   766.3 ns/op
+    test m::walk ... bench: 1,700.50 ns/iter (+/- 80.49)
+    lull-time load 2.5 ms
+
+Anything may follow `ns/op` or `ns/iter`. The third kind is for a harness of your own. Its unit is `ns`,
+`us`, `ms` or `s`, and its time may have an exponent, as in `2e-3`.
+
+Each name is a benchmark, which gains a pair when both runs print it. Its row stands once it's finished,
+but its later times are kept, and serve if you raise `--min-pairs`. A pair finishes it as undecided if
+it's `only in this version`, `only in the baseline`, `printed more than once` in a run, or `too short to
+time`. The suite goes on until all of its benchmarks are finished, or it has had `--max-pairs` pairs.
+
+A suite fails as a benchmark does, and also if a run `printed no times`, or `printed a bad time`, which is
+an ill-formed `lull-time` line. The log has all that the run printed, however much that is.
+
+Times from 0.001 ns up to 100 million seconds, or about three years, are read to twelve places of a
+nanosecond. A shorter one counts as 0, and so is `too short to time`. One of 100 million seconds or more,
+in any kind of line, is a bad time.
 
 ## What's proved
 These say what never happens. That lull does get on with measuring is only tested.
@@ -70,11 +105,20 @@ These say what never happens. That lull does get on with measuring is only teste
 - It's judged faster or slower only if most of its pairs were, by more than your margin.
 - Printing what was judged is only tested.
 
+**Suites**
+- From each pair, a suite's benchmark gains at most one pair of times: those that were read under its
+  own name, from that pair's two runs. Once it's finished, later pairs leave it as it is.
+- Those two rules on verdicts hold for it too, by its own pairs and not its suite's.
+- A suite counts a pair only after that very pair has been saved.
+- Reading names and times from the output, the reasons for being undecided, the closing line, and that a
+  crash keeps a pair whole or not at all, are only tested.
+
 **Where the runs go**
 - Each pair goes to the benchmark that the scheduler has just picked. That's an unfinished one: first
-  those with no range yet, and then the one with the widest.
-- The sides take turns to go first in a benchmark's pairs, and each timing is of its own side's run.
-  Reading the clock around that run is only tested.
+  those with no range yet, and then the one with the widest. A suite stands there as its least clear
+  unfinished benchmark, and is finished once it has had your maximum number of pairs.
+- The sides take turns to go first in a benchmark's or a suite's pairs, and each timing is of its own
+  side's run. Reading the clock around that run is only tested.
 
 **Activity**
 - A pair is saved or counted only if the tree was quiet before it, no activity was seen while it ran,
@@ -90,13 +134,13 @@ These say what never happens. That lull does get on with measuring is only teste
   after a copy of its sources has succeeded, and any build of that copy has exited with 0 without
   being stopped. That the folder is then left alone is only tested.
 - A pair is saved only to the pool whose two build folders and command it was run with. A benchmark's
-  samples are loaded only from the pool of its own baseline, version and commands.
+  or a suite's samples are loaded only from the pool of its own baseline, version and commands.
 - Two pools, or two lists of sources, never give SHA-256 the same input.
-- Choosing, hashing and copying the sources, naming folders and files by their digests, and reading
-  samples back are only tested.
+- Choosing, hashing and copying the sources, naming folders and files by their digests, reading
+  samples back, and keeping a suite's apart from a benchmark's are only tested.
 
 **Your commands**
-- A build is started at the lowest priority, and a benchmark at lull's own.
+- A build is started at the lowest priority, and a benchmark or suite at lull's own.
 - Every command is started with CARGO_TARGET_DIR and CARGO_BUILD_TARGET_DIR unset, and lull asks for no
   other change to its environment. What the command then finds there is only tested.
 - Every command is started as a process tree that's to be killed when it ends. That it's killed, and
@@ -110,12 +154,14 @@ These say what never happens. That lull does get on with measuring is only teste
   There's also a save before each of lull's file operations, crashes and a failing disk, and folders
   that are moved into, out of and around the tree, replaced by links, or locked by a build. Build
   folders are named through links, and tried against each kind of `--ignore` pattern.
+- Suites go through those histories and crashes too, and each of their benchmarks is compared with a plain
+  model of it alone. A saved pair that's torn or altered is lost whole.
 - Which .gitignore files count: a tree's sources are compared with its whole repository's, for generated
   lines and places of .git. Both warnings, for each kind of build and of link. That benchmarks with one
   command are refused.
 - On the real one, by the scripts in test/: activity at the last instant of a pair, moved folders,
   linked build folders, stale build output, an overflowing event queue, priorities, signals, leftover
-  processes, the commands' environment and a tree of 20,000 files.
+  processes, the commands' environment, a tree of 20,000 files, and a suite with 1,000 names in 50 MB.
 
 ## What's checked as it runs
 Each copied file is checked against its digest, on every copy.
