@@ -1,10 +1,10 @@
 # Notes
 
 ## Open questions about the spec
-- Which of a suite's earlier pairs count after I lower `--max-pairs` or `--min-pairs`? For now, all of
-  them: a benchmark goes by its own pairs until it's finished, even those beyond the suite's new maximum.
-- Are a `--bench`'s rows among those that are "printed together"? For now, they line up with the suites'
-  rows, but keep the command line's order. After an undo or a restart, the suites follow them, sorted.
+- May `--report` name a file in my tree? For now it may not, even an ignored one, since rule 6 says that
+  the tree is never written to. So `lull --report now.txt` at the top of the tree exits with 2.
+- What should the report say when the tree can't be read, so that there's no version to name, or when the
+  baseline's build fails? For now it stays as it was, and only standard error tells of those.
 
 ## Rules that must always hold
 1. My samples are pooled only with those of byte-identical sources, and undoing an edit gets its
@@ -19,6 +19,8 @@
 8. A build of mine, whose output a .gitignore that counts lists, never makes a new version.
 9. A printed time is compared only with the same name's, from the other run of the same pair.
 10. A suite's pair is kept for all of its benchmarks or for none, even through a crash.
+11. Whenever my editor reads the report, it's whole.
+12. The report never has one version's rows under another version's line.
 
 ## Other rules that a user would notice
 - Other work is only what shows as a change to a watched file. Load from elsewhere on the machine isn't
@@ -71,3 +73,15 @@
   shown as U+FFFD.
 - A suite's discarded pairs are counted in each of its rows. When suites and benchmarks are equally
   unclear, the benchmarks go first, and each kind goes in the command line's order.
+- After I lower `--max-pairs` or `--min-pairs`, all of a suite's earlier pairs count: a benchmark goes by
+  its own pairs until it's finished, even those beyond the suite's new maximum.
+- A `--bench`'s rows line up with the suites', but keep the command line's order. After an undo or a
+  restart, the suites follow them, sorted.
+- The report is written after a discarded pair too. A suite has no rows there until its first pair.
+- A failed copy's line in the report is the one from standard error. The copy is tried again after any
+  activity, and if it then succeeds, the rows come back.
+- The report is replaced by a rename, so its folder has to be writable, and it can't be a pipe or a
+  terminal. If it's a link, the file that it leads to is replaced. If it comes to lead into the tree,
+  that's a write that fails.
+- The report isn't activity in a build folder outside the tree, nor a source in a `--baseline` folder.
+- A lull that stops before it has a baseline, as a second one on the same tree does, leaves the report alone.
