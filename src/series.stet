@@ -60,7 +60,11 @@ fn Series.rows(self, policy: Policy) -> List<Row> {
     if @failure is none { return rows }
   }
 
-  rows + [Row { name: @name, finding: @finding(policy), reason: @failure }]
+  rows + [@own_row(policy)]
+}
+
+fn Series.own_row(self, policy: Policy) -> Row {
+  Row { name: @name, finding: @finding(policy), reason: @failure }
 }
 
 fn Series.full_name(self, member: Str) -> Text { "{@name}/{member}" }
@@ -85,19 +89,36 @@ pub fn Series.report(
   name_width: Int,
 ) -> List<Text> {
   rows = @rows(policy)
-  var lines = rows
-    .filter(row => row.stage() != (earlier.get(row.name) else :starting))
-    .sorted_by(row => system.raw_name_bytes(row.name))
-    .map(row => row.text(@discarded, policy, name_width))
-  if @pairs is :suite(_) and @failure is none and @finding(policy).is_final {
-    counts = Verdict.all.map(verdict => {
-      "{rows.count(row => row.finding.verdict == verdict)} {verdict.name}"
-    })
+  moved = rows.filter(row => row.stage() != (earlier.get(row.name) else :starting))
+  @lines_of(moved, policy, name_width) + @closing_lines(rows, policy)
+}
 
-    lines.push("  {@name}: {counts.join(", ")}")
+// Returns every row as it stands, and then any closing line.
+pub fn Series.standing(self, policy: Policy, name_width: Int) -> List<Text> {
+  rows = @rows(policy)
+  if @failure is none {
+    return @lines_of(rows, policy, name_width) + @closing_lines(rows, policy)
   }
 
-  lines
+  // A failed suite's unfinished benchmarks aren't still being measured, and its own row goes last.
+  finished = rows.filter(row => row.name != @name and row.finding.is_final)
+  @lines_of(finished, policy, name_width) + [@own_row(policy).text(@discarded, policy, name_width)]
+}
+
+fn Series.lines_of(self, rows: [Row], policy: Policy, name_width: Int) -> List<Text> {
+  rows
+    .sorted_by(row => system.raw_name_bytes(row.name))
+    .map(row => row.text(@discarded, policy, name_width))
+}
+
+// A finished suite has one, which counts the verdicts of all of its `rows`.
+fn Series.closing_lines(self, rows: [Row], policy: Policy) -> List<Text> {
+  if @pairs is :bench(_) or @failure is not none or not @finding(policy).is_final { return [] }
+  counts = Verdict.all.map(verdict => {
+    "{rows.count(row => row.finding.verdict == verdict)} {verdict.name}"
+  })
+
+  ["  {@name}: {counts.join(", ")}"]
 }
 
 // The columns that its longest name takes.

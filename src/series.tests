@@ -76,3 +76,40 @@ test "a suite that fails gets a row of its own, in place of the closing line" (p
   expect Series { ..series, failure: "it exited with 1" }.report(series.stages(policy), policy, 3)
     == ["  s    undecided  1 pair, it exited with 1"]
 }
+
+test "a benchmark has a standing row from before its first pair" (pool: Pool) {
+  expect series_of(pool, [5000], 0).standing(policy, 5)
+    == ["  parse  undecided  0 pairs, still measuring"]
+  expect Series { ..series_of(pool, [5000], 3), failure: "it exited with 1" }.standing(policy, 5)
+    == ["  parse  undecided  3 pairs, it exited with 1"]
+}
+
+// In each pair, b is only in the baseline and a takes twice as long.
+fn suite_after(pool: Pool, pair_count: Size) -> Series {
+  pair = suites.SuitePair {
+    baseline: Map.of_pairs([("b", :once(10)), ("a", :once(10))]),
+    candidate: Map.of_pairs([("a", :once(20))]),
+  }
+
+  Series { name: "s", pool, pairs: :suite(Suite.of(List.filled(pair_count, pair), policy)) }
+}
+
+const b_is_gone = "  s/b  undecided  0 pairs, only in the baseline"
+
+test "a suite's standing rows are all of them, with a closing line once it's finished" (
+  pool: Pool,
+) {
+  expect suite_after(pool, 0).standing(policy, 3).is_empty()
+  expect suite_after(pool, 3).standing(policy, 3)
+    == ["  s/a  undecided  3 pairs, still measuring", b_is_gone]
+  expect suite_after(pool, 12).standing(policy, 3) == [
+    "  s/a  slower     +100.00% (+100.00% to +100.00%), 12 pairs",
+    b_is_gone,
+    "  s: 0 faster, 1 slower, 1 undecided",
+  ]
+}
+
+test "a failed suite's standing rows are the finished ones, and then its own" (pool: Pool) {
+  expect Series { ..suite_after(pool, 3), failure: "it exited with 1" }.standing(policy, 3)
+    == [b_is_gone, "  s    undecided  3 pairs, it exited with 1"]
+}
