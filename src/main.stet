@@ -11,6 +11,7 @@ import tasks
 import ./build_folders
 import ./ignoring { Ignored }
 import ./lookout { Lookout }
+import ./report { Report }
 import ./samples
 import ./session { Benchmark, Session }
 import ./shell
@@ -68,6 +69,7 @@ data Options {
   max_pairs: PairCount = 200,    // give up on a verdict after this many
   margin: Percent = 2,           // give no verdict for a change of up to this many percent
   timeout: Wait?,                // fail a benchmark that runs for longer than this
+  report: cli.File?,             // keep the latest results in this file, outside the tree
   once: Bool,                    // exit when the tree has been measured
 }
   where min_pairs <= max_pairs, "--min-pairs is above --max-pairs",
@@ -85,6 +87,7 @@ Options is cli.Cli {
   baseline as "--baseline FOLDER"
   build_folder as "--build-folder FOLDER"
   ignore as "--ignore PATTERN"
+  report as "--report FILE"
 }
 
 type Wait = Duration where it > 0s, "has to be more than 0s"
@@ -121,6 +124,7 @@ fn watch(options: Options) -> session.Ending {
     fail error.other("{state.display()} would be watched; set XDG_STATE_HOME to somewhere else")
   }
 
+  report_file = options.report.map(file => Report.new(file.path(), tree))
   space = Workspace.open(state)
   io.sync_parent(workspace.home())  // The run that made it may have ended before it could do this.
   baseline = if options.baseline is some(folder) {
@@ -147,7 +151,7 @@ fn watch(options: Options) -> session.Ending {
   }
 
   watching = Lookout.start(lookout.Plan { roots, ignored, markers: space.markers() })
-  var running = Session.new(settings, space, watching, baseline)
+  var running = Session.new(settings, space, watching, baseline, report_file)
   running.run()
 }
 

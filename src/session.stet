@@ -7,6 +7,7 @@ import ./build_folders
 import ./ignoring { Ignored }
 import ./lookout { Lookout }
 import ./pairing { Attempt, Kind }
+import ./report { Report }
 import ./samples { Pool }
 import ./schedule
 import ./series { Pairs, Series, Stage }
@@ -45,12 +46,13 @@ pub type Session {
   workspace: Workspace,
   lookout: Lookout,
   baseline: Snapshot,
+  report: Report?,
   is_baseline_built: Bool = false,
   warnings: Warnings = Warnings.new(),
 }
 
-// One version of the tree, and what's known of it.
-type Trial { version: Version, build: Build = :needed, series: List<Series> }
+// One version of the tree, and what's known of it. The `heading` is the version's line.
+type Trial { version: Version, heading: Text, build: Build = :needed, series: List<Series> }
   claim every series in @series { series.pool.candidate == @version }
 
 type Build = needed | done | failed
@@ -60,15 +62,17 @@ pub fn Session.new(
   take workspace: Workspace,
   take lookout: Lookout,
   baseline: Snapshot,
+  take report: Report?,
 ) -> Session {
-  Session { settings, workspace, lookout, baseline }
+  Session { settings, workspace, lookout, baseline, report }
 }
 
 // Goes on until it's canceled, which is a failure, or with `once` until there's nothing to do.
 pub fn Session.run(edit self) -> Ending {
   claim before verdicts.judge(_, policy) { policy == (old @settings).policy }
 
-  say("baseline {@baseline.version().short()}")
+  if @report is some(file) { file.write([@heading()]) }
+  say(@heading())
   var trial: Trial? = none
   loop {
     @lookout.settle(@settings.quiet)
@@ -117,7 +121,10 @@ fn Session.use_quiet_spell(edit self, edit latest: Trial?) -> Ending {
   version = snapshot.version()
   if latest?.version != version {
     if latest is some(earlier) { @remove_build(earlier.version) }
-    latest = @begin_trial(version)
+    begun = @begin_trial(version)
+    @update_report(begun)
+    begun.announce(@settings.policy)
+    latest = begun
   }
 
   edit trial = latest else panic("it was just begun")
@@ -131,7 +138,9 @@ fn Session.use_quiet_spell(edit self, edit latest: Trial?) -> Ending {
       :done => {
         @check_links(listed_links)  // No event says that the folder at a link's end has been made.
         stages = trial.series[at].stages(policy)
-        if not @add_pair(edit trial.series[at]) { return :interrupted }
+        is_clean = @add_pair(edit trial.series[at])
+        @update_report(trial)
+        if not is_clean { return :interrupted }
         trial.print(trial.series[at], stages, policy)
       }
     }
@@ -162,8 +171,8 @@ fn Session.begin_trial(self, version: Version) -> Trial {
   claim if succeeds { result.version == version and result.build is :needed }
 
   if version == @baseline.version() {
-    say("version {version.short()} is the baseline, so there's nothing to compare")
-    return Trial { version, series: [] }
+    heading = "version {version.short()} is the baseline, so there's nothing to compare"
+    return Trial { version, heading, series: [] }
   }
 
   all_series = @settings.benchmarks.map(benchmark => @load_series(benchmark, version))
@@ -174,18 +183,7 @@ fn Session.begin_trial(self, version: Version) -> Trial {
     ""
   }
 
-  say("version {version.short()}{note}")
-  trial = Trial { version, series: all_series }
-  for series in trial.series.sorted_by(series => place_in_report(series)) {
-    trial.print(series, Map(), @settings.policy)
-  }
-
-  trial
-}
-
-// Each --bench keeps its place on the command line. The suites follow, in their rows' order.
-fn place_in_report(series: Series) -> Text {
-  if series.pairs is :suite(_) { "{series.name}/" } else { "" }
+  Trial { version, heading: "version {version.short()}{note}", series: all_series }
 }
 
 fn Session.load_series(self, benchmark: Benchmark, version: Version) -> Series {
@@ -395,9 +393,37 @@ fn Session.attempt(edit self, pool: Pool, kind: Kind, first: pairing.Side, log: 
   })
 }
 
-fn Trial.print(self, series: Series, earlier: Map<Text, Stage>, policy: Policy) {
-  name_width = @series.map(other => other.name_width()).max() else 0
-  for line in series.report(earlier, policy, name_width) { say(line) }
+fn Session.heading(self) -> Text { "baseline {@baseline.version().short()}" }
+
+// This comes before the same news is printed, so the file is never behind the terminal.
+fn Session.update_report(edit self, trial: Trial) {
+  heading = @heading()
+  if edit @report is some(file) { file.update([heading] + trial.standing(@settings.policy)) }
 }
+
+// The version's line, and all that the report has under it.
+fn Trial.standing(self, policy: Policy) -> List<Text> {
+  name_width = @name_width()
+  [@heading] + @row_order().flat_map(at => @series[at].standing(policy, name_width))
+}
+
+// Prints the version's line, and the rows that its earlier pairs have earned.
+fn Trial.announce(self, policy: Policy) {
+  say(@heading)
+  for at in @row_order() { @print(@series[at], Map(), policy) }
+}
+
+fn Trial.print(self, series: Series, earlier: Map<Text, Stage>, policy: Policy) {
+  for line in series.report(earlier, policy, @name_width()) { say(line) }
+}
+
+// Each --bench keeps its place on the command line. The suites follow, in their rows' order.
+fn Trial.row_order(self) -> List<Int> {
+  List
+    .filled_by(@series.size, at => at)
+    .sorted_by(at => if @series[at].pairs is :suite(_) { "{@series[at].name}/" } else { "" })
+}
+
+fn Trial.name_width(self) -> Int { @series.map(series => series.name_width()).max() else 0 }
 
 fn say(line: Str) { io.write_stdout("{line}\n") }

@@ -5,14 +5,14 @@ import tasks
 import server/scenarios { CommandResult, main_host, run_command, start_command, wait, write_file }
 import ./main
 
-port Runs {
+pub port Runs {
   // Returns how many times the command had been started on that side.
   note(command: Text, side: Text) -> Size
 }
 
-shared type RunLog { begun: List<(Text, Text)> = [] }
+pub shared type RunLog { pub begun: List<(Text, Text)> = [] }
 
-RunLog is Runs {
+pub RunLog is Runs {
   fn note(edit self, command: Text, side: Text) -> Size {
     earlier = @begun.count(run => run == (command, side))
     @begun.push((command, side))
@@ -45,12 +45,12 @@ fn fake_shell(_program: Str) -> u8 {
 }
 
 // Each word such as a=10 stands for the line "lull-time a 10 ms".
-fn times(words: Str) -> Text {
+pub fn times(words: Str) -> Text {
   words.words().map(word => "lull-time {word.replace("=", " ")} ms\n").join("")
 }
 
 // The command `s` has these scripts.
-fn with_suite(baseline: Str, candidate: Str, scene: fn()) {
+pub fn with_suite(baseline: Str, candidate: Str, scene: fn()) {
   sim.set_max_delay(0ms)
   scenarios.run(
     main.main,
@@ -67,7 +67,7 @@ const arguments = "tree --baseline old --quiet 50ms"
 fn measure(more: Str = "") -> CommandResult { run_command("{arguments} --once {more} --suite s=s") }
 
 // The lines after the baseline's, without their digests and their padding.
-fn rows_of(output: Str) -> List<Text> {
+pub fn rows_of(output: Str) -> List<Text> {
   output.lines()[1..].map(line => {
     if line.starts_with("version ") {
       "version{line["version 12345678".size..]}"
@@ -77,8 +77,8 @@ fn rows_of(output: Str) -> List<Text> {
   })
 }
 
-const doubled = "slower +100.00% (+100.00% to +100.00%)"
-const halved = "faster -50.00% (-50.00% to -50.00%)"
+pub const doubled = "slower +100.00% (+100.00% to +100.00%)"
+pub const halved = "faster -50.00% (-50.00% to -50.00%)"
 
 test "each printed name gets a verdict, and a restart brings them back with no run" {
   before = """
@@ -234,7 +234,7 @@ test "when a suite fails, its finished rows stand, and no time from that pair co
   })
 }
 
-fn save(path: Path, contents: Str) {
+pub fn save(path: Path, contents: Str) {
   main_host().run_function(() => io.save(path, contents) catch e { panic("can't save: {e}") })
 }
 

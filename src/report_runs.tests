@@ -1,0 +1,238 @@
+// These tests run the real main on a simulated machine, and read the file that --report names.
+import io
+import server/scenarios {
+  CommandResult, HostProcess, main_host, read_file, run_command, start_command, wait, write_file,
+}
+import ./suite_runs { RunLog, Runs, doubled, rows_of, save, times, with_suite }
+
+with scenarios, Runs = RunLog {}
+
+fn on_host(work: fn() fails io.Error) {
+  main_host().run_function(() => work() catch e { panic("{e}") })
+}
+
+fn names_in(folder: Path) -> List<Text> {
+  main_host().run_function(() => io.list_names(folder) catch e { panic("{e}") })
+}
+
+fn with_scripts(baseline: Str, candidate: Str, scene: fn()) {
+  with_suite(baseline, candidate, () => {
+    on_host(() => io.make_folders("out"))
+    scene()
+  })
+}
+
+fn with_times(scene: fn()) {
+  with_scripts(times("a=10 b=10 gone=10"), times("a=20 b=5"), scene)
+}
+
+const usual = "tree --baseline old --quiet 50ms --suite s=s"
+
+fn measure(more: Str = "") -> CommandResult {
+  run_command("{usual} --once --report out/now.txt {more}")
+}
+
+fn start_watching(more: Str = "") -> HostProcess {
+  start_command("{usual} --report out/now.txt {more}")
+}
+
+fn report() -> Text { read_file("out/now.txt") else panic("there's no report") }
+
+// The whole file for `with_times`, under the two lines that were printed first.
+fn finished_report(output: Str, note: Str = "") -> Text {
+  """
+    {output.lines()[0]}
+    {output.lines()[1]}{note}
+      s/a     slower     +100.00% (+100.00% to +100.00%), 12 pairs
+      s/b     faster     -50.00% (-50.00% to -50.00%), 12 pairs
+      s/gone  undecided  0 pairs, only in the baseline
+      s: 1 faster, 1 slower, 1 undecided
+
+    """
+}
+
+const recovered = ", with 12 earlier pairs"
+
+test "the report has every row in order, and replaces what was there" {
+  with_times(() => {
+    first = measure()
+    expect first.exit_code == 0 and first.stderr == ""
+    expect names_in("out") == ["now.txt"] and report() == finished_report(first.stdout)
+
+    write_file("out/now.txt", "another line\n".repeat(100))
+    expect measure().exit_code == 0 and Runs.begun.size == 24
+    expect report() == finished_report(first.stdout, recovered)
+
+    on_host(() => io.remove_tree("/state/lull"))
+    expect run_command("{usual} --once") == first
+    expect rows_of(first.stdout)[1].starts_with("s/gone")
+  })
+}
+
+test "until there's a version, the report has only the baseline's line" {
+  with_times(() => {
+    write_file("out/now.txt", "from an earlier run\n")
+    watcher = start_command("tree --baseline old --suite s=s --report out/now.txt")
+    wait(1s)
+    expect report() == watcher.stdout() and report().lines().size == 1
+  })
+}
+
+test "the report's rows are as they stand after the latest pair" {
+  with_scripts("{times("b=10")}sleep 5", "{times("b=5")}sleep 5|{times("b=15")}sleep 5", () => {
+    watcher = start_watching("--once --max-pairs 30")
+    wait(35s)
+    expect rows_of(report())[1..] == ["s/b undecided 3 pairs, still measuring"]
+    wait(170s)
+    unclear = "s/b undecided +0.00% (-50.00% to +50.00%)"
+    expect rows_of(report())[1..] == ["{unclear}, 20 pairs, still measuring"]
+    expect watcher.wait_for_exit(2m) == 0
+    expect rows_of(report())[1..]
+      == ["{unclear}, 30 pairs, out of runs", "s: 0 faster, 0 slower, 1 undecided"]
+  })
+}
+
+test "a discarded pair is counted in the report at once" {
+  script = "{times("b=10")}sleep 5"
+  with_scripts(script, script, () => {
+    _ = start_watching()
+    wait(35s)
+    save("tree/s", script)
+    wait(1s)
+    expect rows_of(report())[1..] == ["s/b undecided 3 pairs, 1 discarded, still measuring"]
+  })
+}
+
+test "the report has the benchmarks in the command line's order, and then the suites sorted" {
+  with_times(() => {
+    for side in ["old", "tree"] {
+      write_file("{side}/t", read_file("{side}/s") else panic("it was written"))
+      for name in ["z", "a"] { write_file("{side}/{name}", "sleep 1") }
+    }
+
+    benchmarks = "--suite t=t --suite s=s -b z=z -b a=a --max-pairs 12"
+    watcher = start_command("tree --baseline old --once {benchmarks} --report out/now.txt")
+    wait(3s)
+    expect rows_of(report())[1..]
+      == ["z undecided 0 pairs, still measuring", "a undecided 0 pairs, still measuring"]
+    expect watcher.wait_for_exit(2m) == 0
+    expect rows_of(report())[1..].map(row => "{row.cut(' ').0}").join(" ")
+      == "z a s/a s/b s/gone s: t/a t/b t/gone t:"
+    expect report().lines()[2].starts_with("  z       undecided  ")
+  })
+}
+
+test "the report follows edits and undos, and stays when lull is stopped" {
+  with_times(() => {
+    watcher = start_watching()
+    wait(1m)
+    save("tree/s", times("a=30 b=5"))
+    wait(1m)
+    expect report().lines()[1] == watcher.stdout().lines()[6]
+    expect rows_of(report())[1] == "s/a slower +200.00% (+200.00% to +200.00%), 12 pairs"
+
+    save("tree/s", times("a=20 b=5"))
+    wait(1m)
+    expect report() == finished_report(watcher.stdout(), recovered) and Runs.begun.size == 48
+
+    save("tree/s", times("a=10 b=10 gone=10"))
+    save("tree/side", "b")
+    wait(1m)
+    watcher.signal(:int)
+    expect watcher.wait_for_exit(5s) == 130 and watcher.stderr() == ""
+    printed = watcher.stdout().lines()
+    expect report() == "{printed[0]}\n{printed[printed.size - 1]}\n"
+    expect report().ends_with("is the baseline, so there's nothing to compare\n")
+  })
+}
+
+test "a report that can't be written at the start stops lull before any command" {
+  (file, reason) = each(("missing/now.txt", "no such file or folder"), ("out", "it's a folder"))
+  with_times(() => {
+    expect run_command("{usual} --once --build s --report {file}") == CommandResult {
+      exit_code: 2,
+      stderr: "lull: can't write the report: \"{file}\": {reason}\n",
+    }
+
+    expect Exec.calls.is_empty() and names_in("out").is_empty() and not names_in(".").has("missing")
+  })
+}
+
+test "later writes that fail are warned of once, until one has succeeded" {
+  with_times(() => {
+    watcher = start_watching()
+    warning = "lull: can't write the report: \"out/now.txt\": no such file or folder\n"
+    wait(1m)
+    for round in 1..=2 {
+      on_host(() => io.remove_tree("out"))
+      save("tree/s", times("a=30 b=5"))
+      wait(1m)
+      expect watcher.stdout().count("+200.00% (") == round
+      expect watcher.stderr() == warning.repeat(round)
+
+      on_host(() => io.make_folders("out"))
+      save("tree/s", times("a=20 b=5"))
+      wait(1m)
+      expect report() == finished_report(watcher.stdout(), recovered)
+    }
+  })
+}
+
+test "a write that fails doesn't change the exit code" {
+  with_scripts("{times("a=10")}sleep 1", times("a=20"), () => {
+    watcher = start_watching("--once")
+    wait(3500ms)
+    on_host(() => io.remove_tree("out"))
+    expect watcher.wait_for_exit(1m) == 0 and watcher.stderr().lines().size == 1
+    expect rows_of(watcher.stdout())[1] == "s/a {doubled}, 12 pairs"
+  })
+}
+
+test "a second lull on the tree leaves the first one's report alone" {
+  with_times(() => {
+    watcher = start_watching()
+    wait(1m)
+    expect measure().exit_code == 2 and report() == finished_report(watcher.stdout())
+  })
+}
+
+fn link(folder: Path, name: Str, target: Str) {
+  on_host(() => {
+    parent = io.Folder.open_to_edit(folder)
+    if FileControl.any_link_in(target, parent.handle, name) is :failed(reason) { panic("{reason}") }
+  })
+}
+
+test "a report in the tree is refused, however it's reached, and even if it's ignored" {
+  file = each("tree/now.txt", "tree/s", "out/../tree/now.txt", "alias/now.txt", "out/new", "out/s")
+  with_times(() => {
+    link(".", "alias", "tree")
+    link("out", "new", "../tree/now.txt")
+    link("out", "s", "../tree/s")
+    result = run_command("{usual} --once {each("", "--ignore now.txt")} --report {file}")
+    expect result.exit_code == 2 and result.stderr.contains("is in the tree")
+    expect names_in("tree") == ["s", "side"] and read_file("tree/s") == times("a=20 b=5")
+    expect Exec.calls.is_empty()
+  })
+}
+
+test "a report that comes to lead into the tree isn't written there" {
+  with_times(() => {
+    watcher = start_watching()
+    wait(1m)
+    on_host(() => io.remove_tree("out"))
+    link(".", "out", "tree")
+    save("tree/s", times("a=30 b=5"))
+    wait(1m)
+    expect watcher.stderr().lines().size == 1 and watcher.stderr().contains("is in the tree")
+    expect names_in("tree") == ["s", "side"] and watcher.stdout().contains("+200.00%")
+  })
+}
+
+test "a report that's a link is written where it leads" {
+  with_times(() => {
+    link(".", "latest", "out/now.txt")
+    result = run_command("{usual} --once --report latest")
+    expect report() == finished_report(result.stdout)
+  })
+}
