@@ -1,4 +1,5 @@
 // These tests run the real main on a simulated machine, and read the file that --report names.
+import file_details
 import io
 import server/scenarios {
   CommandResult, HostProcess, main_host, read_file, run_command, start_command, wait, write_file,
@@ -234,5 +235,76 @@ test "a report that's a link is written where it leads" {
     link(".", "latest", "out/now.txt")
     result = run_command("{usual} --once --report latest")
     expect report() == finished_report(result.stdout)
+  })
+}
+
+test "a build that fails takes the place of all the rows, even finished ones" {
+  with_times(() => {
+    write_file("old/make", "exit 0")
+    write_file("tree/make", "exit 0|exit 1")
+    expect measure("--build make").exit_code == 0
+    result = measure("--build make -b z=z")
+    expect result.exit_code == 1 and result.stdout.contains("s/gone")
+    printed = result.stdout.lines()
+    expect report().lines() == [printed[0], printed[1], printed[printed.size - 1]]
+    expect report().lines()[2].starts_with("  the build exited with 1; see ")
+  })
+}
+
+test "a suite that fails has its finished rows in the report, and then its own" {
+  script = times("a=20 b=5")
+  with_scripts(times("a=10 b=10 gone=10"), "{"{script}|".repeat(3)}{script}exit 3", () => {
+    expect measure().exit_code == 1
+    rows = rows_of(report())[1..]
+    expect rows.size == 2 and rows[0] == "s/gone undecided 0 pairs, only in the baseline"
+    expect rows[1].starts_with("s undecided 3 pairs, this version exited with 3; see ")
+  })
+}
+
+test "a copy that fails takes the place of the rows, until the next version" {
+  with_times(() => {
+    watcher = start_watching("-b z=z")
+    wait(1m)
+    link("tree", "far", "../old")
+    wait(1m)
+    expect watcher.stderr().contains("may lead out of the tree")
+    expect report().lines()[1..]
+      == [watcher.stdout().lines().last() else "", watcher.stderr().trim()]
+
+    on_host(() => io.remove("tree/far"))
+    wait(1m)
+    expect rows_of(report())[2] == "s/a {doubled}, 12 pairs"
+  })
+}
+
+test "the rows come back as soon as a copy that failed has succeeded" {
+  with_times(() => {
+    for side in ["old", "tree"] { write_file("{side}/z", "sleep 1") }
+    watcher = start_watching("-b z=z")
+    wait(1m)
+    builds: Path = "/state/lull/{names_in("/state/lull")[0]}/builds"
+    save("tree/side", "b")
+    save("tree/s", times("a=10 b=10 gone=10"))
+    wait(1m)
+
+    on_host(() => file_details.chmod(builds, 0o500))
+    save("tree/z", "sleep 100")
+    wait(1m)
+    expect report().lines()[2..] == watcher.stderr().lines() and report().contains("denied")
+
+    on_host(() => file_details.chmod(builds, 0o700))
+    save("tree/z", "sleep 100")
+    wait(1m)
+    expect rows_of(report()) == ["version", "z undecided 0 pairs, still measuring"]
+  })
+}
+
+test "a tree that can't be read isn't blamed on the version before it" {
+  with_times(() => {
+    watcher = start_watching()
+    wait(1m)
+    on_host(() => file_details.chmod("tree/s", 0))
+    wait(1m)
+    expect watcher.stderr().contains("denied") and report() == finished_report(watcher.stdout())
   })
 }

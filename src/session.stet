@@ -51,8 +51,16 @@ pub type Session {
   warnings: Warnings = Warnings.new(),
 }
 
-// One version of the tree, and what's known of it. The `heading` is the version's line.
-type Trial { version: Version, heading: Text, build: Build = :needed, series: List<Series> }
+// One version of the tree, and what's known of it.
+type Trial {
+  version: Version,
+  // The version's line.
+  heading: Text,
+  build: Build = :needed,
+  // The line that says why its copy or its build failed.
+  failure: Text? = none,
+  series: List<Series>,
+}
   claim every series in @series { series.pool.candidate == @version }
 
 type Build = needed | done | failed
@@ -163,9 +171,11 @@ fn Session.unreadable<E: Shown>(edit self, failure: E) -> Ending {
 
   // This fails if the tree is gone, even as the working folder, which `io.exists` would still find.
   _ = io.real_path(@settings.tree)
-  io.print_error("lull: {failure}")
+  io.print_error(error_line(failure))
   :failed
 }
+
+fn error_line<E: Shown>(failure: E) -> Text { "lull: {failure}" }
 
 fn Session.begin_trial(self, version: Version) -> Trial {
   claim if succeeds { result.version == version and result.build is :needed }
@@ -279,7 +289,18 @@ fn Session.build_candidate(edit self, snapshot: Snapshot, edit trial: Trial) -> 
   claim if succeeds and shell.build called { result is :interrupted }
 
   folder = @workspace.build_folder(trial.version)
-  snapshot.copy_files(@settings.tree, folder) catch e { return @unreadable(e) }
+  snapshot.copy_files(@settings.tree, folder) catch e {
+    ending = @unreadable(e)
+    if ending is :failed {
+      trial.failure = error_line(e)
+      @update_report(trial)
+    }
+
+    return ending
+  }
+
+  // A copy that fails is tried again, unlike a build, and may then succeed.
+  if trial.failure.take() is not none { @update_report(trial) }
   if @settings.build_line is some(line) {
     log = @workspace.log("build")
     outcome = tasks.cancel_when_with(
@@ -293,8 +314,11 @@ fn Session.build_candidate(edit self, snapshot: Snapshot, edit trial: Trial) -> 
       :took(_) => @warnings.check_build(snapshot, folder)
       :canceled => return :interrupted
       :failed(reason) => {
-        say("  the build {reason}; see {log.display()}")
+        failure = "  the build {reason}; see {log.display()}"
         trial.build = :failed
+        trial.failure = failure
+        @update_report(trial)
+        say(failure)
         return :interrupted
       }
     }
@@ -395,7 +419,7 @@ fn Session.attempt(edit self, pool: Pool, kind: Kind, first: pairing.Side, log: 
 
 fn Session.heading(self) -> Text { "baseline {@baseline.version().short()}" }
 
-// This comes before the same news is printed, so the file is never behind the terminal.
+// Call this before a row is printed, so that whoever sees it there finds it in the file too.
 fn Session.update_report(edit self, trial: Trial) {
   heading = @heading()
   if edit @report is some(file) { file.update([heading] + trial.standing(@settings.policy)) }
@@ -403,6 +427,7 @@ fn Session.update_report(edit self, trial: Trial) {
 
 // The version's line, and all that the report has under it.
 fn Trial.standing(self, policy: Policy) -> List<Text> {
+  if @failure is some(line) { return [@heading, line] }
   name_width = @name_width()
   [@heading] + @row_order().flat_map(at => @series[at].standing(policy, name_width))
 }
