@@ -1,4 +1,5 @@
 // The paths that are neither sources nor activity.
+import file_trees
 import glob
 import io
 
@@ -7,6 +8,7 @@ pub type Ignored {
   rules: glob.Gitignore,
   own_files: List<Text>,
   spared: List<Spared> = [],
+  report: Text? = none,
 }
 
 // A folder that's watched whatever the patterns say of it, and the rules that still apply in it.
@@ -32,9 +34,23 @@ pub fn Ignored.spare(edit self, folder: Str) {
   @spared.push(Spared { folder, rules: glob.parse_gitignore(narrow.join("\n")) })
 }
 
+// From now on, the report at this path is ignored, and so are the drafts that saving it goes
+// through.
+pub fn Ignored.set_report(edit self, name: Str) { @report = name }
+
+fn Ignored.is_report(self, name: Str) -> Bool {
+  report = @report else return false
+  (folder, last) = folder_and_last(name)
+  name == report or (folder == folder_and_last(report).0 and file_trees.is_unfinished(last))
+}
+
+fn folder_and_last(name: Str) -> (Str, Str) {
+  if name.cut_last('/') is (folder, some(last)) { (folder, last) } else { ("", name) }
+}
+
 // `name` is a path from the top of the tree.
 pub fn Ignored.has(self, name: Str, is_folder: Bool) -> Bool {
-  if @own_files.has(name) { return true }
+  if @own_files.has(name) or (not is_folder and @is_report(name)) { return true }
   @rules.ignores(name, is_folder) and not @spared.any(spared => spared.keeps(name, is_folder))
 }
 
@@ -60,6 +76,16 @@ pub fn own_output(tree: Path) -> List<Text> {
 // Joins a name to the path of its folder, which is "" for the top of a tree.
 pub fn name_in(folder: Str, name: Str) -> Text {
   if folder == "" { name } else { "{folder}/{name}" }
+}
+
+// Returns the way from `top` to `path` with links resolved, or none if either is missing.
+pub fn real_name_from(top: Path, path: Path) -> Text? {
+  name_from(io.real_path(top), io.real_path(path)) catch io.Error {
+    reason: :missing | :not_folder,
+    ..,
+  } {
+    none
+  }
 }
 
 // Returns the way from `top` to `path`, which are both absolute. This goes by their text alone.

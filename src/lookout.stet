@@ -7,7 +7,7 @@ import io
 import system
 import tasks
 import unix
-import ./ignoring { Ignored, name_from, name_in }
+import ./ignoring { Ignored, name_in, real_name_from }
 
 // The `roots` are the tree and then its build folders. `markers` is a folder of this program's own,
 // outside them.
@@ -75,6 +75,14 @@ pub fn Lookout.settle(edit self, quiet: Duration) {
 // Names what was last seen to change, so that the user can tell what to ignore.
 pub fn Lookout.culprit(self) -> LogLine {
   if @watches.latest is some(name) { "{name}" } else { "a watched folder" }
+}
+
+// Keeps the write that was just made to the report from counting, in case it's in a build folder.
+// Nothing in the tree is passed over, since it wasn't this program that wrote there.
+pub fn Lookout.overlook_report(edit self, file: Path) {
+  // If its path can't be told, the write may cost a pair, which is no reason to stop.
+  name = real_name_from(@plan.roots[0], file) catch _ { return }
+  if name is some(outside) and outside.starts_with("../") { @watches.ignored.set_report(outside) }
 }
 
 // Returns if there has been activity since the tree settled, or if the task is canceled.
@@ -206,7 +214,7 @@ fn Watches.open(plan: Plan) -> Watches {
   marker_id = add_watch(watcher, plan.markers)
   roots = plan.roots.map(root => io.stat(root))
   var watches = Watches { watcher, marker_id, ignored: plan.ignored, roots }
-  names = plan.roots.map(root => plan.name_of(root))
+  names = plan.roots.map(root => real_name_from(plan.roots[0], root))
   for name in names[1..] {
     if name is some(folder) { watches.ignored.spare(folder) }
   }
@@ -229,16 +237,6 @@ fn Watches.release(self) {
 
   // This fails only for a watch that has ended already.
   for id in @folders.keys() + [@marker_id] { _ = Watch.remove(@watcher, id) }
-}
-
-// Returns none if the root is missing, or the tree is.
-fn Plan.name_of(self, root: Path) -> Text? {
-  name_from(io.real_path(@roots[0]), io.real_path(root)) catch io.Error {
-    reason: :missing | :not_folder,
-    ..,
-  } {
-    none
-  }
 }
 
 // A folder is watched before it's listed, so a new subfolder shows up in one way or the other.

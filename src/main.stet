@@ -15,7 +15,7 @@ import ./report { Report }
 import ./samples
 import ./session { Benchmark, Session }
 import ./shell
-import ./sources { Selection }
+import ./sources
 import ./verdicts { PairCount, Percent, Policy }
 import ./workspace { Workspace }
 
@@ -114,7 +114,7 @@ fn watch(options: Options) -> session.Ending {
   tree = options.tree?.path() else "."
   ignored = Ignored.new(options.ignore, ignoring.own_output(tree))
   folders = options.build_folder.map(folder => folder.setting())
-  selection: Selection = :sources(ignored, build_folders.names_in(tree, folders))
+  folder_names = build_folders.names_in(tree, folders)
 
   // Even a build folder in the tree is a root, since it may later be a link to somewhere else.
   var roots: List<Path> = [tree]
@@ -128,9 +128,17 @@ fn watch(options: Options) -> session.Ending {
   space = Workspace.open(state)
   io.sync_parent(workspace.home())  // The run that made it may have ended before it could do this.
   baseline = if options.baseline is some(folder) {
-    space.pin_baseline(folder.path(), selection)
+    // The report has the baseline's digest, so as one of its sources it would change it on every
+    // run.
+    var left_out = ignored
+    if report_file is some(kept)
+        and ignoring.real_name_from(folder.path(), kept.file) is some(name) {
+      left_out.set_report(name)
+    }
+
+    space.pin_baseline(folder.path(), :sources(left_out, folder_names))
   } else {
-    space.pinned_baseline() else space.pin_baseline(tree, selection)
+    space.pinned_baseline() else space.pin_baseline(tree, :sources(ignored, folder_names))
   }
 
   settings = session.Settings {

@@ -4,7 +4,7 @@ import file_details
 import io
 
 // `is_failing` means that the latest write failed, and that the user has been told.
-pub type Report { file: Path, tree: Path, is_failing: Bool = false }
+pub type Report { pub readonly file: Path, tree: Path, is_failing: Bool = false }
 
 // Fails if `file` is in `tree`. Nothing is written yet.
 pub fn Report.new(file: Path, tree: Path) -> Report {

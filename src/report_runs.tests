@@ -308,3 +308,53 @@ test "a tree that can't be read isn't blamed on the version before it" {
     expect watcher.stderr().contains("denied") and report() == finished_report(watcher.stdout())
   })
 }
+
+test "a report in a build folder isn't activity, though a build beside it is" {
+  (file, more) = (each("out/now.txt", "latest"), each("", "--ignore !*~"))
+  with_scripts("{times("a=10")}sleep 5", "{times("a=20")}sleep 5", () => {
+    link(".", "latest", "out/now.txt")
+    watcher = start_command("{usual} --build-folder out --report {file} {more}")
+    wait(35s)
+    expect watcher.stderr() == ""
+    save("out/{each("a.o", "now.txt.o")}", "")
+    wait(10m)
+    expect rows_of(report())[1] == "s/a {doubled}, 12 pairs, 1 discarded"
+  })
+}
+
+test "a report isn't activity after its build folder's link is pointed elsewhere" {
+  with_scripts("{times("a=10")}sleep 5", "{times("a=20")}sleep 5", () => {
+    write_file("disk/a.o", "")
+    link(".", "target", "disk")
+    _ = start_command("{usual} --build-folder target --report target/now.txt")
+    wait(35s)
+    on_host(() => io.remove("target"))
+    link(".", "target", "out")
+    wait(10m)
+    expect rows_of(report())[1] == "s/a {doubled}, 12 pairs, 1 discarded"
+  })
+}
+
+test "a save is still seen in a source that the report has come to lead to" {
+  with_times(() => {
+    watcher = start_command("{usual} --report out/s")
+    wait(1m)
+    on_host(() => io.remove_tree("out"))
+    link(".", "out", "tree")
+    for time in [30, 40] {
+      write_file("tree/s", times("a={time} b=5"))
+      on_host(() => io.append_lines("tree/s", "PASS\n"))
+      wait(1m)
+    }
+
+    expect watcher.stdout().contains("+300.00%")
+  })
+}
+
+test "a report in the baseline's folder isn't one of its sources" {
+  with_times(() => {
+    first = run_command("{usual} --once --report old/now.txt")
+    _ = run_command("{usual} --once --report old/now.txt")
+    expect read_file("old/now.txt") == finished_report(first.stdout, recovered)
+  })
+}

@@ -79,7 +79,11 @@ pub fn Session.new(
 pub fn Session.run(edit self) -> Ending {
   claim before verdicts.judge(_, policy) { policy == (old @settings).policy }
 
-  if @report is some(file) { file.write([@heading()]) }
+  if @report is some(kept) {
+    kept.write([@heading()])
+    @lookout.overlook_report(kept.file)
+  }
+
   say(@heading())
   var trial: Trial? = none
   loop {
@@ -422,7 +426,9 @@ fn Session.heading(self) -> Text { "baseline {@baseline.version().short()}" }
 // Call this before a row is printed, so that whoever sees it there finds it in the file too.
 fn Session.update_report(edit self, trial: Trial) {
   heading = @heading()
-  if edit @report is some(file) { file.update([heading] + trial.standing(@settings.policy)) }
+  edit kept = @report else return
+  kept.update([heading] + trial.standing(@settings.policy))
+  @lookout.overlook_report(kept.file)
 }
 
 // The version's line, and all that the report has under it.
