@@ -8,6 +8,7 @@ import tasks
 import server/scenarios { HostProcess, main_host, run_command, start_command, wait, write_file }
 import ./main
 import ./pairing { Kind }
+import ./sources
 
 // The file `code` in each tree holds one of these names. The baseline's is `original`.
 table Code | benchmark_time: Duration | verdict: Str {
@@ -148,11 +149,63 @@ fn save(path: Path, contents: Str) {
   main_host().run_function(() => io.save(path, contents) catch e { panic("can't save: {e}") })
 }
 
-fn check_history(kind: Kind, history: [Step]) {
+// The report is in the build folder, where its writes would spoil pairs if they counted.
+const report_option = "--report out/now.txt"
+
+fn digest_of(code: Code) -> Text {
+  write_file("sample/code", code.name)
+  main_host().run_function(() => {
+    sources.scan("sample", :everything).version().short() catch e { panic("{e}") }
+  })
+}
+
+// Checks that the report is whole, and that its rows count the pairs that were saved for the
+// version that it names, or up to `lag` fewer. Returns that version.
+fn check_report(kind: Kind, lag: Size, with_faults: Bool = false) -> Code? {
+  text = try scenarios.read_file("out/now.txt")
+  lines = text.lines()
+  expect text.ends_with("\n") and lines[0] == "baseline {digest_of(:original)}"
+  heading = try lines.get(1)
+  code = Code.all.first_where(code => heading.starts_with("version {digest_of(code)}"))
+    else panic("no such version: {heading}")
+  if code == :original {
+    expect lines.size == 2
+    return code
+  }
+
+  if with_faults and lines[2..] is [line] and is_failure_of(line, code) { return code }
+  saved = check_samples([]).get(code) else 0
+  expect any count in max(saved - lag, 0)..=saved { are_rows_of(lines[2..], kind, code, count) }
+  code
+}
+
+// A fault may fail this version's copy or its build, whose line then takes the place of the rows.
+fn is_failure_of(line: Str, code: Code) -> Bool {
+  line.starts_with("lull: \"tree")
+    or (line.starts_with("lull: ") and line.contains("/builds/{digest_of(code)}"))
+    or (line.starts_with("  the build ") and line.ends_with("/logs/build.log"))
+}
+
+fn are_rows_of(lines: [Str], kind: Kind, code: Code, pair_count: Int) -> Bool {
+  names: List<Text> = match kind {
+    :bench => ["bench"]
+    :suite => if pair_count == 0 { [] } else { ["bench/a", "bench/b"] }
+  }
+
+  verdict = if pair_count == 12 { "{code.verdict}" } else { "undecided" }
+  closing_lines = if kind is :suite and pair_count == 12 { 1 } else { 0 }
+  lines.size == names.size + closing_lines and every at, name in names {
+    lines[at].starts_with("  {name}  {verdict}") and lines[at].contains(" {pair_count} pair")
+  }
+}
+
+fn check_history(kind: Kind, history: [Step], has_report: Bool = false) {
+  command = "{arguments(kind)} {if has_report { report_option } else { "" }}"
   with_tree(() => {
-    var watcher = start_command(arguments(kind)), code = Code.quick, activity = List<Moment>()
+    var watcher = start_command(command), code = Code.quick, activity = List<Moment>()
     for step in history {
       wait(100ms * step.after_tenths)
+      if has_report { _ = check_report(kind, lag: 0) }
       if step.action is :save(_) | :build { activity.push(Clock.now()) }
       match step.action {
         :save(edited) => {
@@ -168,11 +221,12 @@ fn check_history(kind: Kind, history: [Step]) {
         :cut_power => main_host().power_loss()
       }
 
-      if step.action is :interrupt | :kill | :cut_power { watcher = start_command(arguments(kind)) }
+      if step.action is :interrupt | :kill | :cut_power { watcher = start_command(command) }
     }
 
     wait(3m)
     counts = check_samples(activity)
+    if has_report { expect check_report(kind, lag: 0) == code }
 
     // The last version has its verdict, and no version was measured again after it had one.
     expect watcher.exit_code() is none
@@ -199,6 +253,13 @@ test "whatever the user does, just the clean pairs are kept, each with its versi
 
 test "the same goes for a suite's pairs" (history: History) { check_history(:suite, history) }
 
+test "whatever the user does, the report has the rows of the version that it names" (
+  kind: Kind,
+  history: History,
+) {
+  check_history(kind, history, has_report: true)
+}
+
 test "an edit and its undoing may come at any stage of the work" {
   // By 14 s both sides are built, and by 20 s there are two pairs.
   check_history(each(Kind.all), [
@@ -208,6 +269,7 @@ test "an edit and its undoing may come at any stage of the work" {
 }
 
 const max_operations = 400
+const max_report_operations = 900
 
 test "a save between any two file operations fails nothing, and mixes no versions" {
   with_tree(() => {
@@ -259,6 +321,40 @@ test "after a crash or a failing disk, a suite's pair is kept for all of its ben
   with_tree(() => {
     _ = simulate(() => run_command(two_pairs(:suite)))
     check_next_run(:suite)
+  })
+}
+
+test "after a crash or a failing disk, the report is whole" {
+  set_time_limit(120s)
+  with_tree(() => {
+    _ = simulate(() => run_command("{two_pairs(:bench)} {report_option}"))
+
+    // Any write but the first may have failed.
+    _ = check_report(:bench, lag: 2, with_faults: true)
+  })
+}
+
+test "a read between any two file operations finds the report whole, as one version follows another" {
+  set_time_limit(120s)
+  with_tree(() => {
+    operation = each(1..=max_report_operations)
+    (_, was_read) = sim.pause_at_file_operation(
+      operation,
+      1m,
+      () => {
+        _ = start_command("{arguments(:bench)} {report_option} --min-pairs 1 --max-pairs 1")
+        wait(30s)
+        write_file("tree/code", "slow")
+        save("out/a.o", "")
+        wait(30s)
+      },
+      _ => {
+        _ = check_report(:bench, lag: 1)
+        true
+      },
+    )
+
+    if operation == max_report_operations { expect was_read is none }  // So none was left out.
   })
 }
 
