@@ -36,6 +36,7 @@ claim before samples.add_suite_pair(_, pool, pair) {
 claim never uses shell.time except [session.Session.add_pair]
 claim never uses shell.run_suite except [session.Session.add_pair]
 claim never uses session.Session.add_pair except [session.Session.use_quiet_spell]
+claim never uses report.Report.update except [session.Session.update_report]
 claim never uses samples.load except [session.Session.load_series]
 claim never uses samples.load_suite_pairs except [session.Session.load_series]
 

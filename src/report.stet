@@ -15,6 +15,13 @@ pub fn Report.new(file: Path, tree: Path) -> Report {
 
 // Replaces the file in one step, so that a reader finds the old lines or the new.
 pub fn Report.write(self, lines: [Text]) {
+  // Nothing is changed but by one whole save, of a file that was just found to be outside the tree.
+  claim never uses files except [files.read, io.save_with]
+  claim io.save_with.calls.size <= 1
+  claim before io.save_with(saved, _, _) {
+    last io.is_within(path, folder) returned false and path == saved and folder == @tree
+  }
+
   // The results of a pair that has been saved belong in the file, even if a signal has just come.
   as_cleanup(
     () => io.save_with(@destination(), add => for line in lines { add("{line}\n") })
@@ -25,6 +32,9 @@ pub fn Report.write(self, lines: [Text]) {
 
 // Like `write`, but a failure is only warned of, and not again until a write has succeeded.
 pub fn Report.update(edit self, lines: [Text]) {
+  claim @is_failing == (Report.write never returned _)
+  claim (Log.line called) == (@is_failing and not old @is_failing)
+
   @write(lines) catch e {
     if not @is_failing { Log.line("lull: {e}") }
     @is_failing = true
@@ -37,6 +47,10 @@ pub fn Report.update(edit self, lines: [Text]) {
 // Returns the file that a write would replace. A link on the way to it, or to the tree, may have
 // changed since the last write.
 fn Report.destination(self) -> Path {
+  claim if succeeds {
+    last io.is_within(path, folder) returned false and path == result and folder == @tree
+  }
+
   // `is_within` wouldn't follow a link to a missing file.
   target = file_details.resolve_link(@file)
   if io.is_within(target, @tree) {

@@ -54,8 +54,8 @@ pub type Session {
 // One version of the tree, and what's known of it.
 type Trial {
   version: Version,
-  // The version's line.
-  heading: Text,
+  // What follows the digest in the version's line.
+  note: Text,
   build: Build = :needed,
   // The line that says why its copy or its build failed.
   failure: Text? = none,
@@ -116,6 +116,10 @@ fn Session.use_quiet_spell(edit self, edit latest: Trial?) -> Ending {
       and at < findings.size
       and findings[at] == series.finding((old @settings).policy)
   }
+
+  // The report is brought up to date after a new version, and after a pair however that ended.
+  claim after Session.begin_trial(_, _) returned begun { Session.update_report(_, begun) called }
+  claim after Session.add_pair(_, _) returned _ { Session.update_report called }
 
   // Nothing but a finished build makes either side count as built.
   claim if latest is some(trial) and trial.build is :done {
@@ -185,8 +189,7 @@ fn Session.begin_trial(self, version: Version) -> Trial {
   claim if succeeds { result.version == version and result.build is :needed }
 
   if version == @baseline.version() {
-    heading = "version {version.short()} is the baseline, so there's nothing to compare"
-    return Trial { version, heading, series: [] }
+    return Trial { version, note: " is the baseline, so there's nothing to compare", series: [] }
   }
 
   all_series = @settings.benchmarks.map(benchmark => @load_series(benchmark, version))
@@ -197,7 +200,7 @@ fn Session.begin_trial(self, version: Version) -> Trial {
     ""
   }
 
-  Trial { version, heading: "version {version.short()}{note}", series: all_series }
+  Trial { version, note, series: all_series }
 }
 
 fn Session.load_series(self, benchmark: Benchmark, version: Version) -> Series {
@@ -431,16 +434,22 @@ fn Session.update_report(edit self, trial: Trial) {
   @lookout.overlook_report(kept.file)
 }
 
+fn Trial.heading(self) -> Text { "version {@version.short()}{@note}" }
+
 // The version's line, and all that the report has under it.
 fn Trial.standing(self, policy: Policy) -> List<Text> {
-  if @failure is some(line) { return [@heading, line] }
+  // Every row under that line is of pairs that were timed for that version.
+  claim result.size > 0 and result[0] == @heading()
+  claim before Series.standing(series, _, _) { series.pool.candidate == @version }
+
+  if @failure is some(line) { return [@heading(), line] }
   name_width = @name_width()
-  [@heading] + @row_order().flat_map(at => @series[at].standing(policy, name_width))
+  [@heading()] + @row_order().flat_map(at => @series[at].standing(policy, name_width))
 }
 
 // Prints the version's line, and the rows that its earlier pairs have earned.
 fn Trial.announce(self, policy: Policy) {
-  say(@heading)
+  say(@heading())
   for at in @row_order() { @print(@series[at], Map(), policy) }
 }
 
