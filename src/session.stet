@@ -146,6 +146,8 @@ fn Session.use_quiet_spell(edit self, edit latest: Trial?) -> Ending {
   edit trial = latest else panic("it was just begun")
   policy = @settings.policy
   while schedule.least_clear(trial.series.map(series => series.finding(policy))) is some(at) {
+    invariant trial.version == version and if trial.build is :done { is_built(old latest, version) }
+
     // A build takes a while, so the tree has to settle and be looked at again after one.
     if not @is_baseline_built { return @build_baseline() }
     match trial.build {
