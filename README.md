@@ -59,6 +59,7 @@ or rewrites files gets the warning, though nothing may be wrong.
 | `--min-pairs 12`, `--max-pairs 200` | The fewest clean pairs for a verdict, and when to give up |
 | `--margin 2` | The change, in percent, that's too small for a verdict |
 | `--timeout TIME` | Fails a benchmark or suite that runs for longer |
+| `--report FILE` | Keeps the latest results in that file, which has to be outside the tree |
 | `--once` | Exits when the tree is measured: with 0, or 1 if a copy, build, benchmark or suite failed |
 
 It exits with 2 if it can't go on, as when the baseline doesn't build. The baseline, builds, logs and
@@ -96,6 +97,27 @@ an ill-formed `lull-time` line. The log has all that the run printed, however mu
 Times from 0.001 ns up to 100 million seconds, or about three years, are read to twelve places of a
 nanosecond. A shorter one counts as 0, and so is `too short to time`. One of 100 million seconds or more,
 in any kind of line, is a bad time.
+
+## The report
+To keep the latest results open in your editor, name a file outside the tree:
+
+    lull --suite 's=cat times' --report ../now.txt
+
+    baseline fecb040f
+    version 8dc77974
+      s/a     slower     +100.00% (+100.00% to +100.00%), 12 pairs
+      s/b     faster     -50.00% (-50.00% to -50.00%), 12 pairs
+      s/gone  undecided  0 pairs, only in the baseline
+      s: 1 faster, 1 slower, 1 undecided
+
+It has one row for each benchmark as it now stands, even with too few pairs for a figure. Each `--bench`
+comes first, and then the suites, sorted. A suite that has failed shows its finished rows, and then its
+own. If this version's copy or build fails, the line that says so takes the place of all the rows.
+
+The file is replaced whole at the start, and after each pair, new version or failure, and it stays when
+lull exits. A relative path goes from the folder where you started lull. If the file can't be written at
+the start, or is in the tree, lull exits with 2 and runs nothing. Its folder isn't made. If a later write
+fails, lull warns once, goes on measuring, and tries again at the next change.
 
 ## What's proved
 These say what never happens. That lull does get on with measuring is only tested.
@@ -146,6 +168,14 @@ These say what never happens. That lull does get on with measuring is only teste
 - Every command is started as a process tree that's to be killed when it ends. That it's killed, and
   that the right line is run in the right folder, is only tested.
 
+**The report**
+- A write changes files only by one whole-file save, to a place that was just found to be outside the
+  tree. That a reader then never finds a part is only tested.
+- The rows that are gathered under a version's line come only from that version's pools.
+- A later write that fails is warned of just if the one before it succeeded.
+- The rows' text and order, which failure's line stands in for them, that the file keeps up, and that
+  its writes aren't activity, are only tested.
+
 ## What's only tested
 - The 99%: that noise alone earns a verdict less than 1% of the time. This is worked out exactly for
   up to 1,000 independent pairs. Every split of 12 to 80 pairs gets the verdict that its odds earn.
@@ -156,15 +186,18 @@ These say what never happens. That lull does get on with measuring is only teste
   folders are named through links, and tried against each kind of `--ignore` pattern.
 - Suites go through those histories and crashes too, and each of their benchmarks is compared with a plain
   model of it alone. A saved pair that's torn or altered is lost whole.
+- The report goes through those histories and crashes too, and is read between any two file operations. Its
+  rows are compared with the pairs that were saved for the version that it names.
 - Which .gitignore files count: a tree's sources are compared with its whole repository's, for generated
   lines and places of .git. Both warnings, for each kind of build and of link. That benchmarks with one
   command are refused.
 - On the real one, by the scripts in test/: activity at the last instant of a pair, moved folders,
   linked build folders, stale build output, an overflowing event queue, priorities, signals, leftover
-  processes, the commands' environment, a tree of 20,000 files, and a suite with 1,000 names in 50 MB.
+  processes, the commands' environment, a tree of 20,000 files, a suite with 1,000 names in 50 MB, and
+  a report that another program reads over and over.
 
 ## What's checked as it runs
 Each copied file is checked against its digest, on every copy.
 
-lull itself can write only in its own folder, and won't start if that's in a watched one. Your
-commands have your rights.
+lull itself can write only in its own folder and to the report, and won't start if that folder is in a
+watched one. Before each write, it checks that the report isn't in the tree. Your commands have your rights.
