@@ -175,7 +175,11 @@ fn check_report(kind: Kind, lag: Size, with_faults: Bool = false) -> Code? {
 
   if with_faults and lines[2..] is [line] and is_failure_of(line, code) { return code }
   saved = check_samples([]).get(code) else 0
-  expect any count in max(saved - lag, 0)..=saved { are_rows_of(lines[2..], kind, code, count) }
+
+  // A pair that has only just ended may have been saved since the report was written, or read.
+  has_just_run = Runs.finished.last() is some(run) and Clock.now() - run.ended < 200ms
+  behind = max(lag, if has_just_run { 1 } else { 0 })
+  expect any count in max(saved - behind, 0)..=saved { are_rows_of(lines[2..], kind, code, count) }
   code
 }
 
@@ -206,6 +210,7 @@ fn check_history(kind: Kind, history: [Step], has_report: Bool = false) {
     for step in history {
       wait(100ms * step.after_tenths)
       if has_report { _ = check_report(kind, lag: 0) }
+
       if step.action is :save(_) | :build { activity.push(Clock.now()) }
       match step.action {
         :save(edited) => {
@@ -258,6 +263,12 @@ test "whatever the user does, the report has the rows of the version that it nam
   history: History,
 ) {
   check_history(kind, history, has_report: true)
+}
+
+test "the report may be read just as a pair is being saved" {
+  builds = [Step { after_tenths: 100, action: :build }, Step { after_tenths: 272, action: :build }]
+  stops = [Step { after_tenths: 1, action: :interrupt }, Step { after_tenths: 281, action: :kill }]
+  check_history(each(Kind.all), each(builds, stops), has_report: true)
 }
 
 test "an edit and its undoing may come at any stage of the work" {
