@@ -130,15 +130,17 @@ These say what never happens. That lull does get on with measuring is only teste
 **Suites**
 - From each pair, a suite's benchmark gains at most one pair of times: those that were read under its
   own name, from that pair's two runs. Once it's finished, later pairs leave it as it is.
-- Those two rules on verdicts hold for it too, by its own pairs and not its suite's.
+- The two rules under Verdicts hold for it too, by its own pairs and not its suite's.
 - A suite counts a pair only after that very pair has been saved.
-- Reading names and times from the output, the reasons for being undecided, the closing line, and that a
-  crash keeps a pair whole or not at all, are only tested.
+- These are only tested: reading names and times from the output, the reasons for being undecided, the
+  closing line, that a crash keeps a pair whole or not at all, and that each saved pair counts just once
+  after an undo or a restart.
 
 **Where the runs go**
-- Each pair goes to the benchmark that the scheduler has just picked. That's an unfinished one: first
-  those with no range yet, and then the one with the widest. A suite stands there as its least clear
-  unfinished benchmark, and is finished once it has had your maximum number of pairs.
+- Each pair goes to an unfinished benchmark: first those with no range yet, and then the one with the
+  widest. A suite competes as its least clear unfinished benchmark, and is finished once it has had your
+  maximum number of pairs. That this choice is made among all of your benchmarks, by their latest ranges,
+  is only tested.
 - The sides take turns to go first in a benchmark's or a suite's pairs, and each timing is of its own
   side's run. Reading the clock around that run is only tested.
 
@@ -154,7 +156,8 @@ These say what never happens. That lull does get on with measuring is only teste
 **Pooling**
 - A pair is timed only for the version that the latest scan found. Each side counts as built only
   after a copy of its sources has succeeded, and any build of that copy has exited with 0 without
-  being stopped. That the folder is then left alone is only tested.
+  being stopped. That lull then leaves the copy alone is only tested. Your benchmarks may not: what a run
+  writes there stays for later runs, even if a save stopped it halfway, and can make their verdicts wrong.
 - A pair is saved only to the pool whose two build folders and command it was run with. A benchmark's
   or a suite's samples are loaded only from the pool of its own baseline, version and commands.
 - Two pools, or two lists of sources, never give SHA-256 the same input.
@@ -171,10 +174,11 @@ These say what never happens. That lull does get on with measuring is only teste
 **The report**
 - A write changes files only by one whole-file save, to a place that was just found to be outside the
   tree. That a reader then never finds a part is only tested.
-- The rows that are gathered under a version's line come only from that version's pools.
-- A later write that fails is warned of just if the one before it succeeded.
-- The rows' text and order, which failure's line stands in for them, that the file keeps up, and that
-  its writes aren't activity, are only tested.
+- A version's rows are worked out only from that version's samples. That the file gets just those rows,
+  under a line that names that version, is only tested.
+- If writes start to fail, you're warned once, and not again until one has succeeded.
+- These are only tested too: the rows' text and order, the line that replaces them after a failure, that
+  the file keeps up, and that its writes aren't activity.
 
 ## What's only tested
 - The 99%: that noise alone earns a verdict less than 1% of the time. This is worked out exactly for
