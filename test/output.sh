@@ -33,14 +33,16 @@ for shared in "$PWD/shared" "$PWD/tree/shared"; do
   rmdir "$shared" || fail "a build wrote to $shared"
 done
 
-# Other variables are passed on.
-export CARGO_BUILD_TARGET_DIR=x CFLAGS=-O1
-line='test -z "${CARGO_BUILD_TARGET_DIR+set}" && test "$CFLAGS" = -O1 && touch out'
-compare --max-pairs 12 --build "$line" -b "a=$line"
+# None of the three reaches a build, a benchmark or a suite, and other variables are passed on.
+export CARGO_BUILD_TARGET_DIR=x CARGO_BUILD_BUILD_DIR=/x CARGO_HOME=/y CFLAGS=-O1
+line='test -z "${CARGO_TARGET_DIR+1}${CARGO_BUILD_TARGET_DIR+2}${CARGO_BUILD_BUILD_DIR+3}" &&
+  test "$CFLAGS $CARGO_HOME" = "-O1 /y" && touch out'
+compare --max-pairs 12 --build "$line" -b "a=$line" --suite "s=$line && echo lull-time a 1 s"
 
-# Each build and benchmark, on each side, gets all that a shell would but for those two.
+# Each command, on each side, gets all that a shell would but for those three.
 export TOP="$PWD" CARGO_HOME=home CARGO_TARGET_DIRS=near CARGO_BUILD_TARGET=wasm EMPTY=
 list='env | grep -vE "^(STET_.*|OLDPWD|PWD|SHLVL|_)=" | sort'
-sh -c "$list" | grep -vE '^CARGO_(BUILD_)?TARGET_DIR=' > wanted
+sh -c "$list" | grep -vE '^CARGO_(TARGET|BUILD_TARGET|BUILD_BUILD)_DIR=' > wanted
 line="$list | diff \$TOP/wanted - > out"
-compare --min-pairs 1 --max-pairs 1 --build "$line" -b "a=$line"
+compare --min-pairs 1 --max-pairs 1 --build "$line" -b "a=$line" \
+  --suite "s=$line && echo lull-time a 1 s"
