@@ -47,10 +47,14 @@ claim never uses io.remove_tree except [sources.remove_copy]
 claim before exec.start(_, start) { start.group is :tree(wait) and wait == 0s }
 claim never uses programs except [shell.run]
 
-// No command gets the variables that would have Cargo build both sides in one place. They're all
-// that's changed in its environment.
+// No command gets the variables that would have Cargo build both sides where the user builds.
+// They're all that's changed in its environment.
 claim before exec.start(_, start) {
-  start.settings == [exec.unset("CARGO_TARGET_DIR"), exec.unset("CARGO_BUILD_TARGET_DIR")]
+  start.settings == [
+    exec.unset("CARGO_TARGET_DIR"),
+    exec.unset("CARGO_BUILD_TARGET_DIR"),
+    exec.unset("CARGO_BUILD_BUILD_DIR"),
+  ]
     and start.env.is_empty()
     and start.inherits
     and start.overrides is none
