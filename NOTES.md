@@ -15,7 +15,8 @@
    noise alone seldom earns either.
 5. Further runs go to the benchmark whose answer is least clear, or to the suite that has it.
 6. The watcher never writes to my tree, and leaves nothing running behind it.
-7. CARGO_TARGET_DIR and CARGO_BUILD_TARGET_DIR never reach a build, a benchmark or a suite.
+7. CARGO_TARGET_DIR, CARGO_BUILD_TARGET_DIR and CARGO_BUILD_BUILD_DIR never reach a build, a benchmark
+   or a suite.
 8. A build of mine, whose output a .gitignore that counts lists, never makes a new version.
 9. A printed time is compared only with the same name's, from the other run of the same pair.
 10. A suite's pair is kept for all of its benchmarks or for none, even through a crash.

@@ -36,15 +36,18 @@ If a .gitignore lists a link to a folder outside the tree, such as a target/ on 
 there aren't seen. Lull says so once for each such link, and goes on measuring. Name it with
 `--build-folder`, or leave it out with `--ignore`.
 
-Builds and benchmarks get your environment, without CARGO_TARGET_DIR and CARGO_BUILD_TARGET_DIR, which
-would send both sides' output to one place. Samples aren't kept by the environment, so put the flags
-that matter in the command, as in `--build 'make CFLAGS=-O2'`.
+Builds, benchmarks and suites get your environment, without CARGO_TARGET_DIR, CARGO_BUILD_TARGET_DIR and
+CARGO_BUILD_BUILD_DIR, which would send both sides' output to one place. Samples aren't kept by the
+environment, so put the flags that matter in the command, as in `--build 'make CFLAGS=-O2'`.
 
 Output can be sent elsewhere in other ways, as by a config file. If a build succeeds and adds no file to
 its copy, lull says so once, and goes on measuring. That's all that it looks for. A build that adds any
 file, even a log or a lock file, gets no warning, though its program may have gone elsewhere and both
 sides may run the same one. Nor does a benchmark that does its own building. A build that only checks
 or rewrites files gets the warning, though nothing may be wrong.
+
+Sharing a build folder in such a way can spoil your own build too: if you build there as well, your next
+build may take lull's output for its own, and run the baseline's program.
 
 | Option | What it does |
 |-|-|
@@ -166,8 +169,8 @@ These say what never happens. That lull does get on with measuring is only teste
 
 **Your commands**
 - A build is started at the lowest priority, and a benchmark or suite at lull's own.
-- Every command is started with CARGO_TARGET_DIR and CARGO_BUILD_TARGET_DIR unset, and lull asks for no
-  other change to its environment. What the command then finds there is only tested.
+- Every command is started with CARGO_TARGET_DIR, CARGO_BUILD_TARGET_DIR and CARGO_BUILD_BUILD_DIR unset, and
+  lull asks for no other change to its environment. What the command then finds there is only tested.
 - Every command is started as a process tree that's to be killed when it ends. That it's killed, and
   that the right line is run in the right folder, is only tested.
 

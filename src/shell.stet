@@ -69,8 +69,12 @@ fn run(job: Job, options: exec.Start, timeout: Duration, on_output: fn([u8])) ->
     folder: job.folder.any_links(),
     // In a tree, whatever the command leaves running is killed, and can't disturb the next one.
     group: :tree(0s),
-    // With either of these, Cargo would build both sides in one place.
-    settings: [exec.unset("CARGO_TARGET_DIR"), exec.unset("CARGO_BUILD_TARGET_DIR")],
+    // With any of these, Cargo would build both sides in one place, which is the user's own.
+    settings: [
+      exec.unset("CARGO_TARGET_DIR"),
+      exec.unset("CARGO_BUILD_TARGET_DIR"),
+      exec.unset("CARGO_BUILD_BUILD_DIR"),
+    ],
   }
 
   started_at = Clock.monotonic_micros()
