@@ -1,10 +1,7 @@
 # Notes
 
 ## Open questions about the spec
-- May `--report` name a file in my tree? For now it may not, even an ignored one, since rule 6 says that
-  the tree is never written to. So `lull --report now.txt` at the top of the tree exits with 2.
-- What should the report say when the tree can't be read, so that there's no version to name, or when the
-  baseline's build fails? For now it stays as it was, and only standard error tells of those.
+None.
 
 ## Rules that must always hold
 1. My samples are pooled only with those of byte-identical sources, and undoing an edit gets its
@@ -78,6 +75,7 @@
   its own pairs until it's finished, even those beyond the suite's new maximum.
 - A `--bench`'s rows line up with the suites', but keep the command line's order. After an undo or a
   restart, the suites follow them, sorted.
+- A report in the tree is refused even if it's ignored.
 - The report is written after a discarded pair too. A suite has no rows there until its first pair.
 - A failed copy's line in the report is the one from standard error. The copy is tried again after any
   activity, and if it then succeeds, the rows come back.

@@ -115,7 +115,8 @@ To keep the latest results open in your editor, name a file outside the tree:
 
 It has one row for each benchmark as it now stands, even with too few pairs for a figure. Each `--bench`
 comes first, and then the suites, sorted. A suite that has failed shows its finished rows, and then its
-own. If this version's copy or build fails, the line that says so takes the place of all the rows.
+own. If this version's copy or build fails, the line that says so takes the place of all the rows. When the
+tree can't be read or the baseline's build fails, the report stays as it was, and only standard error says so.
 
 The file is replaced whole at the start, and after each pair, new version or failure, and it stays when
 lull exits. A relative path goes from the folder where you started lull. If the file can't be written at
