@@ -277,3 +277,45 @@ test "the shortest time that has to work can be compared with the longest" {
     for _ in 0..2 { expect rows_of(measure().stdout)[1].starts_with(row) }
   })
 }
+
+test "a name of several words gets its row" {
+  before = times("a=10") + "test fib 20    ... bench: 100 ns/iter (+/- 5)"
+  with_suite(before, times("a=20") + "test fib  20 ... bench: 300 ns/iter (+/- 5)", () => {
+    for version in ["version", "version, with 12 earlier pairs"] {
+      result = measure()
+      expect result.exit_code == 0 and result.stderr == "" and Runs.begun.size == 24
+      expect rows_of(result.stdout) == [
+        version,
+        "s/a {doubled}, 12 pairs",
+        "s/fib 20 slower +200.00% (+200.00% to +200.00%), 12 pairs",
+        "s: 0 faster, 2 slower, 0 undecided",
+      ]
+    }
+  })
+}
+
+const level = "undecided +0.00% (+0.00% to +0.00%)"
+
+fn may_be_missing(suite: Str) -> Text {
+  folder = main_host().run_function(() => io.list_names("/state/lull") catch e { panic("{e}") })[0]
+  log = "/state/lull/{folder}/logs/suite-{suite}.log"
+  "lull: a benchmark of the suite {suite} may be missing, as a line with ns/op or ns/iter was passed over; see \"{log}\"\n"
+}
+
+test "a time that's parted from its name is warned of, and changes no row" {
+  start = times("a=10") + "BenchmarkX-4 hello\n200637"
+  with_suite("{start} 54.59 ns/op", "{start} 163.77 ns/op", () => {
+    result = measure()
+    expect result.exit_code == 0 and result.stderr == may_be_missing("s")
+    expect rows_of(result.stdout)[1..]
+      == ["s/a {level}, 12 pairs, within 2%", "s: 0 faster, 0 slower, 1 undecided"]
+  })
+}
+
+test "a time that's read isn't warned of" {
+  script = times("a=10") + "BenchmarkX-4 200637 54.59 ns/op\nPASS"
+  with_suite(script, script, () => {
+    result = measure()
+    expect result.exit_code == 0 and result.stderr == ""
+  })
+}
