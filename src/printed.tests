@@ -27,6 +27,20 @@ test "each kind of line gives a name and a time" {
   expect read(output) == only(name, :once(nanosecond / 1000 * picoseconds))
 }
 
+type Word = Int where 0 <= it < 6
+type Name = List<Word> where 1 <= it.size <= 5
+
+test "a Rust name is all the words before the first `... bench:`" (name: Name, is_wide: Bool) {
+  words = name.map(at => ["fib", "20", "...", "bench:", "test", "ns/iter"][at])
+  gap = if is_wide { " \t " } else { " " }
+  line = "test {words.join(gap)} ... bench: 1 ns/iter ... bench: 2 ns/iter"
+  if " {words.join(" ")} ".contains(" ... bench: ") {
+    expect read(line) fails Problem.no_times  // What follows that one is no time.
+  } else {
+    expect read(line) == only(words.join(" "), :once(nanosecond))
+  }
+}
+
 test "other lines are passed over" {
   line = each(
     "",

@@ -319,3 +319,75 @@ test "a time that's read isn't warned of" {
     expect result.exit_code == 0 and result.stderr == ""
   })
 }
+
+// What a harness's lines are made of, and what comes near to it.
+table Piece | text: Str             | has_unit: Bool {
+  rust      | "test"                | false
+  go        | "BenchmarkX-4"        | false
+  word      | "fib"                 | false
+  number    | "20"                  | false
+  dots      | "..."                 | false
+  bench     | "... bench:"          | false
+  per_op    | "54.5 ns/op"          | true
+  per_iter  | "1,700 ns/iter(+/-5)" | true
+  bare_unit | "ns/ops"              | true
+  in_word   | "5ns/op"              | false
+  near_unit | "ns/it"               | false
+}
+
+type Shape = loose | like_rust | like_go
+type Pieces = List<Piece> where it.size <= 4
+
+test "a line with a time's unit gives a row or else a warning, and no other line gives either" (
+  shape: Shape,
+  before: Pieces,
+  after: Pieces,
+) {
+  pieces: List<Piece> = match shape {
+    :loose => before + after
+    :like_rust => [Piece.rust] + before + [Piece.bench, Piece.per_iter] + after
+    :like_go => [Piece.go] + before + [Piece.number, Piece.per_op] + after
+  }
+
+  script = times("a=10") + pieces.map(piece => piece.text).join(" ")
+  with_suite(script, script, () => {
+    result = measure("--min-pairs 1 --max-pairs 1")
+    has_row = result.stdout.count("  s/") == 2
+    has_unit = pieces.any(piece => piece.has_unit)
+    expect result.exit_code == 0 and (has_unit or not has_row)
+    expect result.stderr == if has_unit and not has_row { may_be_missing("s") } else { "" }
+  })
+}
+
+test "each suite is warned of once in a run, whichever side prints the line and however that ends" {
+  ending = each("", "\nexit 3", "\nsleep 60", "\nlull-time b")
+  stray = "{each("", times("a=10"))}\t7 ns/iter\r{ending}"
+  (before, after) = each((stray, times("a=10")), (times("a=10"), stray))
+  with_suite(before, after, () => {
+    write_file("old/t", before)
+    write_file("tree/t", after)
+    for _ in 0..2 {
+      watcher = start_command("{arguments} --suite s=s --suite t=t --timeout 10s")
+      for _ in 0..2 {
+        save("tree/note", "{Runs.begun.size}")
+        wait(1m)
+      }
+
+      expect watcher.stderr() == may_be_missing("s") + may_be_missing("t")
+      watcher.signal(:int)
+      expect watcher.wait_for_exit(5s) == 130
+    }
+  })
+}
+
+test "a line is warned of even if its pair is discarded, but not if a --bench prints it" {
+  with_suite("7 ns/op\nsleep 10|{times("a=10")}", times("a=10"), () => {
+    for side in ["old", "tree"] { write_file("{side}/w", "7 ns/op") }
+    watcher = start_command("{arguments} --suite s=s -b w=w")
+    wait(5s)
+    save("tree/side", "c")
+    wait(1m)
+    discarded = "lull: discarded a pair of s, as \"side\" changed\n"
+    expect watcher.stderr() == may_be_missing("s") + discarded
+  })
+}
