@@ -67,6 +67,8 @@ None.
   it `printed a bad time`. A suite that fails prints no last row for its unfinished benchmarks.
 - A suite's run lasts until its standard output closes, which matters only if it has passed that to a
   process that lull can't kill.
+- A line that's passed over is warned of even if its run fails or its pair is discarded. Nothing is said of
+  a suite that earlier samples have finished, since it isn't run. Its log has only its latest run.
 - Printed names are told apart by their bytes. Control characters, and bytes that aren't UTF-8, are
   shown as U+FFFD.
 - A suite's discarded pairs are counted in each of its rows. When suites and benchmarks are equally

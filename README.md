@@ -86,8 +86,13 @@ over the rest:
     test m::walk ... bench: 1,700.50 ns/iter (+/- 80.49)
     lull-time load 2.5 ms
 
-Anything may follow `ns/op` or `ns/iter`. The third kind is for a harness of your own. Its unit is `ns`,
-`us`, `ms` or `s`, and its time may have an exponent, as in `2e-3`.
+Anything may follow `ns/op` or `ns/iter`. In the second kind, the name is all the words between `test` and
+the first `... bench:`, joined by single spaces. The third kind is for a harness of your own. Its unit is
+`ns`, `us`, `ms` or `s`, and its time may have an exponent, as in `2e-3`.
+
+If a line has a word that begins with `ns/op` or `ns/iter` and is passed over, as when a benchmark's own
+output parts its name from its time, lull doesn't guess the name. It warns that a benchmark may be missing,
+once for each suite until it's restarted. That changes no row or exit code.
 
 Each name is a benchmark, which gains a pair when both runs print it. Its row stands once it's finished,
 but its later times are kept, and serve if you raise `--min-pairs`. A pair finishes it as undecided if

@@ -21,13 +21,13 @@ import ./workspace { Workspace }
 
 // Whatever is saved is the pair that was just timed for that pool, and found clean.
 claim before samples.add(_, pool, pair) {
-  last session.Session.attempt(_, timed, _, _, _) returned outcome
+  last session.Session.attempt(_, timed, _, _, _, _) returned outcome
     and timed == pool
     and outcome == :clean(pair)
 }
 
 claim before samples.add_suite_pair(_, pool, pair) {
-  last session.Session.attempt(_, timed, _, _, _) returned outcome
+  last session.Session.attempt(_, timed, _, _, _, _) returned outcome
     and timed == pool
     and outcome == :clean_suite(pair)
 }

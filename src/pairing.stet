@@ -20,7 +20,8 @@ pub fn first_side(pairs_so_far: Size) -> Side {
   if pairs_so_far % 2 == 0 { :baseline } else { :candidate }
 }
 
-pub fn attempt(edit lookout: Lookout, plan: Plan) -> Attempt {
+// Sets `has_stray_time` if either run of a suite printed one, even if the pair doesn't count.
+pub fn attempt(edit lookout: Lookout, plan: Plan, edit has_stray_time: Bool) -> Attempt {
   // Nothing counts, not even a failure, unless the tree was quiet before the first run and is found
   // to have stayed so after the last.
   claim if succeeds and result is not :spoiled {
@@ -28,7 +29,7 @@ pub fn attempt(edit lookout: Lookout, plan: Plan) -> Attempt {
   }
 
   claim before shell.time(_, _) { Lookout.is_still_quiet never called }
-  claim before shell.run_suite(_, _) { Lookout.is_still_quiet never called }
+  claim before shell.run_suite(_, _, _) { Lookout.is_still_quiet never called }
   claim Lookout.settle never called
   claim before run_both(passed) { passed.first == plan.first }
   claim before run_both_suites(passed) { passed.first == plan.first }
@@ -40,12 +41,13 @@ pub fn attempt(edit lookout: Lookout, plan: Plan) -> Attempt {
   if lookout.is_disturbed { return :spoiled }
 
   // Activity stops the runs at once, to give the machine back to the user.
-  outcome = tasks.cancel_when_with(
+  (outcome, is_stray) = tasks.cancel_when_with(
     edit lookout,
-    () => if plan.kind is :suite { run_both_suites(plan) } else { run_both(plan) },
+    () => if plan.kind is :suite { run_both_suites(plan) } else { (run_both(plan), false) },
     (edit watching) => watching.wait_for_activity(),
   )
 
+  if is_stray { has_stray_time = true }
   if lookout.is_still_quiet() { outcome } else { :spoiled }
 }
 
@@ -89,29 +91,30 @@ spec fn was_printed(plan: Plan, pair: SuitePair) -> Bool {
 }
 
 spec fn gave(job: Job, times: Times) -> Bool {
-  any shell.run_suite(ran, _) returned outcome {
+  any shell.run_suite(ran, _, _) returned outcome {
     ran.folder == job.folder and ran.line == job.line and outcome == :printed(times)
   }
 }
 
-fn run_both_suites(plan: Plan) -> Attempt {
-  claim if succeeds and result is :clean_suite(pair) { was_printed(plan, pair) }
-  claim before shell.run_suite(job, _) {
+// Also returns whether either run printed a stray time.
+fn run_both_suites(plan: Plan) -> (Attempt, Bool) {
+  claim if succeeds and result.0 is :clean_suite(pair) { was_printed(plan, pair) }
+  claim before shell.run_suite(job, _, _) {
     is_baseline = (plan.first is :baseline) == (shell.run_suite never called)
     job.folder == if is_baseline { plan.baseline.folder } else { plan.candidate.folder }
   }
 
-  var runs = List<Times>()
+  var runs = List<Times>(), has_stray_time = false
   for side in plan.order() {
-    match shell.run_suite(plan.job(side), plan.timeout) {
+    match shell.run_suite(plan.job(side), plan.timeout, edit has_stray_time) {
       :printed(times) => runs.push(times)
-      :failed(reason) => return :failed(side, reason)
-      :canceled => return :spoiled
+      :failed(reason) => return (:failed(side, reason), has_stray_time)
+      :canceled => return (:spoiled, has_stray_time)
     }
   }
 
   if plan.first is :candidate { runs.reverse() }
-  :clean_suite(SuitePair { baseline: runs[0], candidate: runs[1] })
+  (:clean_suite(SuitePair { baseline: runs[0], candidate: runs[1] }), has_stray_time)
 }
 
 fn Plan.order(self) -> [Side; 2] {

@@ -30,11 +30,18 @@ fn plan_with(first: Side, candidate_code: Int = 0, kind: Kind = :bench) -> Plan 
   Plan { kind, baseline, candidate: Job { ..baseline, line: "new" }, first, timeout: forever }
 }
 
+fn outcome_of(edit watching: Lookout, plan: Plan) -> Attempt {
+  var has_stray_time = false
+  outcome = attempt(edit watching, plan, edit has_stray_time)
+  expect not has_stray_time
+  outcome
+}
+
 test "each side gets its own timing, whichever goes first" {
   sim.set_max_delay(0ms)
   var watching = settled()
   for count in 0..2 {
-    expect attempt(edit watching, plan_with(first_side(count)))
+    expect outcome_of(edit watching, plan_with(first_side(count)))
       == :clean(Pair { baseline: 30_000, candidate: 10_000 })
   }
 
@@ -44,7 +51,8 @@ test "each side gets its own timing, whichever goes first" {
 test "each side of a suite gets the times that it printed, whichever goes first" {
   var watching = settled()
   for count in 0..2 {
-    expect attempt(edit watching, plan_with(first_side(count), kind: :suite)) is :clean_suite(pair)
+    expect outcome_of(edit watching, plan_with(first_side(count), kind: :suite))
+        is :clean_suite(pair)
       and pair.baseline.keys() == ["old"]
       and pair.candidate.keys() == ["new"]
   }
@@ -54,7 +62,7 @@ test "each side of a suite gets the times that it printed, whichever goes first"
 
 test "a failure names its side" {
   var watching = settled()
-  expect attempt(edit watching, plan_with(each(Side.all), 3, each(Kind.all)))
+  expect outcome_of(edit watching, plan_with(each(Side.all), 3, each(Kind.all)))
     == :failed(:candidate, "exited with 3")
 }
 
@@ -63,7 +71,7 @@ test "a save at any moment of a pair spoils all of it, and hides its failure" {
   plan = plan_with(:baseline, each(0, 3), each(Kind.all))
   delay = Duration.from_ms(each(0..=40))
   (outcome, _) = tasks.all(
-    () => attempt(edit watching, plan),
+    () => outcome_of(edit watching, plan),
     () => {
       _ = tasks.sleep(delay)
       io.open_to_write("tree/a.c", durable: false).close()
@@ -77,6 +85,6 @@ test "a save stops the run that's in progress" {
   var watching = settled()
   plan = plan_with(:baseline, kind: each(Kind.all))
   Watch.after(15ms, :written, "tree/a.c")
-  expect attempt(edit watching, plan) == :spoiled
+  expect outcome_of(edit watching, plan) == :spoiled
   expect Exec.calls.size == 1 and Exec.signals.has(:term)
 }

@@ -16,7 +16,13 @@ pub table Problem | reason: Str {
 }
 
 // Takes a run's output as it comes, in chunks that may end anywhere.
-pub type Reader { line: List<u8> = [], times: Times = Map(), has_bad_time: Bool = false }
+pub type Reader {
+  line: List<u8> = [],
+  times: Times = Map(),
+  has_bad_time: Bool = false,
+  // Whether a line was passed over though it had a time's unit, so that a benchmark may be missing.
+  pub readonly has_stray_time: Bool = false,
+}
 
 pub fn Reader.new() -> Reader { Reader {} }
 
@@ -38,11 +44,11 @@ pub fn Reader.finish(edit self) -> Times {
   @times
 }
 
-fn Reader.end_line(edit self) {
+pub fn Reader.end_line(edit self) {
   match parse_line(@line.strip_suffix("\r") else @line) {
     :time(name, time) => @times[name] = if @times.has(name) { :repeated } else { time }
     :bad => @has_bad_time = true
-    :other => {}
+    :other => if has_unit(@line) { @has_stray_time = true }
   }
 
   @line.clear()
@@ -67,6 +73,11 @@ fn parse_line(line: [u8]) -> Line {
   :other
 }
 
+fn has_unit(line: [u8]) -> Bool {
+  line.contains("ns/")
+    and line.split_in(blank).any(word => word.starts_with("ns/op") or word.starts_with("ns/iter"))
+}
+
 // BenchmarkParse-4   12344   766.3 ns/op
 fn parse_go(name: [u8], edit words: Words) -> Line? {
   (count, number, unit) = (words.next(), words.next(), words.next())
@@ -74,12 +85,19 @@ fn parse_go(name: [u8], edit words: Words) -> Line? {
   parse_time(name, number, Unit.ns.power)
 }
 
-// test m::walk ... bench: 1,700.50 ns/iter (+/- 80.49)
+// test m::walk 20 ... bench: 1,700.50 ns/iter (+/- 80.49)
 fn parse_rust(edit words: Words) -> Line? {
-  name = words.next()
-  if not (words.next() == "..." and words.next() == "bench:") { return none }
+  var name = List<u8>(), word = words.next(), following = words.next()
+  while not (word == "..." and following == "bench:") {
+    if following.is_empty() { return none }
+    if not name.is_empty() { name.push(' ') }
+    name.extend(word)
+    word = following
+    following = words.next()
+  }
+
   (number, unit) = (words.next(), words.next())
-  if not unit.starts_with("ns/iter") { return none }
+  if name.is_empty() or not unit.starts_with("ns/iter") { return none }
   parse_time(name, try without_commas(number), Unit.ns.power)
 }
 

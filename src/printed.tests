@@ -56,7 +56,8 @@ test "other lines are passed over" {
     "--- BenchmarkParse-4 100 5 ns/op",
     "test m::t ... ignored",
     "test m::t ... ok: 5 ns/iter",
-    "test two words ... bench: 5 ns/iter",
+    "test ... bench: 5 ns/iter",
+    "test two words bench: 5 ns/iter",
     "test a ... bench: 5 ms/iter",
     "test a ... bench: {each("2,5", ",500", "1234,567", "1.000,500", "1e3")} ns/iter",
     "lull-times a 5 ms",

@@ -349,7 +349,7 @@ fn wait_for_other_version(edit watching: Lookout, settings: Settings, version: V
 // Returns false if the pair was spoiled.
 fn Session.add_pair(edit self, edit series: Series) -> Bool {
   // A series gains a pair only if it was clean, and never loses one.
-  claim series.pairs == old series.pairs or any pairing.attempt(_, _) returned outcome {
+  claim series.pairs == old series.pairs or any pairing.attempt(_, _, _) returned outcome {
     match (outcome, old series.pairs, series.pairs) {
       (:clean(pair), :bench(before), :bench(after)) => after == before + [pair]
       (:clean_suite(_), :suite(before), :suite(after)) => after.pair_count == before.pair_count + 1
@@ -362,18 +362,22 @@ fn Session.add_pair(edit self, edit series: Series) -> Bool {
     last samples.add_suite_pair(_, _, saved) returned _ and saved == pair
   }
 
-  claim before Session.attempt(_, pool, kind, _, _) {
+  claim before Session.attempt(_, pool, kind, _, _, _) {
     pool == (old series).pool and kind == (old series).pairs.kind()
   }
 
   // The sides take turns to go first. A spoiled pair doesn't use up a turn.
-  claim before pairing.attempt(_, plan) {
+  claim before pairing.attempt(_, plan, _) {
     (plan.first is :baseline) == ((old series).pairs.count() % 2 == 0)
   }
 
   kind = series.pairs.kind()
   log = @workspace.log("{kind.name}-{series.name}")
-  match @attempt(series.pool, kind, pairing.first_side(series.pairs.count()), log) {
+  first = pairing.first_side(series.pairs.count())
+  var has_stray_time = false
+  outcome = @attempt(series.pool, kind, first, log, edit has_stray_time)
+  if has_stray_time { @warnings.tell_of_stray_time(series.name, log) }
+  match outcome {
     :clean(pair) => {
       samples.add(@workspace.samples(), series.pool, pair)
       if edit series.pairs is :bench(pairs) { pairs.push(pair) } else { panic("a bench was run") }
@@ -401,12 +405,19 @@ fn Session.add_pair(edit self, edit series: Series) -> Bool {
 }
 
 // The pool chooses what's run, so a pair can't be filed under other sources than it timed.
-fn Session.attempt(edit self, pool: Pool, kind: Kind, first: pairing.Side, log: Path) -> Attempt {
+fn Session.attempt(
+  edit self,
+  pool: Pool,
+  kind: Kind,
+  first: pairing.Side,
+  log: Path,
+  edit has_stray_time: Bool,
+) -> Attempt {
   claim if succeeds {
-    last pairing.attempt(_, _) returned outcome and outcome == result
+    last pairing.attempt(_, _, _) returned outcome and outcome == result
   }
 
-  claim before pairing.attempt(_, plan) {
+  claim before pairing.attempt(_, plan, _) {
     plan.baseline.folder == (old @workspace).build_folder(pool.baseline)
       and plan.candidate.folder == (old @workspace).build_folder(pool.candidate)
       and plan.baseline.line == pool.benchmark_line
@@ -417,13 +428,8 @@ fn Session.attempt(edit self, pool: Pool, kind: Kind, first: pairing.Side, log: 
 
   baseline = Job { line: pool.benchmark_line, folder: @workspace.build_folder(pool.baseline), log }
   candidate = Job { ..baseline, folder: @workspace.build_folder(pool.candidate) }
-  pairing.attempt(edit @lookout, pairing.Plan {
-    kind,
-    baseline,
-    candidate,
-    first,
-    timeout: @settings.timeout,
-  })
+  plan = pairing.Plan { kind, baseline, candidate, first, timeout: @settings.timeout }
+  pairing.attempt(edit @lookout, plan, edit has_stray_time)
 }
 
 fn Session.heading(self) -> Text { "baseline {@baseline.version().short()}" }

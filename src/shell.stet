@@ -36,14 +36,17 @@ pub fn time(job: Job, timeout: Duration) -> Outcome {
 }
 
 // A suite's output comes through a pipe, since `> /dev/stdout` would empty a file. It goes to the
-// log too, along with the errors.
-pub fn run_suite(job: Job, timeout: Duration) -> SuiteOutcome {
+// log too, along with the errors. If it has a stray time, that's noted however the run ends.
+pub fn run_suite(job: Job, timeout: Duration, edit has_stray_time: Bool) -> SuiteOutcome {
   claim before exec.start(_, start) { start.priority is none }
   claim if succeeds and result is :printed(_) { ran_to_its_end() }
 
   var reader = printed.Reader.new()
   options = exec.Start { output: :pipe, error: :file(job.log, :append) }
-  match run(job, options, timeout, chunk => reader.add(chunk)) {
+  outcome = run(job, options, timeout, chunk => reader.add(chunk))
+  reader.end_line()
+  if reader.has_stray_time { has_stray_time = true }
+  match outcome {
     :took(_) => :printed(reader.finish() catch problem { return :failed(problem.reason) })
     :failed(reason) => :failed(reason)
     :canceled => :canceled

@@ -45,6 +45,13 @@ test "a canceled run is stopped, and isn't a failure" {
   expect Exec.signals.has(:term)
 }
 
+fn suite_outcome(job: Job, timeout: Duration) -> SuiteOutcome {
+  var has_stray_time = false
+  outcome = run_suite(job, timeout, edit has_stray_time)
+  expect not has_stray_time
+  outcome
+}
+
 test "a suite's times come from its output alone, which goes to its log too" {
   steps: List<exec.ScriptStep> = [
     :stdout("lull-time a"),
@@ -52,7 +59,7 @@ test "a suite's times come from its output alone, which goes to its log too" {
     :stderr("lull-time b 1 s\n"),
     :stdout(" 0 s"),
   ]
-  expect run_suite(job_that(Script { steps }), forever)
+  expect suite_outcome(job_that(Script { steps }), forever)
     == :printed(Map.of_pairs([("a", :too_short)]))
   expect io.read_text("log") == "lull-time a 0 s"
 
@@ -68,16 +75,18 @@ test "a suite fails for how it ended, and otherwise for what it printed" {
     ("lull-time a 1 s\nlull-time b 2,5 ms", 0, "printed a bad time"),
   )
 
-  expect run_suite(job_that(Script { steps: [:stdout(output)], code }), forever) == :failed(reason)
+  expect suite_outcome(job_that(Script { steps: [:stdout(output)], code }), forever)
+    == :failed(reason)
   expect io.read_text("log") == output
 }
 
 test "a suite that's stopped gives no times, whatever it has printed" {
   job = job_that(Script { steps: [:stdout("lull-time a 1 s\n"), :sleep(1h)] })
   if each(true, false) {
-    expect run_suite(job, 5s) == :failed("ran for over 5s")
+    expect suite_outcome(job, 5s) == :failed("ran for over 5s")
   } else {
-    expect tasks.cancel_when(() => run_suite(job, 5s), () => { _ = tasks.sleep(1s) }) == :canceled
+    expect tasks.cancel_when(() => suite_outcome(job, 5s), () => { _ = tasks.sleep(1s) })
+      == :canceled
   }
 
   expect Exec.signals.has(:term) and io.read_text("log") == "lull-time a 1 s\n"

@@ -299,7 +299,7 @@ const level = "undecided +0.00% (+0.00% to +0.00%)"
 fn may_be_missing(suite: Str) -> Text {
   folder = main_host().run_function(() => io.list_names("/state/lull") catch e { panic("{e}") })[0]
   log = "/state/lull/{folder}/logs/suite-{suite}.log"
-  "lull: a benchmark of the suite {suite} may be missing, as a line with ns/op or ns/iter was passed over; see \"{log}\"\n"
+  "lull: a benchmark of the suite {suite} may be missing, as a line with ns/op or ns/iter was passed over; see {log}\n"
 }
 
 test "a time that's parted from its name is warned of, and changes no row" {

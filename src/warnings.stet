@@ -3,7 +3,11 @@ import system { Setting }
 import ./build_folders
 import ./sources { Snapshot }
 
-pub type Warnings { has_told_of_build: Bool = false, told_links: Set<Text> = Set() }
+pub type Warnings {
+  has_told_of_build: Bool = false,
+  told_links: Set<Text> = Set(),
+  told_suites: Set<Text> = Set(),
+}
 
 pub fn Warnings.new() -> Warnings { Warnings {} }
 
@@ -26,4 +30,11 @@ pub fn Warnings.check_links(edit self, tree: Path, links: [Text], folders: [Sett
       "lull: builds in {quoted} aren't seen, as it's a link out of the tree; name it with --build-folder, or leave it out with --ignore"
     )
   }
+}
+
+pub fn Warnings.tell_of_stray_time(edit self, suite: Str, log: Path) {
+  if not @told_suites.add(suite) { return }
+  Log.line(
+    "lull: a benchmark of the suite {suite} may be missing, as a line with ns/op or ns/iter was passed over; see {log.display()}"
+  )
 }
