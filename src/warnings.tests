@@ -223,3 +223,18 @@ test "a link is told of even if there's nothing to compare" {
     expect result.stdout.ends_with("nothing to compare\n") and result.stderr == unseen("out.o")
   })
 }
+
+fn unseen_above(name: Str) -> Text {
+  "lull: builds in \"{name}\" aren't seen, as it's above the tree; name it with --build-folder, or leave it out with --ignore\n"
+}
+
+test "a listed folder above the tree is told of, and measuring goes on" {
+  with_trees(:file, :file, () => {
+    write_file(".git", "")
+    write_file(".gitignore", "target/")
+    write_file("target/a.o", "")
+    result = run_command("{arguments} --once")
+    expect result.exit_code == 0 and result.stdout.ends_with("12 pairs, within 2%\n")
+    expect result.stderr == unseen_above("../target")
+  })
+}

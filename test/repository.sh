@@ -43,3 +43,39 @@ for setup in 'mkdir .git lib/.git' : 'mkdir .git && echo /lib >> .gitignore'; do
   touch repo/lib/a.o
   expect_new_version
 done
+
+# Builds in a listed folder above the tree aren't seen, so the user is told of it.
+rm -rf state repo
+mkdir -p old repo/lib repo/.git repo/target
+echo target/ > repo/.gitignore
+echo 'lull-time a 10 ms' > old/times
+echo 'lull-time a 20 ms' > repo/lib/times
+warning="lull: builds in \"../target\" aren't seen, as it's above the tree; name it with \
+--build-folder, or leave it out with --ignore"
+export TOP="$PWD"
+suite='s=cat times'
+compare_lib() {
+  rm -rf state
+  timeout 60 "$PROGRAM" repo/lib --baseline old --once --quiet 50ms --suite "$suite" "$@" \
+    > out 2> errors || fail "$*: it exited with $?: $(cat errors)"
+  expect_text 's/a +slower +\+100.00%'
+}
+
+compare_lib
+expect_errors "$warning"
+for option in '--build-folder repo/target' '--ignore /../target'; do
+  compare_lib $option
+  expect_errors ''
+done
+
+mkdir repo/lib/.git
+compare_lib
+expect_errors ''
+
+# One that's made during the third pair is told of before the fourth.
+rmdir repo/lib/.git repo/target
+suite='s=cat times; grep -c target $TOP/errors >> $TOP/told
+  [ $(wc -l < $TOP/told) != 5 ] || mkdir $TOP/repo/target'
+compare_lib
+expect_errors "$warning"
+[ "$(echo $(uniq -c told))" = '6 0 18 1' ] || fail "the runs found these warnings: $(cat told)"
