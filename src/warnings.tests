@@ -238,3 +238,112 @@ test "a listed folder above the tree is told of, and measuring goes on" {
     expect result.stderr == unseen_above("../target")
   })
 }
+
+// The tree is repo/crates/lib, and its repository lists `target` at any depth.
+fn with_repository(scene: fn()) {
+  with_trees(:file, :file, () => {
+    write_file("repo/.git/HEAD", "")
+    write_file("repo/.gitignore", "target")
+    write_file("repo/crates/lib/code", "file")
+    scene()
+  })
+}
+
+const in_repository = "repo/crates/lib --baseline old -b bench=bench"
+
+// The folders from the tree up to the top of its repository.
+table Level | folder: Str       | way: Str {
+  tree      | "repo/crates/lib" | ""
+  parent    | "repo/crates"     | "../"
+  top       | "repo"            | "../../"
+}
+
+test "a build in a listed folder, from the tree up, spoils a pair or else has been told of" {
+  (level, leads_to) = (each(Level.all), each("", "/here/disk", "/here/repo/crates/lib/out/target"))
+  target = "{level.folder}/target"
+  option = each("", "--build-folder {target}", "--build-folder {target}/a", "--build-folder disk")
+  with_repository(() => {
+    write_file("repo/crates/lib/out/target/a.o", "")
+    if leads_to == "" {
+      write_file("{target}/a.o", "")
+    } else {
+      link(system.any_path(level.folder), "target", leads_to)
+    }
+
+    watcher = start_command("{in_repository} {option}")
+    wait(10500ms)  // A pair is being timed.
+    said = watcher.stderr()
+    save(system.any_path("{target}/b.o"), "")
+    wait(1m)
+    warning = if level is :tree { unseen("target") } else { unseen_above("{level.way}target") }
+    expect said == if watcher.stdout().contains("1 discarded") { "" } else { warning }
+    expect watcher.stdout().ends_with("within 2%\n")
+  })
+}
+
+test "a folder above the tree is told of if a .gitignore that counts lists it, unless it's ignored" {
+  (file, lines, name, option, told) = each(
+    ("repo/.gitignore", "/out/", "repo/out/a", "", "../../out"),
+    ("repo/.gitignore", "/crates/out", "repo/crates/out/a", "", "../out"),
+    ("repo/crates/.gitignore", "*\n!lib\n!code", "repo/crates/out/a", "", "../out"),
+    ("repo/.gitignore", "out", "repo/out/a", "--ignore /../out", "../../out"),
+    ("repo/.gitignore", "out", "repo/out/a", "--ignore /../../out/a", "../../out"),
+    ("repo/.gitignore", "out", "repo/out/a", "--ignore .*", "../../out"),
+    ("repo/.gitignore", "out", "repo/out/a", "--ignore out --ignore !/../../out", "../../out"),
+    ("repo/.gitignore", "out", "repo/out/a", "--ignore /../../out/", ""),
+    ("repo/.gitignore", "out", "repo/out/a", "--ignore out", ""),
+    ("repo/.gitignore", "out", "repo/out/a", "--ignore /..", ""),
+    ("repo/.gitignore", "out", "repo/out", "", ""),
+    ("repo/.gitignore", "out", "repo/other/out/a", "", ""),
+    ("repo/.gitignore", "out", "out/a", "", ""),
+    ("repo/.gitignore", "out/*", "repo/out/a/b", "", ""),
+    ("repo/.gitignore", "out\n!/out", "repo/out/a", "", ""),
+    ("repo/.gitignore", "out\ncrates", "repo/out/a", "", ""),
+    ("repo/.gitignore", ".*", "repo/.jj/a", "", ""),
+    ("repo/crates/.gitignore", "out", "repo/out/a", "", ""),
+    ("repo/crates/lib/.gitignore", "out", "repo/crates/out/a", "", ""),
+    (".gitignore", "out", "repo/out/a", "", ""),
+  )
+
+  with_repository(() => {
+    write_file(file, lines)
+    write_file(name, "")
+    link(".", "alias", "repo/crates/lib")
+    tree = each("repo/crates/lib", "alias")
+    result = run_command("{tree} --baseline old -b bench=bench {one_pair} {option}")
+    expect result.exit_code == 0
+    expect result.stderr == if told == "" { "" } else { unseen_above(told) }
+  })
+}
+
+test "nothing is said of a link above the tree that leads to no folder, or of what can't be listed" {
+  with_repository(() => {
+    link("repo", "target", each("target", "missing", ".gitignore"))
+    write_file("repo/crates/target/a.o", "")
+    main_host()
+      .run_function(() => file_details.chmod("repo/crates", 0o100) catch e { panic("{e}") })
+    result = run_command("{in_repository} {one_pair}")
+    expect result.exit_code == 0 and result.stderr == ""
+  })
+}
+
+test "each folder above the tree is told of once, before another pair, whenever it's made" {
+  with_repository(() => {
+    write_file("repo/target/a.o", "")
+    watcher = start_command(in_repository)
+    wait(500ms + 1s * each(0..=12))  // It's settling or timing.
+    write_file("repo/crates/target/a.o", "")
+
+    // At most the rest of the pair in progress is run first.
+    runs = Exec.calls.size
+    later = unseen_above("../target")
+    while not watcher.stderr().contains(later) and Exec.calls.size <= runs + 1 { wait(100ms) }
+    expect watcher.stderr().contains(later)
+
+    wait(1m)
+    save("repo/crates/lib/a.c", "edited")
+    wait(1m)
+    expect watcher.stderr().replace(later, "") == unseen_above("../../target")
+    expect watcher.stderr().count(later) == 1 and watcher.stdout().count("within 2%") == 2
+  })
+}
