@@ -36,6 +36,9 @@ None.
 - A listed link out of the tree is told of once for each path, even if it's pointed elsewhere later. If
   its folder is made later, it's told of before the next pair. There's no warning for one that can't be
   followed, or that's inside a folder that .gitignore, `--ignore` or `--build-folder` leaves out.
+- A listed folder above the tree is told of by its path from the tree, such as `../target`. As in git, `target/`
+  doesn't list a link. There's no warning for a link into the tree, or for what's in a folder that can't be
+  listed. A wildcard that only happens to match the `..`, as in `--ignore '.*'`, doesn't silence it.
 - `--ignore` goes by the real path from the top of the tree, such as `/../out/log`. In a named build
   folder it hides what it singles out, as `*.log` does, but never the folder or everything in it.
 - A link that may lead out of the tree fails the copy, since what's there isn't in the version.

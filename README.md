@@ -36,6 +36,11 @@ If a .gitignore lists a link to a folder outside the tree, such as a target/ on 
 there aren't seen. Lull says so once for each such link, and goes on measuring. Name it with
 `--build-folder`, or leave it out with `--ignore`.
 
+Nor are your builds above the tree seen, as in a Cargo workspace's target/. Lull says the same of each listed
+folder, or listed link to one, that's directly inside a folder whose .gitignore counts. If your tree is
+repo/lib, answer with `--build-folder repo/target` or `--ignore /../target`. It looks no deeper, so nothing is
+said of repo/other/target, or of a folder whose files alone are listed, as by `*.o` or `target/*`.
+
 Builds, benchmarks and suites get your environment, without CARGO_TARGET_DIR, CARGO_BUILD_TARGET_DIR and
 CARGO_BUILD_BUILD_DIR, which would send both sides' output to one place. Samples aren't kept by the
 environment, so put the flags that matter in the command, as in `--build 'make CFLAGS=-O2'`.
@@ -56,7 +61,7 @@ build may take lull's output for its own, and run the baseline's program.
 | `--suite NAME=COMMAND` | A shell line that prints the times of its own benchmarks. No other suite or `--bench` may have its name or command |
 | `--build COMMAND` | A shell line that builds a copy. It has to keep its output inside that copy |
 | `--baseline FOLDER` | Makes that folder's sources the baseline from now on. `.` is the tree as it is now |
-| `--build-folder FOLDER` | Where you build, in the tree or not. What .gitignore lists counts already, unless it's a link out of the tree |
+| `--build-folder FOLDER` | Where you build, in the tree or not. What .gitignore lists in the tree counts already, unless it's a link out of it |
 | `--ignore PATTERN` | Neither copies nor watches these, such as a log that keeps growing |
 | `--quiet 2s` | How long nothing has to happen before work starts |
 | `--min-pairs 12`, `--max-pairs 200` | The fewest clean pairs for a verdict, and when to give up |
@@ -202,8 +207,8 @@ These say what never happens. That lull does get on with measuring is only teste
 - The report goes through those histories and crashes too, and is read between any two file operations. Its
   rows are compared with the pairs that were saved for the version that it names.
 - Which .gitignore files count: a tree's sources are compared with its whole repository's, for generated
-  lines and places of .git. Both warnings, for each kind of build and of link. That benchmarks with one
-  command are refused.
+  lines and places of .git. The warnings, for each kind of build, of link, of folder above the tree and of
+  line that a suite prints. That benchmarks with one command are refused.
 - On the real one, by the scripts in test/: activity at the last instant of a pair, moved folders,
   linked build folders, stale build output, an overflowing event queue, priorities, signals, leftover
   processes, the commands' environment, a tree of 20,000 files, a suite with 1,000 names in 50 MB, and

@@ -24,10 +24,10 @@ pub fn names_in(tree: Path, folders: [Setting]) -> List<Text> {
   names
 }
 
-// Whether a link in the tree now leads to a folder that's in neither the tree nor one of `folders`.
-// One that can't be followed, such as a loop, leads nowhere.
-pub fn leads_elsewhere(tree: Path, link: Str, folders: [Setting]) -> Bool {
-  path = (tree.inside(link) else panic("it was listed")).any_links()
+// Whether `place` now leads to a folder that's in neither the tree nor one of `folders`. A link
+// that can't be followed, such as a loop, leads nowhere.
+pub fn leads_elsewhere(tree: Path, place: Path, folders: [Setting]) -> Bool {
+  path = place.any_links()
   {
     io.stat(path)?.kind is some(:folder)
       and not io.is_within(path, tree)

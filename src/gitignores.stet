@@ -45,3 +45,28 @@ pub fn Gitignores.add(edit self, folder: Str, contents: [u8]) {
 pub fn Gitignores.has(self, name: Str, is_folder: Bool) -> Bool {
   @rules.ignores(name_in(@way, name), is_folder)
 }
+
+// A folder or a link. Its `name` is a path from the top of the tree, such as ../target.
+pub data Listed { name: Text, path: Path, is_folder: Bool }
+
+// Returns those that are listed, and are now directly in a folder above the tree whose .gitignore
+// counts. One that can't be looked in is passed over, since measuring doesn't depend on it.
+pub fn Gitignores.listed_above(self, tree: Path) -> List<Listed> {
+  steps = steps_of(@way)
+  var found = List<Listed>(), folder = tree
+  for height in 1..=steps.size {
+    folder = "{folder}/.."
+    place = steps[..steps.size - height].join("/")
+    entries = io.list(folder) catch _ { continue }
+    for entry in entries {
+      is_folder = entry.stat.kind is :folder
+      if entry.stat.kind is :folder | :link
+          and @rules.ignores(name_in(place, entry.name), is_folder) {
+        name = "../".repeat(height) + entry.name
+        found.push(Listed { name, path: "{folder}/{entry.name}", is_folder })
+      }
+    }
+  }
+
+  found
+}

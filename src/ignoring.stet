@@ -54,6 +54,13 @@ pub fn Ignored.has(self, name: Str, is_folder: Bool) -> Bool {
   @rules.ignores(name, is_folder) and not @spared.any(spared => spared.keeps(name, is_folder))
 }
 
+// Like `has`, for what's directly in a folder above the tree. A pattern such as `.*` happens to
+// match the `..` on the way there, but only one that spells that out can mean it.
+pub fn Ignored.has_above(self, name: Str, is_folder: Bool) -> Bool {
+  climbing = glob.parse_gitignore(@patterns.filter(line => line.contains("..")).join("\n"))
+  @rules.last_match(name, is_folder) is :ignored or climbing.ignores(folder_and_last(name).0, true)
+}
+
 fn Spared.keeps(self, name: Str, is_folder: Bool) -> Bool {
   "{name}/".starts_with("{@folder}/") and @rules.last_match(name, is_folder) is not :ignored
 }

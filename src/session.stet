@@ -130,11 +130,11 @@ fn Session.use_quiet_spell(edit self, edit latest: Trial?) -> Ending {
     old @is_baseline_built or (old self).has_built(@baseline.version())
   }
 
-  Survey { snapshot, listed_links } = @settings.scan_tree() catch e { return @unreadable(e) }
+  survey = @settings.scan_tree() catch e { return @unreadable(e) }
   if not @lookout.is_still_quiet() { return :interrupted }
-  @check_links(listed_links)
+  @check_listed(survey)
 
-  version = snapshot.version()
+  version = survey.snapshot.version()
   if latest?.version != version {
     if latest is some(earlier) { @remove_build(earlier.version) }
     begun = @begin_trial(version)
@@ -151,10 +151,10 @@ fn Session.use_quiet_spell(edit self, edit latest: Trial?) -> Ending {
     // A build takes a while, so the tree has to settle and be looked at again after one.
     if not @is_baseline_built { return @build_baseline() }
     match trial.build {
-      :needed => return @build_candidate(snapshot, edit trial)
+      :needed => return @build_candidate(survey.snapshot, edit trial)
       :failed => return :failed
       :done => {
-        @check_links(listed_links)  // No event says that the folder at a link's end has been made.
+        @check_listed(survey)  // No event says that a folder outside the tree has been made.
         stages = trial.series[at].stages(policy)
         is_clean = @add_pair(edit trial.series[at])
         @update_report(trial)
@@ -171,8 +171,8 @@ spec fn is_built(latest: Trial?, version: Version) -> Bool {
   latest is some(trial) and trial.version == version and trial.build is :done
 }
 
-fn Session.check_links(edit self, links: [Text]) {
-  @warnings.check_links(@settings.tree, links, @settings.build_folders)
+fn Session.check_listed(edit self, survey: Survey) {
+  @warnings.check_listed(@settings.tree, survey, @settings.ignored, @settings.build_folders)
 }
 
 // A failure to read the tree is expected if a save got in the way, and is reported otherwise.

@@ -45,7 +45,7 @@ pub proof fn manifests_differ(a: Snapshot, b: Snapshot) {
 }
 
 // The `listed_links` are those that would be sources, if a .gitignore didn't list them.
-pub data Survey { snapshot: Snapshot, listed_links: List<Text> }
+pub data Survey { snapshot: Snapshot, listed_links: List<Text>, gitignores: Gitignores }
 
 pub fn scan(top: Path, selection: Selection) -> Snapshot { survey(top, selection).snapshot }
 
@@ -78,7 +78,7 @@ pub fn survey(top: Path, selection: Selection) -> Survey {
     }
   }
 
-  Survey { snapshot: Snapshot { sources }, listed_links }
+  Survey { snapshot: Snapshot { sources }, listed_links, gitignores: listed }
 }
 
 fn scan_file(tree: io.Folder, name: Str) -> Content {
