@@ -1,6 +1,6 @@
 // These tests run the real main on a simulated machine, and look at which baseline it keeps.
 import io
-import server/scenarios { CommandResult, main_host, run_command }
+import server/scenarios { CommandResult, main_host, run_command, start_command, write_file }
 import ./suite_runs { RunLog, Runs, doubled, rows_of, times, with_suite }
 
 with scenarios, Runs = RunLog {}
@@ -31,5 +31,92 @@ test "a first start that's refused keeps no baseline" {
   with_times(() => {
     expect measure("--baseline old --report missing/r").exit_code == 2
     expect measure().stdout.ends_with("is the baseline, so there's nothing to compare\n")
+  })
+}
+
+// What the kept baseline has in its file `side`, which tells the folders apart.
+fn kept_side() -> Text? {
+  folders = main_host().run_function(() => io.list_names("/state/lull") catch _ { [] })
+  scenarios.read_file("/state/lull/{try folders.first()}/baseline/side")
+}
+
+// `start` is to make tree/ the baseline, in place of old/ or of none.
+fn check_start(start: fn(Str) -> CommandResult) {
+  (before, option) = each((some("b"), "--baseline tree"), (none, "--baseline tree"), (none, ""))
+  with_times(() => {
+    if before is not none { _ = measure("--baseline old --min-pairs 1 --max-pairs 1") }
+    result = start(option)
+    if result.stdout.starts_with("baseline ") {
+      expect kept_side() == "c"
+    } else {
+      expect result.exit_code == 2 and kept_side() == before
+    }
+  })
+}
+
+type Refusal = report_folder | report_in_tree | link_out | watches | closed_output | full_disk
+
+test "whatever a start is refused for, the kept baseline stays as it was" {
+  refusal = each(Refusal.all)
+  check_start(option => {
+    var more = ""
+    match refusal {
+      :report_folder => more = "--report missing/r"
+      :report_in_tree => more = "--report tree/r"
+      :link_out => on_host(() => {
+        _ = FileControl.any_link_in("/tmp", io.Folder.open_to_edit("tree").handle, "far")
+      })
+      :watches => main_host().edit_disk((edit disk) => { disk.max_watches = 1 })
+      :closed_output => {}
+      :full_disk => main_host().edit_disk((edit disk) => { disk.free_bytes = 0 })
+    }
+
+    watcher = start_command("{usual} {option} {more}")
+    if refusal is :closed_output { watcher.close_output() }
+    expect watcher.wait_for_exit(1m) == 2 and watcher.stdout() == ""
+    CommandResult { exit_code: 2 }
+  })
+}
+
+const max_calls = 400
+
+test "whichever call to the disk fails, the baseline is replaced just if its line is printed" {
+  set_time_limit(120s)
+  calls = each(0..=max_calls)
+  check_start(option => {
+    main_host().edit_disk((edit disk) => { disk.failing_calls = [calls] })
+    result = measure("{option} --report now.txt")
+    if calls == max_calls {
+      expect main_host().edit_disk(disk => disk.failing_calls.size) == 1  // So none was left out.
+    }
+
+    main_host().edit_disk((edit disk) => { disk.failing_calls = [] })
+    result
+  })
+}
+
+test "the same goes if every sync fails from some point on" {
+  syncs = each(0..=20)
+  check_start(option => {
+    main_host().edit_disk((edit disk) => { disk.syncs_before_failure = syncs })
+    result = measure("{option} --report now.txt")
+    if syncs == 20 { expect result.exit_code == 0 }  // So none was left out.
+    result
+  })
+}
+
+test "once its line is printed, a new baseline outlasts a failed build or a power cut" {
+  with_times(() => {
+    write_file("new/side", "n")
+    if each(true, false) { _ = measure("--baseline old") }
+    watcher = start_command("{usual} --baseline new --build missing")
+    while watcher.stdout() == "" { scenarios.wait(1ms) }
+    if each(true, false) {
+      expect watcher.wait_for_exit(1m) == 2 and watcher.stderr().contains("the baseline's build")
+    } else {
+      main_host().power_loss()
+    }
+
+    expect measure().stdout.lines()[0] == watcher.stdout().lines()[0] and kept_side() == "n"
   })
 }
