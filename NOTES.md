@@ -19,6 +19,7 @@ None.
 10. A suite's pair is kept for all of its benchmarks or for none, even through a crash.
 11. Whenever my editor reads the report, it's whole.
 12. The report never has one version's rows under another version's line.
+13. A refused start never changes my kept baseline.
 
 ## Other rules that a user would notice
 - Other work is only what shows as a change to a watched file. Load from elsewhere on the machine isn't
@@ -62,6 +63,8 @@ None.
 - After five minutes without a quiet spell, lull says once what keeps changing.
 - If the tree's path comes to lead to another folder, that one is measured, against the same baseline
   until lull is restarted.
+- If a start fails just after a new baseline has taken the old one's place, and the disk won't let lull put
+  that back either, lull says where the old one is. The next start that makes a baseline removes it.
 - Only one lull watches a tree at a time. Samples are never removed, and a damaged one is skipped
   with a warning.
 - A printed time has no sign, and may leave out the digits on one side of its point. Its commas have to
@@ -88,4 +91,5 @@ None.
   terminal. If it's a link, the file that it leads to is replaced. If it comes to lead into the tree,
   that's a write that fails.
 - The report isn't activity in a build folder outside the tree, nor a source in a `--baseline` folder.
-- A lull that stops before it has a baseline, as a second one on the same tree does, leaves the report alone.
+- A lull that stops before it has read or copied a baseline, as a second one on the same tree does, leaves
+  the report alone.

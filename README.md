@@ -70,8 +70,10 @@ build may take lull's output for its own, and run the baseline's program.
 | `--report FILE` | Keeps the latest results in that file, which has to be outside the tree |
 | `--once` | Exits when the tree is measured: with 0, or 1 if a copy, build, benchmark or suite failed |
 
-It exits with 2 if it can't go on, as when the baseline doesn't build. The baseline, builds, logs and
-samples are in ~/.local/state/lull, or under `$XDG_STATE_HOME`. Remove that folder to start afresh.
+It exits with 2 if it can't go on, as when the baseline doesn't build. If that's before it has printed the
+baseline's line, your kept baseline is as it was. Once that line is printed, a new one stays, even if its
+build fails. The baseline, builds, logs and samples are in ~/.local/state/lull, or under `$XDG_STATE_HOME`.
+Remove that folder to start afresh.
 
 ## Suites
 If your harness runs many benchmarks in one command and prints their times, give it as a suite, beside
@@ -206,6 +208,7 @@ These say what never happens. That lull does get on with measuring is only teste
   model of it alone. A saved pair that's torn or altered is lost whole.
 - The report goes through those histories and crashes too, and is read between any two file operations. Its
   rows are compared with the pairs that were saved for the version that it names.
+- That a refused start leaves the kept baseline: for each kind of refusal, and a failure of each call to the disk.
 - Which .gitignore files count: a tree's sources are compared with its whole repository's, for generated
   lines and places of .git. The warnings, for each kind of build, of link, of folder above the tree and of
   line that a suite prints. That benchmarks with one command are refused.

@@ -54,7 +54,7 @@ fn check_start(start: fn(Str) -> CommandResult) {
   })
 }
 
-type Refusal = report_folder | report_in_tree | link_out | watches | closed_output | full_disk
+type Refusal = report_folder | report_in_tree | link_out | watches | closed_output | no_room
 
 test "whatever a start is refused for, the kept baseline stays as it was" {
   refusal = each(Refusal.all)
@@ -68,7 +68,7 @@ test "whatever a start is refused for, the kept baseline stays as it was" {
       })
       :watches => main_host().edit_disk((edit disk) => { disk.max_watches = 1 })
       :closed_output => {}
-      :full_disk => main_host().edit_disk((edit disk) => { disk.free_bytes = 0 })
+      :no_room => main_host().edit_disk((edit disk) => { disk.max_file_size = 0 })
     }
 
     watcher = start_command("{usual} {option} {more}")

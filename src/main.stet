@@ -132,7 +132,8 @@ fn watch(options: Options) -> session.Ending {
   report_file = options.report.map(file => Report.new(file.path(), tree))
   space = Workspace.open(state)
   io.sync_parent(workspace.home())  // The run that made it may have ended before it could do this.
-  baseline = if options.baseline is some(folder) {
+  pinned = if options.baseline is none { space.pinned_baseline() } else { none }
+  draft = if options.baseline is some(folder) {
     // The report has the baseline's digest, so as one of its sources it would change it on every
     // run.
     var left_out = ignored
@@ -141,10 +142,14 @@ fn watch(options: Options) -> session.Ending {
       left_out.set_report(name)
     }
 
-    space.pin_baseline(folder.path(), :sources(left_out, folder_names))
+    some(space.draft_baseline(folder.path(), :sources(left_out, folder_names)))
+  } else if pinned is none {
+    some(space.draft_baseline(tree, :sources(ignored, folder_names)))
   } else {
-    space.pinned_baseline() else space.pin_baseline(tree, :sources(ignored, folder_names))
+    none
   }
+
+  baseline = draft?.snapshot else pinned else panic("there's one or the other")
 
   settings = session.Settings {
     tree,
@@ -165,7 +170,7 @@ fn watch(options: Options) -> session.Ending {
 
   watching = Lookout.start(lookout.Plan { roots, ignored, markers: space.markers() })
   var running = Session.new(settings, space, watching, baseline, report_file)
-  running.run()
+  running.run(draft)
 }
 
 fn main() -> u8 {

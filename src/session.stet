@@ -16,7 +16,7 @@ import ./sources { Snapshot, Survey, Version }
 import ./suites { Suite }
 import ./verdicts { Pair, Policy }
 import ./warnings { Warnings }
-import ./workspace { Workspace }
+import ./workspace { Draft, Workspace }
 
 // A --bench or a --suite.
 pub data Benchmark { kind: Kind, name: Text, line: Text }
@@ -76,7 +76,8 @@ pub fn Session.new(
 }
 
 // Goes on until it's canceled, which is a failure, or with `once` until there's nothing to do.
-pub fn Session.run(edit self) -> Ending {
+// There's a `draft` of the baseline unless it was pinned by an earlier run.
+pub fn Session.run(edit self, take draft: Draft?) -> Ending {
   claim before verdicts.judge(_, policy) { policy == (old @settings).policy }
 
   if @report is some(kept) {
@@ -84,7 +85,12 @@ pub fn Session.run(edit self) -> Ending {
     @lookout.overlook_report(kept.file)
   }
 
-  say(@heading())
+  // Nothing that could refuse the start is left, so a new baseline can take the old one's place.
+  match take draft {
+    some(new) => @workspace.pin_baseline(new, () => say(@heading()))
+    none => say(@heading())
+  }
+
   var trial: Trial? = none
   loop {
     @lookout.settle(@settings.quiet)

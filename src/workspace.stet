@@ -52,19 +52,48 @@ pub fn Workspace.pinned_baseline(self) -> Snapshot? {
   if io.exists(@baseline()) { sources.scan(@baseline(), :everything) } else { none }
 }
 
-// Makes a folder's sources the baseline. After a crash, it's the old one or the new one, whole.
-pub fn Workspace.pin_baseline(self, folder: Path, selection: Selection) -> Snapshot {
-  snapshot = sources.scan(folder, selection)
-  draft: Path = "{@top}/baseline.new"
-  snapshot.copy_files(folder, draft)
-  io.sync_tree(draft)
-  if not io.exists(@baseline()) {
-    io.rename(draft, @baseline())
-  } else if io.swap(draft, @baseline()) {
-    sources.remove_copy(draft)
-  } else {
-    fail error.other("this disk can't swap folders, so remove {@baseline().display()} first")
-  }
+// A copy of a folder's sources, which isn't the baseline until it's pinned.
+pub unique type Draft { pub readonly snapshot: Snapshot, folder: Path } cleanup discard(folder)
 
-  snapshot
+// What can't be removed now is removed by the next draft.
+fn discard(folder: Path) {
+  sources.remove_copy(folder) catch _ {}
+}
+
+pub fn Workspace.draft_baseline(self, folder: Path, selection: Selection) -> Draft {
+  draft = Draft { snapshot: sources.scan(folder, selection), folder: "{@top}/baseline.new" }
+  draft.snapshot.copy_files(folder, draft.folder)
+  io.sync_tree(draft.folder)
+  draft
+}
+
+// Makes a draft the baseline for good, and then calls `announce`. If either fails, the old baseline
+// is put back. After a crash, it's the old one or the new one, whole.
+pub fn Workspace.pin_baseline(self, take draft: Draft, announce: fn() fails io.Error) {
+  is_replacing = io.exists(@baseline())
+  exchange(draft.folder, @baseline(), is_replacing)
+  {
+    io.sync(@top)
+    announce()
+  } catch e {
+    as_cleanup(() => {
+      exchange(@baseline(), draft.folder, is_replacing)
+      io.sync(@top)
+    }) catch cause {
+      // The draft's folder may have the only copy of the old baseline.
+      place = draft.folder
+      draft.cancel_cleanup()
+      fail error.other("{e}; then {cause}; any old baseline may be left in {place.display()}")
+    }
+
+    fail e
+  }
+}
+
+// This doesn't sync, so that if it fails, nothing has moved.
+fn exchange(from: Path, to: Path, is_replacing: Bool) {
+  if not is_replacing { return io.rename(from, to, durable: false) }
+  if not io.swap(from, to, durable: false) {
+    fail error.other("this disk can't swap folders, so remove {to.display()} first")
+  }
 }

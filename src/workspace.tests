@@ -9,15 +9,22 @@ fn fill(folder: Path, contents: Str) -> Version {
   sources.scan(folder, :everything).version()
 }
 
+fn Workspace.pin(self, folder: Path) -> Snapshot {
+  draft = @draft_baseline(folder, :everything)
+  snapshot = draft.snapshot
+  @pin_baseline(draft, () => {})
+  snapshot
+}
+
 test "the baseline stays as it was pinned, whatever happens to its folder" {
   first = fill("tree", "one")
   workspace = Workspace.open("state")
   expect workspace.pinned_baseline() is none
-  expect workspace.pin_baseline("tree", :everything).version() == first
+  expect workspace.pin("tree").version() == first
 
   second = fill("tree", "two")
   expect workspace.pinned_baseline()?.version() == first
-  _ = workspace.pin_baseline("tree", :everything)
+  _ = workspace.pin("tree")
   expect workspace.pinned_baseline()?.version() == second
 }
 
@@ -29,12 +36,12 @@ test "a version's build folder is named by its whole digest" (version: Version) 
 
 test "a power cut leaves the old baseline or the new one" {
   (before, after) = (fill("old", "one"), fill("new", "two"))
-  _ = Workspace.open("state").pin_baseline("old", :everything)
+  _ = Workspace.open("state").pin("old")
 
   changes = each(0..=30)
   Disk.power_loss_after = changes
   was_pinned = {
-    _ = Workspace.open("state").pin_baseline("new", :everything)
+    _ = Workspace.open("state").pin("new")
     true
   } catch _ {
     false
@@ -45,6 +52,40 @@ test "a power cut leaves the old baseline or the new one" {
   Disk.restart(each(0..10))
   found = Workspace.open("state").pinned_baseline()?.version()
   expect found == after or (found == before and not was_pinned)
+}
+
+test "neither a draft that's dropped nor a baseline that's replaced is left behind" {
+  _ = fill("tree", "one")
+  workspace = Workspace.open("state")
+  _ = workspace.pin("tree")
+  names = io.list_names("state")
+  if each(true, false) {
+    _ = workspace.pin("tree")
+  } else {
+    _ = workspace.draft_baseline("tree", :everything)
+  }
+
+  expect io.list_names("state") == names
+}
+
+test "an old baseline that can't be put back isn't removed" {
+  (before, _) = (fill("old", "one"), fill("new", "two"))
+  workspace = Workspace.open("state")
+  _ = workspace.pin("old")
+  draft = workspace.draft_baseline("new", :everything)
+  message = {
+    workspace.pin_baseline(draft, () => {
+      Disk.failing_changes = [0]
+      fail io.error("output", :closed)
+    })
+
+    ""
+  } catch e {
+    "{e}"
+  }
+
+  expect message.contains("any old baseline may be left in state/baseline.new")
+  expect sources.scan("state/baseline.new", :everything).version() == before
 }
 
 test "only one watcher has a workspace at a time" {
@@ -71,7 +112,7 @@ test "a build finds each file as it was in the tree, even by way of the baseline
   }
 
   workspace = Workspace.open("state")
-  snapshot = workspace.pin_baseline("tree", :everything)
+  snapshot = workspace.pin("tree")
   snapshot.copy_files(each("tree", workspace.baseline()), "copy")
   copied = io.Folder.open_to_read("copy")
   for name in names {

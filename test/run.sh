@@ -46,3 +46,14 @@ mkdir build
   > build/log 2>&1
 mv build/log out
 ! grep -q discarded out || fail "its own output spoiled a pair"
+
+# A start that can't write its report, or even the baseline's line, leaves the kept baseline.
+look() { "$PROGRAM" fresh --once --quiet 50ms --min-pairs 1 --max-pairs 1 -b a=true "$@"; }
+look > out 2>&1
+kept=$(head -n 1 out)
+for refusal in '--report missing/r' '> /dev/full'; do
+  code=0
+  eval "look --baseline fresh $refusal" 2> errors || code=$?
+  look > out 2>&1
+  [ $code = 2 ] && [ "$(head -n 1 out)" = "$kept" ] || fail "$refusal: it exited with $code"
+done
