@@ -1,0 +1,65 @@
+#!/bin/sh
+# Checks that what a run leaves in its copy never counts against one side alone.
+set -eu
+. "$(dirname "$0")/common.sh"
+
+export TOP="$PWD"
+level='s/a +undecided +\+0.00% \(\+0.00% to \+0.00%\), 12 pairs, (. discarded, )?within 2%'
+is_level() { [ "$(grep -cE "$level" out)" = $1 ]; }
+has_finished() { [ "$(grep -c '^  s: ' out)" = $1 ]; }
+
+# Gives both sides this script, and the tree a note.
+begin() {
+  rm -rf state old tree count
+  mkdir old tree
+  echo "$1" | tee old/b > tree/b
+  : > tree/note
+}
+
+start() {
+  "$PROGRAM" tree --baseline old --quiet 50ms --suite 's=sh b' "$@" > out 2> errors &
+  watcher=$!
+}
+
+trap 'kill -9 $watcher 2> /dev/null || true' EXIT
+
+# One version's pairs leave nothing for the next version's, and nothing is built again for that.
+check_edit() {
+  begin 'echo x >> hist; echo lull-time a $(wc -l < hist) ms'
+  start "$@"
+  eventually has_finished 1
+  echo edited > tree/note
+  eventually has_finished 2
+  kill $watcher
+  wait $watcher || true
+  is_level 2 || fail "$*: the same code wasn't level"
+}
+
+check_edit
+check_edit --build 'touch built; echo >> $TOP/count'
+[ "$(wc -l < count)" = 3 ] || fail "there were $(wc -l < count) builds"
+
+# An input that's made on first use is made once, and again if a save cuts that short on either side.
+for cut_at in 0 1 2; do
+  begin '[ -f data ] || {
+      echo 5 > data
+      echo >> $TOP/count
+      [ $(wc -l < $TOP/count) != '$cut_at' ] || { touch $TOP/tree/note; sleep 30; }
+      echo 10 > data
+    }
+    echo lull-time a $(cat data) ms'
+  start --once
+  wait $watcher || fail "it exited with $?"
+  is_level 1 || fail "a save in run $cut_at left it uneven"
+  [ $cut_at = 0 ] || expect_text '1 discarded'
+  [ "$(wc -l < count)" = $((cut_at + 2)) ] || fail "the input was made $(wc -l < count) times"
+done
+
+# A benchmark that fails leaves nothing for another.
+begin 'echo lull-time a $(cat data) ms'
+echo 10 | tee old/data > tree/data
+start --once -b 'x=echo 5 > data; exit 1'
+code=0
+wait $watcher || code=$?
+[ $code = 1 ] && is_level 1 || fail "after a failure, it exited with $code"
+expect_text 'x +undecided +0 pairs, the baseline exited with 1'
