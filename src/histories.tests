@@ -1,5 +1,6 @@
 // These tests put the real main through histories of edits, builds and restarts. Then they compare
 // the samples that it saved with what really ran, and with what the user did meanwhile.
+import file_details
 import io
 import json
 import sim
@@ -17,8 +18,17 @@ table Code | benchmark_time: Duration | verdict: Str {
   slow     | 4s                       | "slower"
 }
 
-// A benchmark that ran to its end. `was_built` says whether the build of its copy did too.
-data Run { code: Code, was_built: Bool, took: Duration, started: Moment, ended: Moment }
+// A benchmark that ran to its end. `was_built` says whether the build of its copy did too, and
+// `found` has the numbers of the runs whose leavings were there.
+data Run {
+  number: Size,
+  code: Code,
+  was_built: Bool,
+  found: Text,
+  took: Duration,
+  started: Moment,
+  ended: Moment,
+}
 
 port Runs {
   next_number() -> Size
@@ -39,7 +49,8 @@ RunLog is Runs {
 with scenarios, Runs = RunLog {}
 
 // Each benchmark takes a millisecond longer than the last, so a timing tells which run it's of.
-// It prints that time too, under two names, for when it's run as a suite.
+// It prints that time too, under two names, for when it's run as a suite. The command "fail CODE"
+// fails for that code, once it has left its number like any other.
 fn fake_shell(_program: Str) -> u8 {
   {
     code = Code.from_name(io.read_text("code")) else return 3
@@ -47,12 +58,16 @@ fn fake_shell(_program: Str) -> u8 {
       if tasks.sleep(5s) is not :woke { return 4 }
       io.save("built", code.name, durable: false)
     } else {
-      (started, was_built) = (Clock.now(), io.exists("built"))
-      took = code.benchmark_time + 1ms * Runs.next_number()
+      (started, was_built, number) = (Clock.now(), io.exists("built"), Runs.next_number())
+      found = io.read_text("leavings") catch io.Error { reason: :missing, .. } { "" }
+      file_details.append("leavings", "{number} ", 0o666)
+      if Env.args()[1] == "fail {code.name}" { return 6 }
+
+      took = code.benchmark_time + 1ms * number
       io.write_stdout("lull-time a {took.ms()} ms\n")
       if tasks.sleep(took) is not :woke { return 4 }
       io.write_stdout("lull-time b {took.ms()} ms\n")
-      Runs.note(Run { code, was_built, took, started, ended: Clock.now() })
+      Runs.note(Run { number, code, was_built, found, took, started, ended: Clock.now() })
     }
 
     0
@@ -134,10 +149,23 @@ fn check_samples(activity: [Moment]) -> Map<Code, Int> {
       // Nothing happened during the pair, or in the quiet spell before it.
       (started, ended) = (Runs.finished[min(b, c)].started, Runs.finished[max(b, c)].ended)
       expect not activity.any(time => started - 2s < time <= ended)
+      check_leavings(pair, if turn > 0 { pool[turn - 1] } else { none })
     }
   }
 
   counts
+}
+
+fn SavedPair.runs(self) -> List<Run> {
+  [@baseline_micros, @candidate_micros].map(micros => Runs.finished[position_of_run(micros)])
+}
+
+// Both copies held no leavings, or else just what the version's `previous` clean pair found and
+// left.
+fn check_leavings(pair: SavedPair, previous: SavedPair?) {
+  found = pair.runs().map(run => run.found)
+  expect found == ["", ""]
+    or (previous is some(last) and found == last.runs().map(run => "{run.found}{run.number} "))
 }
 
 type Action = save(Code) | build | interrupt | kill | cut_power
@@ -277,6 +305,15 @@ test "an edit and its undoing may come at any stage of the work" {
     Step { after_tenths: 15 * each(0..=14), action: :save(each(:slow, :original)) },
     Step { after_tenths: each(10, 30, 200), action: :save(:quick) },
   ])
+}
+
+test "a failed pair leaves nothing for a later one, and clean pairs' leavings carry over" {
+  failing = "--{each(Kind.all).name} 'failing=fail {each("original", "quick")}'"
+  with_tree(() => {
+    expect run_command("{arguments(each(Kind.all))} {failing} --once").exit_code == 1
+    expect check_samples([]).values() == [12]
+    expect Runs.finished.last() is some(run) and run.found.count(" ") >= 10
+  })
 }
 
 const max_operations = 400
