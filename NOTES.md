@@ -20,6 +20,8 @@ None.
 11. Whenever my editor reads the report, it's whole.
 12. The report never has one version's rows under another version's line.
 13. A refused start never changes my kept baseline.
+14. What a run leaves in its copy never counts against one side alone because of an edit, a discarded pair
+    or a failure. At the start of a pair, both copies hold the leavings of the same clean pairs, or of none.
 
 ## Other rules that a user would notice
 - Other work is only what shows as a change to a watched file. Load from elsewhere on the machine isn't
@@ -47,6 +49,11 @@ None.
   one with a `--bench`. A change of compiler or environment isn't noticed.
 - Each version is built in a fresh copy, at the lowest priority. A build goes on through activity, and is
   dropped when the tree settles on another version. The tree has to settle again after a build.
+- Even a side's first run is in a copy of what its build left, at the same path. That has the same bytes,
+  modes, times of last change, links, hard links within it, holes and pipes, but not the owners or extended
+  attributes. All of a version's benchmarks share it, so one that fails costs the others their leavings too.
+- Putting the copies back goes on through activity. If that fails for this version, it's a failed copy. If
+  it fails for the baseline, lull exits with 2.
 - For the warning that a build added no file, a new folder or link isn't a file. There's no warning if
   the build left a folder that lull can't list.
 - A build, benchmark or suite that fails isn't tried again until the version changes or lull is

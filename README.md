@@ -27,6 +27,13 @@ timings. Samples are kept by the bytes of the sources, so if you undo an edit, i
 straight back, even after a restart. Your own build's output counts as sources unless a .gitignore
 lists it, or you leave it out with `--build-folder` or `--ignore`.
 
+What your benchmarks write in their copies carries over between clean pairs, so an input that's made on first
+use isn't made each time. But for a new version, and after a pair that's discarded or fails, both copies are
+put back as their builds left them, so that no leavings count against one side alone. Your build isn't run
+again for that. It costs a second copy of each side on disk, the time to copy both, build output and all, and
+the time to make such an input again. So make a costly one in `--build`, and compile there too. Files outside
+the copies aren't covered: what a run writes in /tmp, or through a link that leads out, stays.
+
 The .gitignore files above the tree's real path count too, up to the nearest folder that has a .git. None
 of those counts if the tree has its own .git, if it's in no repository, or if they ignore the tree or a
 folder on the way to it. A `--baseline` folder goes by the files above it, and a baseline that's already
@@ -172,8 +179,7 @@ These say what never happens. That lull does get on with measuring is only teste
 **Pooling**
 - A pair is timed only for the version that the latest scan found. Each side counts as built only
   after a copy of its sources has succeeded, and any build of that copy has exited with 0 without
-  being stopped. That lull then leaves the copy alone is only tested. Your benchmarks may not: what a run
-  writes there stays for later runs, even if a save stopped it halfway, and can make their verdicts wrong.
+  being stopped. That runs then find just what that build left, and what clean pairs added, is only tested.
 - A pair is saved only to the pool whose two build folders and command it was run with. A benchmark's
   or a suite's samples are loaded only from the pool of its own baseline, version and commands.
 - Two pools, or two lists of sources, never give SHA-256 the same input.
@@ -204,6 +210,8 @@ These say what never happens. That lull does get on with measuring is only teste
   There's also a save before each of lull's file operations, crashes and a failing disk, and folders
   that are moved into, out of and around the tree, replaced by links, or locked by a build. Build
   folders are named through links, and tried against each kind of `--ignore` pattern.
+- In those histories, each saved pair's two copies held the leavings of the same clean pairs. A copy that's
+  put back is compared with what its build left, for generated files, folders, links, pipes, modes and times.
 - Suites go through those histories and crashes too, and each of their benchmarks is compared with a plain
   model of it alone. A saved pair that's torn or altered is lost whole.
 - The report goes through those histories and crashes too, and is read between any two file operations. Its
@@ -214,7 +222,7 @@ These say what never happens. That lull does get on with measuring is only teste
   line that a suite prints. That benchmarks with one command are refused.
 - On the real one, by the scripts in test/: activity at the last instant of a pair, moved folders,
   linked build folders, stale build output, an overflowing event queue, priorities, signals, leftover
-  processes, the commands' environment, a tree of 20,000 files, a suite with 1,000 names in 50 MB, and
+  processes, leavings, the commands' environment, a tree of 20,000 files, a suite with 1,000 names in 50 MB, and
   a report that another program reads over and over.
 
 ## What's checked as it runs

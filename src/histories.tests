@@ -316,7 +316,7 @@ test "a failed pair leaves nothing for a later one, and clean pairs' leavings ca
   })
 }
 
-const max_operations = 400
+const max_operations = 500
 const max_report_operations = 900
 
 test "a save between any two file operations fails nothing, and mixes no versions" {

@@ -430,7 +430,7 @@ test "the builds of earlier versions and earlier runs don't pile up" with scenar
     wait(1m)
     save("tree/code", "make 3")
     wait(1m)
-    expect count_builds() == 2
+    expect count_builds() == 4  // Each side has its copy, and what its build left.
   })
 }
 

@@ -4,6 +4,7 @@ import io
 import system
 import tasks
 import ./build_folders
+import ./builds { Built }
 import ./ignoring { Ignored }
 import ./lookout { Lookout }
 import ./pairing { Attempt, Kind }
@@ -47,7 +48,7 @@ pub type Session {
   lookout: Lookout,
   baseline: Snapshot,
   report: Report?,
-  is_baseline_built: Bool = false,
+  built_baseline: Built? = none,
   warnings: Warnings = Warnings.new(),
 }
 
@@ -57,13 +58,15 @@ type Trial {
   // What follows the digest in the version's line.
   note: Text,
   build: Build = :needed,
+  // Whether its copy and the baseline's hold the leavings of the same clean pairs, and no others.
+  are_copies_even: Bool = false,
   // The line that says why its copy or its build failed.
   failure: Text? = none,
   series: List<Series>,
 }
   claim every series in @series { series.pool.candidate == @version }
 
-type Build = needed | done | failed
+type Build = needed | done(Built) | failed
 
 pub fn Session.new(
   settings: Settings,
@@ -104,7 +107,7 @@ pub fn Session.run(edit self, take draft: Draft?) -> Ending {
 fn Session.use_quiet_spell(edit self, edit latest: Trial?) -> Ending {
   // What's timed is what the tree holds now, and both sides were built before this quiet spell.
   claim before Session.add_pair(_, series) {
-    old @is_baseline_built and is_built(old latest, series.pool.candidate)
+    (old @built_baseline) is not none and is_built(old latest, series.pool.candidate)
   }
 
   claim before Session.add_pair(_, series) {
@@ -128,12 +131,12 @@ fn Session.use_quiet_spell(edit self, edit latest: Trial?) -> Ending {
   claim after Session.add_pair(_, _) returned _ { Session.update_report called }
 
   // Nothing but a finished build makes either side count as built.
-  claim if latest is some(trial) and trial.build is :done {
+  claim if latest is some(trial) and trial.build is :done(_) {
     is_built(old latest, trial.version) or (old self).has_built(trial.version)
   }
 
-  claim if @is_baseline_built {
-    old @is_baseline_built or (old self).has_built(@baseline.version())
+  claim if @built_baseline is not none {
+    (old @built_baseline) is not none or (old self).has_built(@baseline.version())
   }
 
   survey = @settings.scan_tree() catch e { return @unreadable(e) }
@@ -152,19 +155,29 @@ fn Session.use_quiet_spell(edit self, edit latest: Trial?) -> Ending {
   edit trial = latest else panic("it was just begun")
   policy = @settings.policy
   while schedule.least_clear(trial.series.map(series => series.finding(policy))) is some(at) {
-    invariant trial.version == version and if trial.build is :done { is_built(old latest, version) }
+    invariant trial.version == version
+      and if trial.build is :done(_) { is_built(old latest, version) }
 
     // A build takes a while, so the tree has to settle and be looked at again after one.
-    if not @is_baseline_built { return @build_baseline() }
+    baseline = @built_baseline else return @build_baseline()
     match trial.build {
       :needed => return @build_candidate(survey.snapshot, edit trial)
       :failed => return :failed
-      :done => {
+      :done(built) => {
+        if not trial.are_copies_even {
+          @workspace.restore(@baseline.version(), baseline)
+          @workspace.restore(version, built) catch e { return @fail_copy(edit trial, e) }
+          trial.are_copies_even = true
+          @clear_failure(edit trial)
+          if not @lookout.is_still_quiet() { return :interrupted }
+        }
+
         @check_listed(survey)  // No event says that a folder outside the tree has been made.
         stages = trial.series[at].stages(policy)
-        is_clean = @add_pair(edit trial.series[at])
+        pair = @add_pair(edit trial.series[at])
+        trial.are_copies_even = pair is :clean
         @update_report(trial)
-        if not is_clean { return :interrupted }
+        if pair is :spoiled { return :interrupted }
         trial.print(trial.series[at], stages, policy)
       }
     }
@@ -174,7 +187,7 @@ fn Session.use_quiet_spell(edit self, edit latest: Trial?) -> Ending {
 }
 
 spec fn is_built(latest: Trial?, version: Version) -> Bool {
-  latest is some(trial) and trial.version == version and trial.build is :done
+  latest is some(trial) and trial.version == version and trial.build is :done(_)
 }
 
 fn Session.check_listed(edit self, survey: Survey) {
@@ -251,7 +264,7 @@ fn Session.load_series(self, benchmark: Benchmark, version: Version) -> Series {
 }
 
 fn Session.remove_build(self, version: Version) {
-  if version != @baseline.version() { sources.remove_copy(@workspace.build_folder(version)) }
+  if version != @baseline.version() { @workspace.remove_build(version) }
 }
 
 // Whether a version's folder was given that version's sources, and any build of it ran to its end.
@@ -269,8 +282,8 @@ spec fn Session.has_built(self, version: Version) -> Bool {
 }
 
 fn Session.build_baseline(edit self) -> Ending {
-  claim if @is_baseline_built {
-    old @is_baseline_built or (old self).has_built(@baseline.version())
+  claim if @built_baseline is not none {
+    (old @built_baseline) is not none or (old self).has_built(@baseline.version())
   }
 
   claim before shell.build(_) { Snapshot.copy_files returned _ }
@@ -289,7 +302,7 @@ fn Session.build_baseline(edit self) -> Ending {
     }
   }
 
-  @is_baseline_built = true
+  @built_baseline = @workspace.set_aside(@baseline.version())
   :interrupted
 }
 
@@ -297,25 +310,15 @@ fn Session.build_candidate(edit self, snapshot: Snapshot, edit trial: Trial) -> 
   proved require snapshot.version() == trial.version and trial.build is :needed
 
   // A build that was stopped or that failed, or a copy that did, leaves nothing to time.
-  claim if trial.build is :done { (old self).has_built(trial.version) }
+  claim if trial.build is :done(_) { (old self).has_built(trial.version) }
   claim before shell.build(_) { Snapshot.copy_files returned _ }
 
   // The wait beside a build uses up activity, so the tree is looked at again however that ends.
   claim if succeeds and shell.build called { result is :interrupted }
 
   folder = @workspace.build_folder(trial.version)
-  snapshot.copy_files(@settings.tree, folder) catch e {
-    ending = @unreadable(e)
-    if ending is :failed {
-      trial.failure = error_line(e)
-      @update_report(trial)
-    }
-
-    return ending
-  }
-
-  // A copy that fails is tried again, unlike a build, and may then succeed.
-  if trial.failure.take() is not none { @update_report(trial) }
+  snapshot.copy_files(@settings.tree, folder) catch e { return @fail_copy(edit trial, e) }
+  @clear_failure(edit trial)
   if @settings.build_line is some(line) {
     log = @workspace.log("build")
     outcome = tasks.cancel_when_with(
@@ -339,8 +342,23 @@ fn Session.build_candidate(edit self, snapshot: Snapshot, edit trial: Trial) -> 
     }
   }
 
-  trial.build = :done
+  trial.build = :done(@workspace.set_aside(trial.version))
   :interrupted
+}
+
+fn Session.fail_copy<E: Shown>(edit self, edit trial: Trial, failure: E) -> Ending {
+  ending = @unreadable(failure)
+  if ending is :failed {
+    trial.failure = error_line(failure)
+    @update_report(trial)
+  }
+
+  ending
+}
+
+// A copy that fails is tried again, unlike a build, and may then succeed.
+fn Session.clear_failure(edit self, edit trial: Trial) {
+  if trial.failure.take() is not none { @update_report(trial) }
 }
 
 // A build isn't timed, so it can go on through activity for as long as its version is wanted.
@@ -352,8 +370,9 @@ fn wait_for_other_version(edit watching: Lookout, settings: Settings, version: V
   }
 }
 
-// Returns false if the pair was spoiled.
-fn Session.add_pair(edit self, edit series: Series) -> Bool {
+type PairEnding = clean | failed | spoiled
+
+fn Session.add_pair(edit self, edit series: Series) -> PairEnding {
   // A series gains a pair only if it was clean, and never loses one.
   claim series.pairs == old series.pairs or any pairing.attempt(_, _, _) returned outcome {
     match (outcome, old series.pairs, series.pairs) {
@@ -399,15 +418,16 @@ fn Session.add_pair(edit self, edit series: Series) -> Bool {
     :failed(side, reason) => {
       who = if side is :baseline { "the baseline" } else { "this version" }
       series.failure = "{who} {reason}; see {log.display()}"
+      return :failed
     }
     :spoiled => {
       series.discarded += 1
       Log.line("lull: discarded a pair of {series.name}, as {@lookout.culprit()} changed")
-      return false
+      return :spoiled
     }
   }
 
-  true
+  :clean
 }
 
 // The pool chooses what's run, so a pair can't be filed under other sources than it timed.

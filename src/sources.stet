@@ -162,11 +162,15 @@ fn copy_link(target: io.Folder, name: Str, leads_to: Str) {
     fail error.other("the link {name} may lead out of the tree; leave it out with --ignore")
   }
 
-  // `make_symlink_below` would refuse a harmless target such as a/./b.
-  target.with_parent(name, (parent, last) => {
-    (target_bytes, name_bytes) = (system.raw_name_bytes(leads_to), system.raw_name_bytes(last))
-    if FileControl.any_link_in(target_bytes, parent.handle, name_bytes) is :failed(reason) {
-      fail target.error(name, reason)
+  make_link(target, name, system.raw_name_bytes(leads_to))
+}
+
+// `make_symlink_below` would refuse a harmless target such as a/./b.
+pub fn make_link(folder: io.Folder, name: Str, leads_to: [u8]) {
+  folder.with_parent(name, (parent, last) => {
+    name_bytes = system.raw_name_bytes(last)
+    if FileControl.any_link_in(leads_to, parent.handle, name_bytes) is :failed(reason) {
+      fail folder.error(name, reason)
     }
   })
 }

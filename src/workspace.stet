@@ -4,6 +4,7 @@ import error
 import io
 import settings
 import sha256
+import ./builds { Built }
 import ./sources { Selection, Snapshot, Version }
 
 pub type Workspace { top: Path, _lock: io.Lock }
@@ -45,6 +46,16 @@ fn Workspace.builds(self) -> Path { "{@top}/builds" }
 
 // Both sides' paths have the same length, since even that can change a program's speed.
 pub fn Workspace.build_folder(self, version: Version) -> Path { "{@builds()}/{version.hex()}" }
+
+pub fn Workspace.set_aside(self, version: Version) -> Built {
+  builds.set_aside(@builds(), version.hex())
+}
+
+pub fn Workspace.restore(self, version: Version, built: Built) {
+  built.restore(@builds(), version.hex())
+}
+
+pub fn Workspace.remove_build(self, version: Version) { builds.remove(@builds(), version.hex()) }
 
 // Returns none if no baseline has been pinned. Its version isn't saved, but worked out from its
 // bytes, so the two can't disagree.

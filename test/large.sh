@@ -33,3 +33,10 @@ ln -s ../../disk "$odd/target"
 expect_text 'a +faster'
 expect_text 'added no file'
 [ "$(grep -c "aren't seen" out)" = 1001 ] || fail "each link wasn't told of once"
+
+# A build may leave folders that are nested deeper than a path can name.
+rm -rf .git tree state
+make_trees
+compare --min-pairs 1 --max-pairs 1 --build 'mkdir -p $(seq -s / 1500) && touch built' \
+  -b 'a=[ $(find . -type d -printf x | wc -c) = 1501 ]'
+expect_text '1 pair'

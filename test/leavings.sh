@@ -31,7 +31,7 @@ check_edit() {
   echo edited > tree/note
   eventually has_finished 2
   kill $watcher
-  wait $watcher || true
+  wait $watcher 2> /dev/null || true
   is_level 2 || fail "$*: the same code wasn't level"
 }
 
@@ -63,3 +63,17 @@ code=0
 wait $watcher || code=$?
 [ $code = 1 ] && is_level 1 || fail "after a failure, it exited with $code"
 expect_text 'x +undecided +0 pairs, the baseline exited with 1'
+
+# After a discarded pair, a run finds all that its build left, and in the place where it left it.
+begin 'find . -printf "%p %y %m %T@ %l\n" | sort | diff $TOP/listed.$(ls | grep -c note) - || exit 1
+  [ one -ef deep/two ] && [ "$(cat by_path)" = one ] && [ $(du -k sparse | cut -f 1) -lt 1000 ] &&
+    cmp sparse $TOP/sparse || exit 2
+  [ -e $TOP/count ] || { touch $TOP/count $TOP/tree/note; rm -rf ./*; chmod 0 .; sleep 30; }
+  echo lull-time a 1 ms'
+truncate -s 20M sparse
+printf middle | dd of=sparse bs=1 seek=9999999 conv=notrunc 2> /dev/null
+compare --min-pairs 1 --max-pairs 1 --suite 's=sh b' --build 'mkdir -p deep/empty locked
+  echo one > one; ln one deep/two; ln -s $PWD/one by_path; mkfifo pipe; cp $TOP/sparse .
+  chmod 4751 one; chmod 555 locked; touch -h -d 2001-02-03T04:05:06.789 by_path deep pipe
+  find . -printf "%p %y %m %T@ %l\n" | sort > $TOP/listed.$(ls | grep -c note)'
+expect_text 's/a +undecided +1 pair, 1 discarded'
