@@ -48,13 +48,14 @@ pub fn Reader.end_line(edit self) {
   match parse_line(@line.strip_suffix("\r") else @line) {
     :time(name, time) => @times[name] = if @times.has(name) { :repeated } else { time }
     :bad => @has_bad_time = true
-    :other => if has_unit(@line) { @has_stray_time = true }
+    :stray => @has_stray_time = true
+    :other => {}
   }
 
   @line.clear()
 }
 
-type Line = time(Text, Printed) | bad | other
+type Line = time(Text, Printed) | bad | stray | other
 
 // Each unit is ten to the `power` zeptoseconds.
 table Unit | power: Int {
@@ -67,10 +68,11 @@ table Unit | power: Int {
 fn parse_line(line: [u8]) -> Line {
   var words = Words { rest: line }
   first = words.next()
-  if first.starts_with("Benchmark") { return parse_go(first, edit words) else :other }
-  if first == "test" { return parse_rust(edit words) else :other }
   if first == "lull-time" { return parse_own(edit words) else :bad }
-  :other
+  if not has_unit(line) { return :other }
+  if first.starts_with("Benchmark") { return parse_go(first, edit words) else :stray }
+  if first == "test" { return parse_rust(edit words) else :stray }
+  :stray
 }
 
 fn has_unit(line: [u8]) -> Bool {
