@@ -179,7 +179,10 @@ These say what never happens. That lull does get on with measuring is only teste
 **Pooling**
 - A pair is timed only for the version that the latest scan found. Each side counts as built only
   after a copy of its sources has succeeded, and any build of that copy has exited with 0 without
-  being stopped. That runs then find just what that build left, and what clean pairs added, is only tested.
+  being stopped.
+- A pair is run only if both copies have been put back since the version began, and since any pair that was
+  discarded or failed. That they then hold just what their builds left is only tested, and so is that the
+  leavings of clean pairs carry over.
 - A pair is saved only to the pool whose two build folders and command it was run with. A benchmark's
   or a suite's samples are loaded only from the pool of its own baseline, version and commands.
 - Two pools, or two lists of sources, never give SHA-256 the same input.
@@ -226,7 +229,8 @@ These say what never happens. That lull does get on with measuring is only teste
   a report that another program reads over and over.
 
 ## What's checked as it runs
-Each copied file is checked against its digest, on every copy.
+Each source is checked against its digest as it's copied for the baseline or for a build. A copy that's put
+back after its build isn't checked again.
 
 lull itself can write only in its own folder and to the report, and won't start if that folder is in a
 watched one. Before each write, it checks that the report isn't in the tree. Your commands have your rights.

@@ -114,6 +114,15 @@ fn Session.use_quiet_spell(edit self, edit latest: Trial?) -> Ending {
     last sources.survey(_, _) returned found and found.snapshot.version() == series.pool.candidate
   }
 
+  // A pair finds no leavings but those of this version's clean pairs, which ran in both copies.
+  claim before Session.add_pair(_, series) {
+    (old self).has_even_copies(old latest, series.pool.candidate)
+  }
+
+  claim if succeeds and latest is some(trial) and trial.are_copies_even {
+    (old self).has_even_copies(old latest, trial.version)
+  }
+
   // A scan that a save overlapped may have parts of two versions, so it begins no trial.
   claim before Session.begin_trial(_, _) {
     after sources.survey(_, _) returned _ { Lookout.is_still_quiet returned true }
@@ -157,21 +166,21 @@ fn Session.use_quiet_spell(edit self, edit latest: Trial?) -> Ending {
   while schedule.least_clear(trial.series.map(series => series.finding(policy))) is some(at) {
     invariant trial.version == version
       and if trial.build is :done(_) { is_built(old latest, version) }
+    invariant if trial.are_copies_even { (old self).has_even_copies(old latest, version) }
 
     // A build takes a while, so the tree has to settle and be looked at again after one.
     baseline = @built_baseline else return @build_baseline()
     match trial.build {
       :needed => return @build_candidate(survey.snapshot, edit trial)
       :failed => return :failed
-      :done(built) => {
-        if not trial.are_copies_even {
-          @workspace.restore(@baseline.version(), baseline)
-          @workspace.restore(version, built) catch e { return @fail_copy(edit trial, e) }
-          trial.are_copies_even = true
-          @clear_failure(edit trial)
-          if not @lookout.is_still_quiet() { return :interrupted }
-        }
-
+      :done(built) if not trial.are_copies_even => {
+        @workspace.restore(@baseline.version(), baseline)
+        @workspace.restore(version, built) catch e { return @fail_copy(edit trial, e) }
+        trial.are_copies_even = true
+        @clear_failure(edit trial)
+        if not @lookout.is_still_quiet() { return :interrupted }
+      }
+      :done(_) => {
         @check_listed(survey)  // No event says that a folder outside the tree has been made.
         stages = trial.series[at].stages(policy)
         pair = @add_pair(edit trial.series[at])
@@ -188,6 +197,19 @@ fn Session.use_quiet_spell(edit self, edit latest: Trial?) -> Ending {
 
 spec fn is_built(latest: Trial?, version: Version) -> Bool {
   latest is some(trial) and trial.version == version and trial.build is :done(_)
+}
+
+// Whether both copies have been restored since the version began, and since any pair that wasn't
+// clean. `earlier` is the trial as it was before this quiet spell.
+spec fn Session.has_even_copies(self, earlier: Trial?, version: Version) -> Bool {
+  were_even = earlier is some(trial) and trial.version == version and trial.are_copies_even
+  (were_even or @has_restored(version))
+    and after Session.add_pair(_, _) returned ending { ending is :clean or @has_restored(version) }
+}
+
+spec fn Session.has_restored(self, version: Version) -> Bool {
+  (any Workspace.restore(_, restored, _) returned _ { restored == @baseline.version() })
+    and any Workspace.restore(_, restored, _) returned _ { restored == version }
 }
 
 fn Session.check_listed(edit self, survey: Survey) {
@@ -207,7 +229,9 @@ fn Session.unreadable<E: Shown>(edit self, failure: E) -> Ending {
 fn error_line<E: Shown>(failure: E) -> Text { "lull: {failure}" }
 
 fn Session.begin_trial(self, version: Version) -> Trial {
-  claim if succeeds { result.version == version and result.build is :needed }
+  claim if succeeds {
+    result.version == version and result.build is :needed and not result.are_copies_even
+  }
 
   if version == @baseline.version() {
     return Trial { version, note: " is the baseline, so there's nothing to compare", series: [] }
@@ -380,6 +404,10 @@ fn Session.add_pair(edit self, edit series: Series) -> PairEnding {
       (:clean_suite(_), :suite(before), :suite(after)) => after.pair_count == before.pair_count + 1
       else => false
     }
+  }
+
+  claim if succeeds and result is :clean {
+    last pairing.attempt(_, _, _) returned outcome and outcome is :clean(_) | :clean_suite(_)
   }
 
   // A suite is given just the pair that was saved.
