@@ -299,6 +299,34 @@ test "the rows come back as soon as a copy that failed has succeeded" {
   })
 }
 
+test "a copy that can't be put back is a failed copy, unless it's the baseline's" {
+  script = "{times("a=10")}sleep 5"
+  large_side = each("tree", "old")
+  with_scripts(script, script, () => {
+    for side in ["old", "tree"] { write_file("{side}/make", "exit 0") }
+    write_file("{large_side}/large", "x".repeat(20_000))
+    watcher = start_watching("--build make")
+    wait(35s)
+    main_host().edit_disk((edit disk) => { disk.max_file_size = 10_000 })
+    save("tree/s", script)
+    wait(1m)
+    expect Runs.begun.size == 9
+      and watcher.stderr().lines().last() is some(line)
+      and line.contains("/large")
+    if large_side == "old" {
+      expect watcher.exit_code() == 2
+      return
+    }
+
+    expect report().lines()[2..] == watcher.stderr().lines().last_items(1)
+    main_host().edit_disk((edit disk) => { disk.max_file_size = 100_000 })
+    save("tree/s", script)
+    wait(10m)
+    expect rows_of(report())[1].ends_with("12 pairs, 1 discarded, within 2%")
+    expect Runs.begun.count(run => run.0 == "make") == 2
+  })
+}
+
 test "a tree that can't be read isn't blamed on the version before it" {
   with_times(() => {
     watcher = start_watching()
