@@ -94,3 +94,15 @@ test "each kind of thing that a build leaves is restored after each kind of chan
   ]
   check_restoring(start[..] + made, [Step { act: each(Act.all), place: each(0, 1, 2) }])
 }
+
+test "a copy is restored even if its build or a run has locked its top" {
+  io.make_folders("builds/copy/a")
+  file_details.chmod("builds/copy", each(0o755, 0o555, 0o100))
+  as_built = describe()
+  built = set_aside("builds", "copy")
+  for mode in [0o555, 0, 0o700] {
+    built.restore("builds", "copy")
+    expect describe() == as_built
+    file_details.chmod("builds/copy", mode)
+  }
+}
