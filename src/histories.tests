@@ -215,6 +215,7 @@ fn check_report(kind: Kind, lag: Size, with_faults: Bool = false) -> Code? {
 fn is_failure_of(line: Str, code: Code) -> Bool {
   line.starts_with("lull: \"tree")
     or (line.starts_with("lull: ") and line.contains("/builds/{digest_of(code)}"))
+    or (line.starts_with("lull: \"/state/") and line.contains("/builds\": "))
     or (line.starts_with("  the build ") and line.ends_with("/logs/build.log"))
 }
 
