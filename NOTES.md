@@ -72,8 +72,8 @@ None.
   until lull is restarted.
 - If a start fails just after a new baseline has taken the old one's place, and the disk won't let lull put
   that back either, lull says where the old one is. The next start that makes a baseline removes it.
-- Only one lull watches a tree at a time. Samples are never removed, and a damaged one is skipped
-  with a warning.
+- Only one lull watches a tree at a time. Samples are never removed or repaired, even those that an earlier
+  lull timed with uneven leavings or read without a name. A damaged one is skipped with a warning.
 - A printed time has no sign, and may leave out the digits on one side of its point. Its commas have to
   part groups of three digits. Nothing may follow a `lull-time` line's unit. A line may end in CR LF.
 - A suite that exits with an error fails for that, whatever it printed. If its only line is a bad time,

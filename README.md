@@ -225,8 +225,8 @@ These say what never happens. That lull does get on with measuring is only teste
   line that a suite prints. That benchmarks with one command are refused.
 - On the real one, by the scripts in test/: activity at the last instant of a pair, moved folders,
   linked build folders, stale build output, an overflowing event queue, priorities, signals, leftover
-  processes, leavings, the commands' environment, a tree of 20,000 files, a suite with 1,000 names in 50 MB, and
-  a report that another program reads over and over.
+  processes, leavings, the commands' environment, a tree of 20,000 files, a suite with 1,000 names in
+  50 MB, and a report that another program reads over and over.
 
 ## What's checked as it runs
 Each source is checked against its digest as it's copied for the baseline or for a build. A copy that's put
