@@ -1,6 +1,7 @@
 // These tests run the real main on a simulated machine, and look at which baseline it keeps.
 import io
 import server/scenarios { CommandResult, main_host, run_command, start_command, write_file }
+import ./machine { link, on_host }
 import ./suite_runs { RunLog, Runs, doubled, rows_of, times, with_suite }
 
 with scenarios, Runs = RunLog {}
@@ -10,10 +11,6 @@ fn with_times(scene: fn()) { with_suite(times("a=10"), times("a=20"), scene) }
 const usual = "tree --once --quiet 50ms --suite s=s"
 
 fn measure(more: Str = "") -> CommandResult { run_command("{usual} {more}") }
-
-fn on_host(work: fn() fails io.Error) {
-  main_host().run_function(() => work() catch e { panic("{e}") })
-}
 
 test "a start that's refused for its report leaves the kept baseline" {
   with_times(() => {
@@ -63,9 +60,7 @@ test "whatever a start is refused for, the kept baseline stays as it was" {
     match refusal {
       :report_folder => more = "--report missing/r"
       :report_in_tree => more = "--report tree/r"
-      :link_out => on_host(() => {
-        _ = FileControl.any_link_in("/tmp", io.Folder.open_to_edit("tree").handle, "far")
-      })
+      :link_out => link("tree", "far", "/tmp")
       :watches => main_host().edit_disk((edit disk) => { disk.max_watches = 1 })
       :closed_output => {}
       :no_room => main_host().edit_disk((edit disk) => { disk.max_file_size = 0 })

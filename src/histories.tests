@@ -7,7 +7,8 @@ import sim
 import system
 import tasks
 import server/scenarios { HostProcess, main_host, run_command, start_command, wait, write_file }
-import ./main
+import ./links { make_link }
+import ./machine { on_host, save, with_machine }
 import ./pairing { Kind }
 import ./sources
 
@@ -77,13 +78,9 @@ fn fake_shell(_program: Str) -> u8 {
 }
 
 fn with_tree(scene: fn()) {
-  sim.set_max_delay(0ms)
-  scenarios.run(
-    main.main,
-    autostart: false,
-    settings: ["XDG_STATE_HOME=/state"],
-    files: [("tree/code", "quick"), ("old/code", "original"), ("out/a.o", "")],
-    other_programs: fake_shell,
+  with_machine(
+    [("tree/code", "quick"), ("old/code", "original"), ("out/a.o", "")],
+    fake_shell,
     scene,
   )
 }
@@ -97,9 +94,7 @@ data SavedPair { baseline_micros: Int, candidate_micros: Int }
 SavedPair is json.Json
 
 // The pairs in each file of samples. A line that a crash has torn isn't one.
-fn saved_pools() -> List<List<SavedPair>> {
-  main_host().run_function(() => read_pools() catch e { panic("can't read the samples: {e}") })
-}
+fn saved_pools() -> List<List<SavedPair>> { on_host(() => read_pools()) }
 
 fn read_pools() -> List<List<SavedPair>> {
   folder: Path = "/state/lull/{io.list_names("/state/lull")[0]}/samples"
@@ -173,18 +168,12 @@ data Step { after_tenths: Tenths, action: Action }
 type Tenths = Int where 0 <= it <= 300
 type History = List<Step> where it.size <= 8
 
-fn save(path: Path, contents: Str) {
-  main_host().run_function(() => io.save(path, contents) catch e { panic("can't save: {e}") })
-}
-
 // The report is in the build folder, where its writes would spoil pairs if they counted.
 const report_option = "--report out/now.txt"
 
 fn digest_of(code: Code) -> Text {
   write_file("sample/code", code.name)
-  main_host().run_function(() => {
-    sources.scan("sample", :everything).version().short() catch e { panic("{e}") }
-  })
+  on_host(() => sources.scan("sample", :everything).version().short())
 }
 
 // Checks that the report is whole, and that its rows count the pairs that were saved for the
@@ -424,11 +413,10 @@ type Replacement = link_out | link_to_itself | file | nothing
 
 fn replace_folder(replacement: Replacement) {
   io.remove_tree("out/lib")
-  parent = io.Folder.open_to_edit("out")
   match replacement {
-    :link_out => _ = FileControl.any_link_in("/tmp", parent.handle, "lib")
-    :link_to_itself => _ = FileControl.any_link_in("lib", parent.handle, "lib")
-    :file => parent.save("lib", "")
+    :link_out => make_link("out", "lib", "/tmp")
+    :link_to_itself => make_link("out", "lib", "lib")
+    :file => io.save("out/lib", "")
     :nothing => {}
   }
 }
@@ -442,7 +430,7 @@ test "a folder that's replaced between any two file operations doesn't stop lull
       operation,
       1m,
       () => run_command("{arguments(:bench)} --once --min-pairs 1 --max-pairs 1"),
-      _ => main_host().run_function(() => replace_folder(replacement) catch e { panic("{e}") }),
+      _ => on_host(() => replace_folder(replacement)),
     )
 
     if operation == max_operations { expect was_replaced is none }  // So none was left out.

@@ -1,6 +1,7 @@
 import file_details
 import system { Disks, FakeDisk }
 import unix { FakeWatch }
+import ./links { make_link }
 
 with Fs, Disk, Disks, FileInfo, FileControl = FakeDisk.new(), Watch = FakeWatch.new()
 
@@ -250,7 +251,7 @@ test "a pattern hides a file in a build folder just if it singles that file out"
   deepest = system.any_path("tree/{place.name}/debug/out")
   io.make_folders("tree")
   io.make_folders(deepest)
-  _ = FileControl.any_link_in("../far/out", io.Folder.open_to_edit("tree").handle, "link")
+  make_link("tree", "link", "../far/out")
   roots: List<Path> = ["tree", system.any_path(place.given)]
   ignored = Ignored.new([place.above, pattern])
   var lookout = Lookout.start(Plan { roots, ignored, markers: "m" })

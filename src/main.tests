@@ -1,11 +1,11 @@
 // These tests run the real main on a simulated machine. The scripts in test/ use a real one.
 import exec
 import file_details
-import sim
-import unix
 import server/scenarios {
   CommandResult, HostProcess, main_host, run_command, start_command, wait, write_file,
 }
+import ./links { make_link }
+import ./machine { link, names_in, on_host, save, state_folder, with_machine }
 
 const old_sources = "make 1\nparse 10\nemit 10"
 
@@ -54,15 +54,7 @@ fn leave_locked_folders() {
 }
 
 fn with_tree(code: Str, scene: fn()) {
-  sim.set_max_delay(0ms)
-  scenarios.run(
-    main,
-    autostart: false,
-    settings: ["XDG_STATE_HOME=/state"],
-    files: [("tree/code", code), ("old/code", old_sources)],
-    other_programs: fake_shell,
-    scene,
-  )
+  with_machine([("tree/code", code), ("old/code", old_sources)], fake_shell, scene)
 }
 
 const both = "tree --build make -b parse=parse -b emit=emit"
@@ -258,11 +250,6 @@ const faster_sources = "make 1\nparse 5\nemit 10"
 
 fn start_watching(more: Str = "") -> HostProcess { start_command("{both} --baseline old {more}") }
 
-// Saves as an editor on the machine would, so that the watcher hears of it.
-fn save(path: Path, contents: Str) {
-  main_host().run_function(() => io.save(path, contents) catch e { panic("can't save: {e}") })
-}
-
 test "undoing an edit brings its verdicts back at once" with scenarios {
   with_tree(faster_sources, () => {
     watcher = start_watching()
@@ -334,8 +321,7 @@ test "an ignored file spoils nothing" with scenarios {
   with_tree(faster_sources, () => {
     watcher = start_watching("--ignore notes*")
     wait(50s)
-    main_host()
-      .run_function(() => io.append_lines("tree/notes.txt", "a\n") catch e { panic("{e}") })
+    on_host(() => io.append_lines("tree/notes.txt", "a\n"))
     wait(10m)
     expect lines_of(watcher.stdout())[1..] == ["version", parse_is_faster, emit_is_level]
   })
@@ -414,14 +400,6 @@ test "a fix that's saved while a build is failing gets measured" with scenarios 
   })
 }
 
-fn count_builds() -> Size {
-  main_host().run_function(() => {
-    io.list_names("/state/lull/{io.list_names("/state/lull")[0]}/builds").size catch e {
-      panic("can't list the builds: {e}")
-    }
-  })
-}
-
 test "the builds of earlier versions and earlier runs don't pile up" with scenarios {
   with_tree("make 1", () => {
     _ = measure()
@@ -430,7 +408,9 @@ test "the builds of earlier versions and earlier runs don't pile up" with scenar
     wait(1m)
     save("tree/code", "make 3")
     wait(1m)
-    expect count_builds() == 4  // Each side has its copy, and what its build left.
+
+    // Each side has its copy, and what its build left.
+    expect names_in("{state_folder()}/builds").size == 4
   })
 }
 
@@ -476,20 +456,13 @@ test "the watcher stops if its tree is removed" with scenarios {
   with_tree(old_sources, () => {
     watcher = start_watching()
     wait(1m)
-    main_host().run_function(() => io.remove_tree("tree") catch e { panic("can't remove: {e}") })
+    on_host(() => io.remove_tree("tree"))
     expect watcher.wait_for_exit(1m) == 2
   })
 }
 
-fn link(folder: Path, name: Str, target: Str) {
-  main_host().run_function(() => {
-    parent = io.Folder.open_to_edit(folder) catch e { panic("can't link: {e}") }
-    if FileControl.any_link_in(target, parent.handle, name) is :failed(reason) { panic("{reason}") }
-  })
-}
-
 fn build_in(folder: Str) {
-  main_host().run_function(() => io.make_folders(system.any_path(folder)) catch e { panic("{e}") })
+  on_host(() => io.make_folders(system.any_path(folder)))
   save(system.any_path("{folder}/a.o"), "")
 }
 
@@ -527,10 +500,7 @@ test "a folder is left out of the sources just if --build-folder leads there now
     versions = watcher.stdout().count("version")
     save("tree/out/b.o", "")
     wait(20s)
-    is_named = main_host().run_function(() => {
-      io.is_same_file("tree/out", system.any_path(folder)) catch e { panic("{e}") }
-    })
-
+    is_named = on_host(() => io.is_same_file("tree/out", system.any_path(folder)))
     expect watcher.stdout().count("version") == if is_named { versions } else { versions + 1 }
   })
 }
@@ -542,7 +512,7 @@ fn make_switch(switch: Switch) {
   match switch {
     :repoint_link => {
       io.remove("a/current")
-      _ = FileControl.any_link_in("../b/real", io.Folder.open_to_edit("a").handle, "current")
+      make_link("a", "current", "../b/real")
     }
     :swap_parent => _ = io.swap("a", "b")
     :swap_target => _ = io.swap("a/real", "b/real")
@@ -559,7 +529,7 @@ test "whenever the tree's path comes to lead elsewhere, what's there now is meas
     watcher = start_command("a/current --baseline old --build make -b parse=parse")
     wait(each(1s, 10s, 1m, 10m))  // It's settling, building, timing or idle.
     switch = each(Switch.all)
-    main_host().run_function(() => make_switch(switch) catch e { panic("{e}") })
+    on_host(() => make_switch(switch))
     wait(10m)
     expect lines_of(watcher.stdout()).last() == parse_is_faster
   })

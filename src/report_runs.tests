@@ -4,17 +4,10 @@ import io
 import server/scenarios {
   CommandResult, HostProcess, main_host, read_file, run_command, start_command, wait, write_file,
 }
-import ./suite_runs { RunLog, Runs, doubled, rows_of, save, times, with_suite }
+import ./machine { link, names_in, on_host, save, state_folder }
+import ./suite_runs { RunLog, Runs, doubled, rows_of, times, with_suite }
 
 with scenarios, Runs = RunLog {}
-
-fn on_host(work: fn() fails io.Error) {
-  main_host().run_function(() => work() catch e { panic("{e}") })
-}
-
-fn names_in(folder: Path) -> List<Text> {
-  main_host().run_function(() => io.list_names(folder) catch e { panic("{e}") })
-}
 
 fn with_scripts(baseline: Str, candidate: Str, scene: fn()) {
   with_suite(baseline, candidate, () => {
@@ -197,13 +190,6 @@ test "a second lull on the tree leaves the first one's report alone" {
   })
 }
 
-fn link(folder: Path, name: Str, target: Str) {
-  on_host(() => {
-    parent = io.Folder.open_to_edit(folder)
-    if FileControl.any_link_in(target, parent.handle, name) is :failed(reason) { panic("{reason}") }
-  })
-}
-
 test "a report in the tree is refused, however it's reached, and even if it's ignored" {
   file = each("tree/now.txt", "tree/s", "out/../tree/now.txt", "alias/now.txt", "out/new", "out/s")
   with_times(() => {
@@ -282,7 +268,7 @@ test "the rows come back as soon as a copy that failed has succeeded" {
     for side in ["old", "tree"] { write_file("{side}/z", "sleep 1") }
     watcher = start_watching("-b z=z")
     wait(1m)
-    builds: Path = "/state/lull/{names_in("/state/lull")[0]}/builds"
+    builds: Path = "{state_folder()}/builds"
     save("tree/side", "b")
     save("tree/s", times("a=10 b=10 gone=10"))
     wait(1m)

@@ -1,4 +1,5 @@
 import system { FakeDisk }
+import ./links
 
 with Fs, Disk, FileInfo, FileControl = FakeDisk.new()
 
@@ -6,10 +7,6 @@ fn write(name: Str, contents: Str) { Fs.files["tree/{name}"] = contents.bytes }
 
 fn scan_tree() -> Snapshot {
   scan("tree", :sources(Ignored.new(["*.log"]), ["out/debug"]))
-}
-
-fn link(name: Str, target: Str) {
-  _ = FileControl.any_link_in(target, io.Folder.open_to_edit("tree").handle, name)
 }
 
 test "undoing an edit brings back the version" {
@@ -26,7 +23,7 @@ type Edit = rename | move_a_byte | add_empty_file | make_executable | repoint_li
 test "any difference makes another version" {
   write("a", "xy")
   write("b", "z")
-  link("l", "a")
+  links.make_link("tree", "l", "a")
   first = scan_tree().version()
   match each(Edit.all) {
     :rename => io.rename("tree/b", "tree/c")
@@ -38,7 +35,7 @@ test "any difference makes another version" {
     :make_executable => file_details.chmod("tree/a", 0o755)
     :repoint_link => {
       io.remove("tree/l")
-      link("l", "b")
+      links.make_link("tree", "l", "b")
     }
   }
 
@@ -77,7 +74,7 @@ test "a copy has the same version, and nothing from an earlier copy" {
   write("run", "#!")
   write("run.log", "")
   file_details.chmod("tree/run", 0o700)
-  link("l", each("deep/er", "./run", "deep/", "deep/./er", "missing"))
+  links.make_link("tree", "l", each("deep/er", "./run", "deep/", "deep/./er", "missing"))
   Fs.files["copy/stale.o"] = []
   snapshot = scan_tree()
   snapshot.copy_files("tree", "copy")
@@ -93,7 +90,7 @@ test "a file that's saved after the scan fails the copy" {
 
 test "a link out of the tree fails the copy" {
   write("a.c", "one")
-  link("l", each("../other", "./..", "a/../..", "/usr/include"))
+  links.make_link("tree", "l", each("../other", "./..", "a/../..", "/usr/include"))
   expect scan_tree().copy_files("tree", "copy") fails error.Error { .. }
 }
 
@@ -146,7 +143,7 @@ fn check_layout(layout: [Level; 4]) {
     Fs.files["a/b/c/lib/{name}"] = []
   }
 
-  _ = FileControl.any_link_in("a/b/c/lib", io.Folder.open_to_edit(".").handle, "alias")
+  links.make_link(".", "alias", "a/b/c/lib")
   (found, found_by_link) = (source_names("a/b/c/lib"), source_names("alias"))
   expect found_by_link == found
 
@@ -190,6 +187,11 @@ test "a folder above the tree needn't be listable, but a .gitignore that counts 
 
 test "a .gitignore above the tree has no rules if it's a link or a folder" {
   for name in [".git", "lib/a.o", "rules"] { write(name, "*.o") }
-  if each(true, false) { link(".gitignore", "rules") } else { write(".gitignore/x", "*.o") }
+  if each(true, false) {
+    links.make_link("tree", ".gitignore", "rules")
+  } else {
+    write(".gitignore/x", "*.o")
+  }
+
   expect source_names("tree/lib") == ["a.o"]
 }

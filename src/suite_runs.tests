@@ -1,9 +1,8 @@
 // These tests run the real main on a simulated machine, with suites that print their own times.
 import io
-import sim
 import tasks
-import server/scenarios { CommandResult, main_host, run_command, start_command, wait, write_file }
-import ./main
+import server/scenarios { CommandResult, run_command, start_command, wait, write_file }
+import ./machine { names_in, save, with_machine }
 
 pub port Runs {
   // Returns how many times the command had been started on that side.
@@ -51,13 +50,9 @@ pub fn times(words: Str) -> Text {
 
 // The command `s` has these scripts.
 pub fn with_suite(baseline: Str, candidate: Str, scene: fn()) {
-  sim.set_max_delay(0ms)
-  scenarios.run(
-    main.main,
-    autostart: false,
-    settings: ["XDG_STATE_HOME=/state"],
-    files: [("old/side", "b"), ("old/s", baseline), ("tree/side", "c"), ("tree/s", candidate)],
-    other_programs: fake_shell,
+  with_machine(
+    [("old/side", "b"), ("old/s", baseline), ("tree/side", "c"), ("tree/s", candidate)],
+    fake_shell,
     scene,
   )
 }
@@ -234,10 +229,6 @@ test "when a suite fails, its finished rows stand, and no time from that pair co
   })
 }
 
-pub fn save(path: Path, contents: Str) {
-  main_host().run_function(() => io.save(path, contents) catch e { panic("can't save: {e}") })
-}
-
 test "a save discards a pair for all of its benchmarks, and an undo brings every row back" {
   original = times("a=20 b=5") + "sleep 10"
   with_suite(times("a=10 b=10") + "sleep 10", original, () => {
@@ -297,7 +288,7 @@ test "a name of several words gets its row" {
 const level = "undecided +0.00% (+0.00% to +0.00%)"
 
 fn may_be_missing(suite: Str) -> Text {
-  folder = main_host().run_function(() => io.list_names("/state/lull") catch e { panic("{e}") })[0]
+  folder = names_in("/state/lull")[0]
   log = "/state/lull/{folder}/logs/suite-{suite}.log"
   "lull: a benchmark of the suite {suite} may be missing, as a line with ns/op or ns/iter was passed over; see {log}\n"
 }

@@ -1,12 +1,11 @@
 // These tests run the real main on a simulated machine, and look at what it warns of.
 import file_details
 import io
-import sim
 import system
 import tasks
-import unix
-import server/scenarios { main_host, run_command, start_command, wait, write_file }
-import ./main
+import server/scenarios { run_command, start_command, wait, write_file }
+import ./links { make_link }
+import ./machine { link, on_host, save, with_machine }
 
 with scenarios
 
@@ -36,8 +35,7 @@ fn run_build(build: Build) {
       io.save("/shared/a.o", "")
     }
     :empty_folders => io.make_folders("out/debug")
-    :link_out =>
-      _ = FileControl.any_link_in("/here/disk", io.Folder.open_to_edit(".").handle, "out")
+    :link_out => make_link(".", "out", "/here/disk")
     :rewrite => io.save("lib/a.c", "rewritten")
     :removal => io.remove("lib/a.c")
     :file => io.save("a.c", "")
@@ -65,21 +63,8 @@ fn fake_shell(_program: Str) -> u8 {
   0
 }
 
-fn link(folder: Path, name: Str, target: Str) {
-  main_host().run_function(() => {
-    parent = io.Folder.open_or_create(folder) catch e { panic("can't link: {e}") }
-    if FileControl.any_link_in(target, parent.handle, name) is :failed(reason) { panic("{reason}") }
-  })
-}
-
-fn save(path: Path, contents: Str) {
-  main_host().run_function(() => io.save(path, contents) catch e { panic("can't save: {e}") })
-}
-
 fn with_trees(baseline: Build, candidate: Build, scene: fn()) {
-  sim.set_max_delay(0ms)
-  settings = ["XDG_STATE_HOME=/state"]
-  scenarios.run(main.main, autostart: false, settings: settings, other_programs: fake_shell, () => {
+  with_machine([], fake_shell, () => {
     write_file("disk/a.o", "")
     for (top, build) in [("old", baseline), ("tree", candidate)] {
       write_file("{top}/code", build.name)
@@ -320,8 +305,7 @@ test "nothing is said of a link above the tree that leads to no folder, or of wh
   with_repository(() => {
     link("repo", "target", each("target", "missing", ".gitignore"))
     write_file("repo/crates/target/a.o", "")
-    main_host()
-      .run_function(() => file_details.chmod("repo/crates", 0o100) catch e { panic("{e}") })
+    on_host(() => file_details.chmod("repo/crates", 0o100))
     result = run_command("{in_repository} {one_pair}")
     expect result.exit_code == 0 and result.stderr == ""
   })
