@@ -1,8 +1,8 @@
 // These tests run the real main on a simulated machine, and look at which baseline it keeps.
 import io
 import server/scenarios { CommandResult, main_host, run_command, start_command, write_file }
+import ./fake_suites { RunLog, Runs, doubled, rows_of, times, with_suite }
 import ./machine { link, on_host }
-import ./suite_runs { RunLog, Runs, doubled, rows_of, times, with_suite }
 
 with scenarios, Runs = RunLog {}
 

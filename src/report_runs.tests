@@ -4,8 +4,8 @@ import io
 import server/scenarios {
   CommandResult, HostProcess, main_host, read_file, run_command, start_command, wait, write_file,
 }
+import ./fake_suites { RunLog, Runs, doubled, rows_of, times, with_suite }
 import ./machine { link, names_in, on_host, save, state_folder }
-import ./suite_runs { RunLog, Runs, doubled, rows_of, times, with_suite }
 
 with scenarios, Runs = RunLog {}
 
