@@ -1,7 +1,7 @@
 // These tests run the real main on a simulated machine, and look at which baseline it keeps.
 import io
 import server/scenarios { CommandResult, main_host, run_command, start_command, write_file }
-import ./fake_suites { RunLog, Runs, doubled, rows_of, times, with_suite }
+import ./fake_suites { RunLog, Runs, doubled, halved, rows_of, times, with_suite }
 import ./machine { link, on_host }
 
 with scenarios, Runs = RunLog {}
@@ -11,6 +11,61 @@ fn with_times(scene: fn()) { with_suite(times("a=10"), times("a=20"), scene) }
 const usual = "tree --once --quiet 50ms --suite s=s"
 
 fn measure(more: Str = "") -> CommandResult { run_command("{usual} {more}") }
+
+test "the first run pins the tree as the baseline, and later runs keep it" {
+  with_times(() => {
+    first = measure()
+    expect first.stdout.starts_with("baseline ")
+    expect rows_of(first.stdout) == ["version is the baseline, so there's nothing to compare"]
+    write_file("tree/s", times("a=10"))
+    expect rows_of(measure().stdout).has("s/a {halved}, 12 pairs")
+  })
+}
+
+test "the baseline is pinned without build output, and later options don't alter it" {
+  with_times(() => {
+    write_file("tree/.gitignore", "*.o")
+    for name in ["a.o", "out/a", "notes", "kept~"] { write_file("tree/{name}", "") }
+    options = "--build-folder tree/out --ignore notes --ignore !kept~"
+    first = measure("{options} {each("", "--baseline tree")}")
+    expect first.stdout.ends_with("nothing to compare\n") and measure(options) == first
+    expect measure("--ignore s").stdout.lines()[0] == first.stdout.lines()[0]
+  })
+}
+
+// Gives `folder` the same sources as tree/.
+fn write_like_tree(folder: Str) {
+  write_file("{folder}/side", "c")
+  write_file("{folder}/s", times("a=20"))
+}
+
+test "each tree has a baseline of its own, however its path is spelled" {
+  with_times(() => {
+    _ = measure("--baseline old")
+    write_like_tree("other")
+    expect run_command("other --once --suite s=s").stdout.ends_with("nothing to compare\n")
+    expect run_command("./old/../{usual}").stdout.contains("with 12 earlier pairs")
+  })
+}
+
+test "a baseline goes by the .gitignore files above its folder, and once it's kept, by none" {
+  with_times(() => {
+    write_file("repo/.git", "")
+    write_file("repo/.gitignore", "*.o")
+    write_like_tree("repo/lib")
+    write_file("repo/lib/a.o", "")
+    first = measure("--baseline repo/lib")
+    expect first.stdout.ends_with("nothing to compare\n")
+
+    // Lull's own folder may be in a repository too.
+    for folder in ["repo", "/state"] {
+      write_file("{folder}/.git", "")
+      write_file("{folder}/.gitignore", "s")
+    }
+
+    expect measure() == first
+  })
+}
 
 test "a start that's refused for its report leaves the kept baseline" {
   with_times(() => {

@@ -148,36 +148,6 @@ test "the sides take turns to go first, in each benchmark" with scenarios {
   })
 }
 
-test "the first run pins the tree as the baseline, and later runs keep it" with scenarios {
-  with_tree(old_sources, () => {
-    expect lines_of(measure("").stdout)
-      == ["baseline", "version is the baseline, so there's nothing to compare"]
-    write_file("tree/code", "make 1\nparse 5\nemit 10")
-    expect lines_of(measure("").stdout).has(parse_is_faster)
-  })
-}
-
-test "the baseline is pinned without build output, and later options don't alter it"
-    with scenarios {
-  with_tree(old_sources, () => {
-    write_file("tree/.gitignore", "*.o")
-    for name in ["a.o", "out/a", "notes", "kept~"] { write_file("tree/{name}", "") }
-    options = "--build-folder tree/out --ignore notes --ignore !kept~"
-    first = measure("{options} {each("", "--baseline tree")}")
-    expect first.stdout.ends_with("nothing to compare\n") and measure(options) == first
-    expect measure("--ignore code").stdout.lines()[0] == first.stdout.lines()[0]
-  })
-}
-
-test "each tree has a baseline of its own, however its path is spelled" with scenarios {
-  with_tree(faster_sources, () => {
-    _ = measure()
-    write_file("other/code", faster_sources)
-    expect run_command("other --once -b parse=parse").stdout.ends_with("nothing to compare\n")
-    expect run_command("./old/../{both} --once").stdout.contains("with 24 earlier pairs")
-  })
-}
-
 test "samples outlast a run, and serve only the same baseline and commands" with scenarios {
   with_tree("make 1\nparse 5\nemit 10\nother 10", () => {
     _ = measure()
@@ -569,24 +539,6 @@ test "an edit to a .gitignore above the tree isn't activity, and counts from the
     save("repo/lib/code", faster_sources)
     wait(3s)
     expect lines_of(watcher.stdout())[3..] == ["version"]
-  })
-}
-
-test "a baseline goes by the .gitignore files above its folder, and once it's kept, by none"
-    with scenarios {
-  with_tree(faster_sources, () => {
-    make_repository()
-    write_file("repo/lib/a.o", "")
-    first = measure("--baseline repo/lib")
-    expect first.stdout.ends_with("nothing to compare\n")
-
-    // Lull's own folder may be in a repository too.
-    for folder in ["repo", "/state"] {
-      write_file("{folder}/.git", "")
-      write_file("{folder}/.gitignore", "code")
-    }
-
-    expect measure("") == first
   })
 }
 
