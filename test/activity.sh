@@ -58,11 +58,8 @@ check 'out of runs' ': > $TOP/tree/.git/index; : > $TOP/tree/.side.swp; cat $TOP
 # when the queue overflows. The pair has ended by the time that the watcher goes on.
 for events in 5000 $(($(cat /proc/sys/fs/inotify/max_queued_events) + 1)); do
   rm -rf state && : > runs && : > hold
-  "$PROGRAM" tree --baseline old --once --quiet 20ms --min-pairs 1 --max-pairs 1 \
-    -b 'a=echo >> $TOP/runs; while [ -e $TOP/hold ] && grep -q new side; do sleep 0.01; done' \
-    > out 2>&1 &
-  watcher=$!
-  trap 'kill -9 $watcher 2> /dev/null || true' EXIT
+  start_watcher --once $one_pair \
+    -b 'a=echo >> $TOP/runs; while [ -e $TOP/hold ] && grep -q new side; do sleep 0.01; done'
   has_begun_second_run() { [ "$(wc -l < runs)" = 2 ]; }
   eventually has_begun_second_run
   kill -STOP $watcher

@@ -37,6 +37,6 @@ expect_text 'added no file'
 # A build may leave folders that are nested deeper than a path can name.
 rm -rf .git tree state
 make_trees
-compare --min-pairs 1 --max-pairs 1 --build 'mkdir -p $(seq -s / 1500) && touch built' \
+compare $one_pair --build 'mkdir -p $(seq -s / 1500) && touch built' \
   -b 'a=[ $(find . -type d -printf x | wc -c) = 1501 ]'
 expect_text '1 pair'

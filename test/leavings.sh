@@ -6,7 +6,6 @@ set -eu
 export TOP="$PWD"
 level='s/a +undecided +\+0.00% \(\+0.00% to \+0.00%\), 12 pairs, (. discarded, )?within 2%'
 is_level() { [ "$(grep -cE "$level" out)" = $1 ]; }
-has_finished() { [ "$(grep -c '^  s: ' out)" = $1 ]; }
 
 # Gives both sides this script, and the tree a note.
 begin() {
@@ -16,22 +15,15 @@ begin() {
   : > tree/note
 }
 
-start() {
-  "$PROGRAM" tree --baseline old --quiet 50ms --suite 's=sh b' "$@" > out 2> errors &
-  watcher=$!
-}
-
-trap 'kill -9 $watcher 2> /dev/null || true' EXIT
-
 # One version's pairs leave nothing for the next version's, and nothing is built again for that.
 check_edit() {
   begin 'echo x >> hist; echo lull-time a $(wc -l < hist) ms'
-  start "$@"
+  start_watcher --suite 's=sh b' "$@"
   eventually has_finished 1
   echo edited > tree/note
   eventually has_finished 2
   kill $watcher
-  wait $watcher 2> /dev/null || true
+  wait_for_watcher
   is_level 2 || fail "$*: the same code wasn't level"
 }
 
@@ -48,8 +40,7 @@ for cut_at in 0 1 2; do
       echo 10 > data
     }
     echo lull-time a $(cat data) ms'
-  start --once
-  wait $watcher || fail "it exited with $?"
+  compare --suite 's=sh b'
   is_level 1 || fail "a save in run $cut_at left it uneven"
   [ $cut_at = 0 ] || expect_text '1 discarded'
   [ "$(wc -l < count)" = $((cut_at + 2)) ] || fail "the input was made $(wc -l < count) times"
@@ -58,10 +49,8 @@ done
 # A benchmark that fails leaves nothing for another.
 begin 'echo lull-time a $(cat data) ms'
 echo 10 | tee old/data > tree/data
-start --once -b 'x=echo 5 > data; exit 1'
-code=0
-wait $watcher || code=$?
-[ $code = 1 ] && is_level 1 || fail "after a failure, it exited with $code"
+compare_exiting 1 --suite 's=sh b' -b 'x=echo 5 > data; exit 1'
+is_level 1 || fail "a failure left it uneven"
 expect_text 'x +undecided +0 pairs, the baseline exited with 1'
 
 # After a discarded pair, a run finds all that its build left, and in the place where it left it.
@@ -72,7 +61,7 @@ begin 'find . -printf "%p %y %m %T@ %l\n" | sort | diff $TOP/listed.$(ls | grep 
   echo lull-time a 1 ms'
 truncate -s 20M sparse
 printf middle | dd of=sparse bs=1 seek=9999999 conv=notrunc 2> /dev/null
-compare --min-pairs 1 --max-pairs 1 --suite 's=sh b' --build 'mkdir -p deep/empty locked
+compare $one_pair --suite 's=sh b' --build 'mkdir -p deep/empty locked
   echo one > one; ln one deep/two; ln -s $PWD/one by_path; mkfifo pipe; cp $TOP/sparse .
   chmod 4751 one; chmod 555 locked; touch -h -d 2001-02-03T04:05:06.789 by_path deep pipe
   find . -printf "%p %y %m %T@ %l\n" | sort > $TOP/listed.$(ls | grep -c note)'

@@ -16,7 +16,7 @@ expect_text 'a +slower'
 expect_errors "$warning"
 
 expect_silence() {
-  compare -b 'a=sh b.sh' --min-pairs 1 --max-pairs 1 "$@"
+  compare -b 'a=sh b.sh' $one_pair "$@"
   expect_errors ''
 }
 
@@ -30,9 +30,7 @@ done
 
 # A link that's made later is told of once the tree is quiet, and not after later saves.
 rm -r state tree/target
-"$PROGRAM" tree --baseline old --quiet 50ms -b 'a=sh b.sh' > out 2> errors &
-watcher=$!
-trap 'kill -9 $watcher 2> /dev/null || true' EXIT
+start_watcher -b 'a=sh b.sh'
 has_verdicts() { [ "$(grep -c slower out)" = $1 ]; }
 eventually has_verdicts 1
 expect_errors ''

@@ -17,10 +17,9 @@ compare --build 'mkdir out && touch out/a.o' -b 'a=sh b.sh'
 expect_errors ''
 compare -b 'a=sh b.sh'
 expect_errors ''
-! "$PROGRAM" tree --baseline old --once --quiet 50ms --build false -b 'a=sh b.sh' > out 2>&1 \
-  || fail "a failed build passed"
-expect_text "the baseline's build exited with 1"
-! grep -q 'added no file' out || fail "it told of a failed build's output"
+compare_exiting 2 --build false -b 'a=sh b.sh'
+grep -q "the baseline's build exited with 1" errors || fail "it didn't tell of a failed build"
+! grep -q 'added no file' out errors || fail "it told of a failed build's output"
 
 # Cargo's variable would send both builds to one folder, outside the tree or in it.
 target='${CARGO_TARGET_DIR:-target}'
@@ -44,5 +43,5 @@ export TOP="$PWD" CARGO_HOME=home CARGO_TARGET_DIRS=near CARGO_BUILD_TARGET=wasm
 list='env | grep -vE "^(STET_.*|OLDPWD|PWD|SHLVL|_)=" | sort'
 sh -c "$list" | grep -vE '^CARGO_(TARGET|BUILD_TARGET|BUILD_BUILD)_DIR=' > wanted
 line="$list | diff \$TOP/wanted - > out"
-compare --min-pairs 1 --max-pairs 1 --build "$line" -b "a=$line" \
+compare $one_pair --build "$line" -b "a=$line" \
   --suite "s=$line && echo lull-time a 1 s"

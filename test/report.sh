@@ -54,11 +54,7 @@ done
 
 # Its folder may be removed and made again while lull runs.
 rm -r state
-"$PROGRAM" tree --baseline old --quiet 50ms --suite 's=cat times' --report results/now.txt \
-  > out 2> errors &
-watcher=$!
-trap 'kill -9 $watcher 2> /dev/null || true' EXIT
-has_finished() { [ "$(grep -c '^  s: ' out)" = $1 ]; }
+start_watcher --suite 's=cat times' --report results/now.txt
 eventually has_finished 1
 rm -r results
 echo edited > tree/side

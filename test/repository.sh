@@ -5,7 +5,7 @@ set -eu
 
 # Looks at the tree `$tree`, from the folder `$from`.
 look() {
-  (cd "$from" && "$PROGRAM" "$tree" --once --quiet 50ms -b 'a=sh b.sh' --min-pairs 1 --max-pairs 1) \
+  (cd "$from" && "$PROGRAM" "$tree" --once --quiet 50ms -b 'a=sh b.sh' $one_pair) \
     > out 2>&1 || fail "it exited with $?"
 }
 
@@ -53,29 +53,27 @@ echo 'lull-time a 20 ms' > repo/lib/times
 warning="lull: builds in \"../target\" aren't seen, as it's above the tree; name it with \
 --build-folder, or leave it out with --ignore"
 export TOP="$PWD"
-suite='s=cat times'
-compare_lib() {
-  rm -rf state
-  timeout 60 "$PROGRAM" repo/lib --baseline old --once --quiet 50ms --suite "$suite" "$@" \
-    > out 2> errors || fail "$*: it exited with $?: $(cat errors)"
-  expect_text 's/a +slower +\+100.00%'
-}
+tree=repo/lib
+expect_doubled() { expect_text 's/a +slower +\+100.00%'; }
 
-compare_lib
+compare --suite 's=cat times'
+expect_doubled
 expect_errors "$warning"
 for option in '--build-folder repo/target' '--ignore /../target'; do
-  compare_lib $option
+  compare --suite 's=cat times' $option
+  expect_doubled
   expect_errors ''
 done
 
 mkdir repo/lib/.git
-compare_lib
+compare --suite 's=cat times'
+expect_doubled
 expect_errors ''
 
 # One that's made during the third pair is told of before the fourth.
 rmdir repo/lib/.git repo/target
-suite='s=cat times; grep -c target $TOP/errors >> $TOP/told
+compare --suite 's=cat times; grep -c target $TOP/errors >> $TOP/told
   [ $(wc -l < $TOP/told) != 5 ] || mkdir $TOP/repo/target'
-compare_lib
+expect_doubled
 expect_errors "$warning"
 [ "$(echo $(uniq -c told))" = '6 0 18 1' ] || fail "the runs found these warnings: $(cat told)"

@@ -48,7 +48,7 @@ mv build/log out
 ! grep -q discarded out || fail "its own output spoiled a pair"
 
 # A start that can't write its report, or even the baseline's line, leaves the kept baseline.
-look() { "$PROGRAM" fresh --once --quiet 50ms --min-pairs 1 --max-pairs 1 -b a=true "$@"; }
+look() { "$PROGRAM" fresh --once --quiet 50ms $one_pair -b a=true "$@"; }
 look > out 2>&1
 kept=$(head -n 1 out)
 for refusal in '--report missing/r' '> /dev/full'; do

@@ -9,14 +9,10 @@ is_gone() { ! kill -0 "$(cat pid)" 2> /dev/null; }
 
 for signal in TERM HUP KILL; do
   rm -f pid
-  "$PROGRAM" tree --baseline old --quiet 20ms \
-    -b 'a=trap "" TERM; setsid sleep 100 & echo $! > $TOP/pid; wait' > out 2>&1 &
-  watcher=$!
-  trap 'kill -9 $watcher 2> /dev/null || true' EXIT
+  start_watcher -b 'a=trap "" TERM; setsid sleep 100 & echo $! > $TOP/pid; wait'
   eventually test -s pid
   kill -$signal $watcher
-  code=0
-  wait $watcher 2> /dev/null || code=$?
+  wait_for_watcher
   [ "$(kill -l $code)" = $signal ] || fail "$signal: it exited with $code"
   eventually is_gone
 done
@@ -26,6 +22,5 @@ done
 watcher=$!
 eventually grep -q 'nothing to compare' out
 rm -r tree
-code=0
-wait $watcher || code=$?
+wait_for_watcher
 [ $code = 2 ] || fail "it exited with $code when its tree was removed"

@@ -7,12 +7,6 @@ make_sleepers
 export TOP="$PWD"
 echo 'lull-time a 10 ms' > old/times
 echo 'lull-time a 20 ms' > tree/times
-expect_failure() {
-  rm -rf state
-  code=0
-  timeout 60 "$PROGRAM" tree --baseline old --once --quiet 50ms "$@" > out 2>&1 || code=$?
-  [ $code = 1 ] || fail "$*: it exited with $code"
-}
 
 # Standard error has no times, /dev/stdout loses none, and a daemon that holds it delays nothing.
 compare --suite 's=cat times; echo lull-time a >&2; sed "s/ a / b /" times > /dev/stdout
@@ -21,14 +15,14 @@ expect_text '^  s: 0 faster, 2 slower, 0 undecided$'
 ! kill -0 "$(cat pid)" 2> /dev/null || fail "a daemon outlived its suite"
 
 # The log has both streams of the run that failed, and other work goes on.
-expect_failure -b 'w=sh b.sh' \
+compare_exiting 1 -b 'w=sh b.sh' \
   --suite 's=cat times; grep -q 10 times || { echo broken; echo badly >&2; exit 3; }'
 expect_text '^  w +slower'
 log=$(sed -n 's/^  s  undecided  0 pairs, this version exited with 3; see //p' out)
 [ "$(echo $(sort "$log"))" = 'badly broken lull-time a 20 ms' ] || fail "its log has $(cat "$log")"
 
 # A suite that never stops printing can still be stopped.
-expect_failure --timeout 200ms --suite 's=cat times; yes'
+compare_exiting 1 --timeout 200ms --suite 's=cat times; yes'
 expect_text '0 pairs, the baseline ran for over 200ms'
 
 # Each side prints 1,000 names among 50 MB of other lines, some of which aren't UTF-8.
