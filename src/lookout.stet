@@ -115,6 +115,15 @@ pub fn Lookout.is_still_quiet(edit self) -> Bool {
   not @is_disturbed
 }
 
+// Whether a save may be what has just made a scan or a copy fail. Fails if the tree is gone.
+pub fn Lookout.explains_failure(edit self) -> Bool {
+  if not @is_still_quiet() { return true }
+
+  // This fails even if the tree was the working folder, which `io.exists` would still find.
+  _ = io.real_path(@plan.roots[0])
+  false
+}
+
 // Returns false if the wait was cut short first.
 fn Watches.wait_for_activity(edit self) -> Bool {
   claim if Watches.note_activity returned true { succeeds and result }

@@ -5,9 +5,10 @@ import system
 import tasks
 import ./build_folders
 import ./builds { Built }
+import ./copies { Builds, Copies }
 import ./ignoring { Ignored }
 import ./lookout { Lookout }
-import ./pairing { Attempt, Kind }
+import ./pairing { Attempt, Kind, Side }
 import ./report { Report }
 import ./samples { Pool }
 import ./schedule
@@ -40,7 +41,8 @@ fn Settings.scan_tree(self) -> Survey {
 }
 
 // How a quiet spell ended. After `measured` or `failed`, there's nothing to do until the next save.
-pub type Ending = measured | failed | interrupted
+// After `unfinished`, the work goes on in the next quiet spell.
+pub type Ending = measured | failed | unfinished
 
 pub type Session {
   settings: Settings,
@@ -48,7 +50,6 @@ pub type Session {
   lookout: Lookout,
   baseline: Snapshot,
   report: Report?,
-  built_baseline: Built? = none,
   warnings: Warnings = Warnings.new(),
 }
 
@@ -57,16 +58,10 @@ type Trial {
   version: Version,
   // What follows the digest in the version's line.
   note: Text,
-  build: Build = :needed,
-  // Whether its copy and the baseline's hold the leavings of the same clean pairs, and no others.
-  are_copies_even: Bool = false,
-  // The line that says why its copy or its build failed.
-  failure: Text? = none,
+  copies: Copies,
   series: List<Series>,
 }
   claim every series in @series { series.pool.candidate == @version }
-
-type Build = needed | done(Built) | failed
 
 pub fn Session.new(
   settings: Settings,
@@ -98,7 +93,7 @@ pub fn Session.run(edit self, take draft: Draft?) -> Ending {
   loop {
     @lookout.settle(@settings.quiet)
     ending = @use_quiet_spell(edit trial)
-    if ending is :interrupted { continue }
+    if ending is :unfinished { continue }
     if @settings.once { return ending }
     @lookout.idle()
   }
@@ -106,9 +101,7 @@ pub fn Session.run(edit self, take draft: Draft?) -> Ending {
 
 fn Session.use_quiet_spell(edit self, edit latest: Trial?) -> Ending {
   // What's timed is what the tree holds now, and both sides were built before this quiet spell.
-  claim before Session.add_pair(_, series) {
-    (old @built_baseline) is not none and is_built(old latest, series.pool.candidate)
-  }
+  claim before Session.add_pair(_, series) { is_built(old latest, series.pool.candidate) }
 
   claim before Session.add_pair(_, series) {
     last sources.survey(_, _) returned found and found.snapshot.version() == series.pool.candidate
@@ -119,12 +112,12 @@ fn Session.use_quiet_spell(edit self, edit latest: Trial?) -> Ending {
     (old self).has_even_copies(old latest, series.pool.candidate)
   }
 
-  claim if succeeds and latest is some(trial) and trial.are_copies_even {
+  claim if succeeds and latest is some(trial) and trial.copies is :even(_) {
     (old self).has_even_copies(old latest, trial.version)
   }
 
   // A scan that a save overlapped may have parts of two versions, so it begins no trial.
-  claim before Session.begin_trial(_, _) {
+  claim before Session.begin_trial(_, _, _) {
     after sources.survey(_, _) returned _ { Lookout.is_still_quiet returned true }
   }
 
@@ -136,26 +129,31 @@ fn Session.use_quiet_spell(edit self, edit latest: Trial?) -> Ending {
   }
 
   // The report is brought up to date after a new version, and after a pair however that ended.
-  claim after Session.begin_trial(_, _) returned begun { Session.update_report(_, begun) called }
+  claim after Session.begin_trial(_, _, _) returned begun { Session.update_report(_, begun) called }
   claim after Session.add_pair(_, _) returned _ { Session.update_report called }
 
   // Nothing but a finished build makes either side count as built.
-  claim if latest is some(trial) and trial.build is :done(_) {
+  claim if latest is some(trial) and trial.copies.are_built() {
     is_built(old latest, trial.version) or (old self).has_built(trial.version)
   }
 
-  claim if @built_baseline is not none {
-    (old @built_baseline) is not none or (old self).has_built(@baseline.version())
+  claim if is_baseline_built(latest) {
+    is_baseline_built(old latest) or (old self).has_built(@baseline.version())
   }
 
-  survey = @settings.scan_tree() catch e { return @unreadable(e) }
-  if not @lookout.is_still_quiet() { return :interrupted }
+  survey = @settings.scan_tree() catch e {
+    if @lookout.explains_failure() { return :unfinished }
+    io.print_error(error_line(e))
+    return :failed
+  }
+
+  if not @lookout.is_still_quiet() { return :unfinished }
   @check_listed(survey)
 
   version = survey.snapshot.version()
   if latest?.version != version {
     if latest is some(earlier) { @remove_build(earlier.version) }
-    begun = @begin_trial(version)
+    begun = @begin_trial(version, latest?.copies.for_next_version() else :unbuilt)
     @update_report(begun)
     begun.announce(@settings.policy)
     latest = begun
@@ -165,44 +163,39 @@ fn Session.use_quiet_spell(edit self, edit latest: Trial?) -> Ending {
   policy = @settings.policy
   while schedule.least_clear(trial.series.map(series => series.finding(policy))) is some(at) {
     invariant trial.version == version
-      and if trial.build is :done(_) { is_built(old latest, version) }
-    invariant if trial.are_copies_even { (old self).has_even_copies(old latest, version) }
+      and if trial.copies.are_built() { is_built(old latest, version) }
+    invariant if trial.copies is :even(_) { (old self).has_even_copies(old latest, version) }
 
-    // A build takes a while, so the tree has to settle and be looked at again after one.
-    baseline = @built_baseline else return @build_baseline()
-    match trial.build {
-      :needed => return @build_candidate(survey.snapshot, edit trial)
+    match @prepare(edit trial, survey.snapshot) {
+      :ready => {}
+      :needs_quiet => return :unfinished
       :failed => return :failed
-      :done(built) if not trial.are_copies_even => {
-        @workspace.restore(@baseline.version(), baseline)
-        @workspace.restore(version, built) catch e { return @fail_copy(edit trial, e) }
-        trial.are_copies_even = true
-        @clear_failure(edit trial)
-        if not @lookout.is_still_quiet() { return :interrupted }
-      }
-      :done(_) => {
-        @check_listed(survey)  // No event says that a folder outside the tree has been made.
-        stages = trial.series[at].stages(policy)
-        pair = @add_pair(edit trial.series[at])
-        trial.are_copies_even = pair is :clean
-        @update_report(trial)
-        if pair is :spoiled { return :interrupted }
-        trial.print(trial.series[at], stages, policy)
-      }
     }
+
+    @check_listed(survey)  // No event says that a folder outside the tree has been made.
+    stages = trial.series[at].stages(policy)
+    pair = @add_pair(edit trial.series[at])
+    if pair is not :clean { trial.copies.spoil() }
+    @update_report(trial)
+    if pair is :spoiled { return :unfinished }
+    trial.print(trial.series[at], stages, policy)
   }
 
   if trial.series.all(series => series.failure is none) { :measured } else { :failed }
 }
 
+spec fn is_baseline_built(latest: Trial?) -> Bool {
+  latest is some(trial) and trial.copies is not :unbuilt
+}
+
 spec fn is_built(latest: Trial?, version: Version) -> Bool {
-  latest is some(trial) and trial.version == version and trial.build is :done(_)
+  latest is some(trial) and trial.version == version and trial.copies.are_built()
 }
 
 // Whether both copies have been restored since the version began, and since any pair that wasn't
 // clean. `earlier` is the trial as it was before this quiet spell.
 spec fn Session.has_even_copies(self, earlier: Trial?, version: Version) -> Bool {
-  were_even = earlier is some(trial) and trial.version == version and trial.are_copies_even
+  were_even = earlier is some(trial) and trial.version == version and trial.copies is :even(_)
   (were_even or @has_restored(version))
     and after Session.add_pair(_, _) returned ending { ending is :clean or @has_restored(version) }
 }
@@ -216,25 +209,18 @@ fn Session.check_listed(edit self, survey: Survey) {
   @warnings.check_listed(@settings.tree, survey, @settings.ignored, @settings.build_folders)
 }
 
-// A failure to read the tree is expected if a save got in the way, and is reported otherwise.
-fn Session.unreadable<E: Shown>(edit self, failure: E) -> Ending {
-  if not @lookout.is_still_quiet() { return :interrupted }
-
-  // This fails if the tree is gone, even as the working folder, which `io.exists` would still find.
-  _ = io.real_path(@settings.tree)
-  io.print_error(error_line(failure))
-  :failed
-}
-
 fn error_line<E: Shown>(failure: E) -> Text { "lull: {failure}" }
 
-fn Session.begin_trial(self, version: Version) -> Trial {
-  claim if succeeds {
-    result.version == version and result.build is :needed and not result.are_copies_even
-  }
+fn Session.begin_trial(self, version: Version, copies: Copies) -> Trial {
+  claim if succeeds { result.version == version and result.copies == copies }
 
   if version == @baseline.version() {
-    return Trial { version, note: " is the baseline, so there's nothing to compare", series: [] }
+    return Trial {
+      version,
+      note: " is the baseline, so there's nothing to compare",
+      copies,
+      series: [],
+    }
   }
 
   all_series = @settings.benchmarks.map(benchmark => @load_series(benchmark, version))
@@ -245,7 +231,7 @@ fn Session.begin_trial(self, version: Version) -> Trial {
     ""
   }
 
-  Trial { version, note, series: all_series }
+  Trial { version, note, copies, series: all_series }
 }
 
 fn Session.load_series(self, benchmark: Benchmark, version: Version) -> Series {
@@ -305,84 +291,126 @@ spec fn Session.has_built(self, version: Version) -> Bool {
   was_copied and (was_built or @settings.build_line is none)
 }
 
-fn Session.build_baseline(edit self) -> Ending {
-  claim if @built_baseline is not none {
-    (old @built_baseline) is not none or (old self).has_built(@baseline.version())
-  }
+// After `needs_quiet`, the tree has to settle and be looked at again, as after any build.
+type Readiness = ready | needs_quiet | failed
 
-  claim before shell.build(_) { Snapshot.copy_files returned _ }
-
-  folder = @workspace.build_folder(@baseline.version())
-  @baseline.copy_files(@workspace.baseline(), folder)
-  if @settings.build_line is some(line) {
-    log = @workspace.log("build-baseline")
-    match shell.build(Job { line, folder, log }) {
-      :took(_) => @warnings.check_build(@baseline, folder)
-      :canceled => return :interrupted
-      :failed(reason) => {
-        problem: LogLine = "the baseline's build {system.unquoted_line(reason)}"
-        fail error.other("{problem}; see {log.display()}, or choose another with --baseline")
-      }
+// Does whatever the copies need next. `snapshot` has the version's sources.
+fn Session.prepare(edit self, edit trial: Trial, snapshot: Snapshot) -> Readiness {
+  match trial.copies {
+    :unbuilt => {
+      @build_baseline(edit trial)
+      :needs_quiet
     }
+    :baseline_built(baseline) | :copy_failed(baseline, _) =>
+      @build_candidate(edit trial, snapshot, baseline)
+    :build_failed(_, _) => :failed
+    :uneven(both) | :restore_failed(both, _) => @restore(edit trial, both)
+    :even(_) => :ready
   }
-
-  @built_baseline = @workspace.set_aside(@baseline.version())
-  :interrupted
 }
 
-fn Session.build_candidate(edit self, snapshot: Snapshot, edit trial: Trial) -> Ending {
-  proved require snapshot.version() == trial.version and trial.build is :needed
+fn Session.build_baseline(edit self, edit trial: Trial) {
+  claim trial.copies == old trial.copies
+    or (trial.copies is :baseline_built(_) and (old self).has_built(@baseline.version()))
+  claim before shell.build(_) { Snapshot.copy_files returned _ }
+
+  @baseline.copy_files(@workspace.baseline(), @workspace.build_folder(@baseline.version()))
+  match @build(:baseline, @baseline) {
+    :built(built) => trial.copies = :baseline_built(built)
+    :canceled => {}
+    :failed(reason, log) => {
+      problem: LogLine = "the baseline's build {system.unquoted_line(reason)}"
+      fail error.other("{problem}; see {log.display()}, or choose another with --baseline")
+    }
+  }
+}
+
+fn Session.build_candidate(
+  edit self,
+  edit trial: Trial,
+  snapshot: Snapshot,
+  baseline: Frozen<Built>,
+) -> Readiness {
+  proved require snapshot.version() == trial.version and not trial.copies.are_built()
 
   // A build that was stopped or that failed, or a copy that did, leaves nothing to time.
-  claim if trial.build is :done(_) { (old self).has_built(trial.version) }
+  claim if trial.copies.are_built() { (old self).has_built(trial.version) }
   claim before shell.build(_) { Snapshot.copy_files returned _ }
 
   // The wait beside a build uses up activity, so the tree is looked at again however that ends.
-  claim if succeeds and shell.build called { result is :interrupted }
+  claim if succeeds and shell.build called { result is :needs_quiet }
 
-  folder = @workspace.build_folder(trial.version)
-  snapshot.copy_files(@settings.tree, folder) catch e { return @fail_copy(edit trial, e) }
-  @clear_failure(edit trial)
-  if @settings.build_line is some(line) {
-    log = @workspace.log("build")
-    outcome = tasks.cancel_when_with(
-      edit @lookout,
-      () => shell.build(Job { line, folder, log }),
-      // Whatever fails here fails again in the next quiet spell, which reports it.
-      (edit watching) => wait_for_other_version(edit watching, @settings, trial.version) catch _ {},
-    )
+  snapshot.copy_files(@settings.tree, @workspace.build_folder(trial.version)) catch e {
+    return @fail_copy(edit trial, :copy_failed(baseline, error_line(e)))
+  }
 
-    match outcome {
-      :took(_) => @warnings.check_build(snapshot, folder)
-      :canceled => return :interrupted
-      :failed(reason) => {
-        failure = "  the build {reason}; see {log.display()}"
-        trial.build = :failed
-        trial.failure = failure
-        @update_report(trial)
-        say(failure)
-        return :interrupted
-      }
+  @set_copies(edit trial, :baseline_built(baseline))
+  match @build(:candidate, snapshot) {
+    :built(candidate) => trial.copies = :uneven(Builds { baseline, candidate })
+    :canceled => {}
+    :failed(reason, log) => {
+      line = "  the build {reason}; see {log.display()}"
+      @set_copies(edit trial, :build_failed(baseline, line))
+      say(line)
     }
   }
 
-  trial.build = :done(@workspace.set_aside(trial.version))
-  :interrupted
+  :needs_quiet
 }
 
-fn Session.fail_copy<E: Shown>(edit self, edit trial: Trial, failure: E) -> Ending {
-  ending = @unreadable(failure)
-  if ending is :failed {
-    trial.failure = error_line(failure)
-    @update_report(trial)
+type BuildOutcome = built(Frozen<Built>) | failed(reason: Text, log: Path) | canceled
+
+// Runs any build line in the copy that has just been made of `snapshot`, and sets the result aside.
+fn Session.build(edit self, side: Side, snapshot: Snapshot) -> BuildOutcome {
+  version = snapshot.version()
+  if @settings.build_line is some(line) {
+    log = @workspace.log(if side is :baseline { "build-baseline" } else { "build" })
+    job = Job { line, folder: @workspace.build_folder(version), log }
+    outcome = match side {
+      :baseline => shell.build(job)  // Every version needs this one, so no edit stops it.
+      :candidate => tasks.cancel_when_with(
+        edit @lookout,
+        () => shell.build(job),
+        // Whatever fails here fails again in the next quiet spell, which reports it.
+        (edit watching) => wait_for_other_version(edit watching, @settings, version) catch _ {},
+      )
+    }
+
+    match outcome {
+      :took(_) => @warnings.check_build(snapshot, job.folder)
+      :failed(reason) => return :failed(reason, log)
+      :canceled => return :canceled
+    }
   }
 
-  ending
+  :built(Frozen.of(@workspace.set_aside(version)))
 }
 
-// A copy that fails is tried again, unlike a build, and may then succeed.
-fn Session.clear_failure(edit self, edit trial: Trial) {
-  if trial.failure.take() is not none { @update_report(trial) }
+// Puts both copies back as their builds left them.
+fn Session.restore(edit self, edit trial: Trial, both: Builds) -> Readiness {
+  @workspace.restore(@baseline.version(), both.baseline.value)
+  @workspace.restore(trial.version, both.candidate.value) catch e {
+    return @fail_copy(edit trial, :restore_failed(both, error_line(e)))
+  }
+
+  @set_copies(edit trial, :even(both))
+  if @lookout.is_still_quiet() { :ready } else { :needs_quiet }
+}
+
+// A copy is expected to fail if a save got in the way. Otherwise the user is told, and `failed` is
+// where the copies stand.
+fn Session.fail_copy(edit self, edit trial: Trial, failed: Copies) -> Readiness {
+  if @lookout.explains_failure() { return :needs_quiet }
+  if failed.failure() is some(line) { io.print_error(line) }
+  @set_copies(edit trial, failed)
+  :failed
+}
+
+// The report shows a failure for as long as it stands.
+fn Session.set_copies(edit self, edit trial: Trial, copies: Copies) {
+  had_failed = trial.copies.failure() is not none
+  trial.copies = copies
+  if had_failed or copies.failure() is not none { @update_report(trial) }
 }
 
 // A build isn't timed, so it can go on through activity for as long as its version is wanted.
@@ -504,7 +532,7 @@ fn Trial.standing(self, policy: Policy) -> List<Text> {
   claim result.size > 0 and result[0] == @heading()
   claim before Series.standing(series, _, _) { series.pool.candidate == @version }
 
-  if @failure is some(line) { return [@heading(), line] }
+  if @copies.failure() is some(line) { return [@heading(), line] }
   name_width = @name_width()
   [@heading()] + @row_order().flat_map(at => @series[at].standing(policy, name_width))
 }
