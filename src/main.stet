@@ -11,9 +11,11 @@ import tasks
 import ./build_folders
 import ./ignoring { Ignored }
 import ./lookout { Lookout }
+import ./measuring
 import ./report { Report }
 import ./samples
-import ./session { Benchmark, Session }
+import ./session { Session }
+import ./setups { Benchmark, Settings, Setup }
 import ./shell
 import ./sources
 import ./verdicts { PairCount, Percent, Policy }
@@ -21,24 +23,24 @@ import ./workspace { Workspace }
 
 // Whatever is saved is the pair that was just timed for that pool, and found clean.
 claim before samples.add(_, pool, pair) {
-  last session.Session.attempt(_, timed, _, _, _, _) returned outcome
+  last measuring.attempt(timed, _, _, _, _, _, _) returned outcome
     and timed == pool
     and outcome == :clean(pair)
 }
 
 claim before samples.add_suite_pair(_, pool, pair) {
-  last session.Session.attempt(_, timed, _, _, _, _) returned outcome
+  last measuring.attempt(timed, _, _, _, _, _, _) returned outcome
     and timed == pool
     and outcome == :clean_suite(pair)
 }
 
 // There's no way around the claims on these functions.
-claim never uses shell.time except [session.Session.add_pair]
-claim never uses shell.run_suite except [session.Session.add_pair]
-claim never uses session.Session.add_pair except [session.Session.use_quiet_spell]
+claim never uses shell.time except [measuring.add_pair]
+claim never uses shell.run_suite except [measuring.add_pair]
+claim never uses measuring.add_pair except [session.Session.use_quiet_spell]
 claim never uses report.Report.update except [session.Session.update_report]
-claim never uses samples.load except [session.Session.load_series]
-claim never uses samples.load_suite_pairs except [session.Session.load_series]
+claim never uses samples.load except [measuring.load_series]
+claim never uses samples.load_suite_pairs except [measuring.load_series]
 
 // A build may leave folders that a plain removal fails on.
 claim never uses io.remove_tree except [sources.remove_copy]
@@ -151,7 +153,7 @@ fn watch(options: Options) -> session.Ending {
 
   baseline = draft?.snapshot else pinned else panic("there's one or the other")
 
-  settings = session.Settings {
+  settings = Settings {
     tree,
     ignored,
     build_folders: folders,
@@ -169,7 +171,7 @@ fn watch(options: Options) -> session.Ending {
   }
 
   watching = Lookout.start(lookout.Plan { roots, ignored, markers: space.markers() })
-  var running = Session.new(settings, space, watching, baseline, report_file)
+  var running = Session.new(Setup { settings, workspace: space, baseline }, watching, report_file)
   running.run(draft)
 }
 
