@@ -9,6 +9,7 @@ import sockets
 import system
 import tasks
 import ./build_folders
+import ./display
 import ./ignoring { Ignored }
 import ./lookout { Lookout }
 import ./measuring
@@ -38,7 +39,7 @@ claim before samples.add_suite_pair(_, pool, pair) {
 claim never uses shell.time except [measuring.add_pair]
 claim never uses shell.run_suite except [measuring.add_pair]
 claim never uses measuring.add_pair except [session.Session.use_quiet_spell]
-claim never uses report.Report.update except [session.Session.update_report]
+claim never uses report.Report.update except [display.Display.update_report]
 claim never uses samples.load except [measuring.load_series]
 claim never uses samples.load_suite_pairs except [measuring.load_series]
 
@@ -171,8 +172,9 @@ fn watch(options: Options) -> session.Ending {
   }
 
   watching = Lookout.start(lookout.Plan { roots, ignored, markers: space.markers() })
-  var running = Session.new(Setup { settings, workspace: space, baseline }, watching, report_file)
-  running.run(draft)
+  var running =
+    Session.start(Setup { settings, workspace: space, baseline }, watching, report_file, draft)
+  running.run()
 }
 
 fn main() -> u8 {

@@ -5,59 +5,46 @@ import system
 import tasks
 import ./builds { Built }
 import ./copies { Builds, Copies }
+import ./display { Display, error_line, say }
 import ./lookout { Lookout }
 import ./measuring
 import ./pairing { Side }
 import ./report { Report }
 import ./schedule
-import ./series { Series, Stage }
 import ./setups { Settings, Setup }
 import ./shell { Job }
 import ./sources { Snapshot, Survey, Version }
-import ./verdicts { Policy }
-import ./warnings { Warnings }
+import ./trials { Trial }
+import ./verdicts
 import ./workspace { Draft, Workspace }
 
 // How a quiet spell ended. After `measured` or `failed`, there's nothing to do until the next save.
 // After `unfinished`, the work goes on in the next quiet spell.
 pub type Ending = measured | failed | unfinished
 
-pub type Session {
-  setup: Setup,
-  lookout: Lookout,
-  report: Report?,
-  warnings: Warnings = Warnings.new(),
-}
+pub type Session { setup: Setup, lookout: Lookout, display: Display }
 
-// One version of the tree, and what's known of it.
-type Trial {
-  version: Version,
-  // What follows the digest in the version's line.
-  note: Text,
-  copies: Copies,
-  series: List<Series>,
-}
-  claim every series in @series { series.pool.candidate == @version }
-
-pub fn Session.new(take setup: Setup, take lookout: Lookout, take report: Report?) -> Session {
-  Session { setup, lookout, report }
-}
-
-// Goes on until it's canceled, which is a failure, or with `once` until there's nothing to do.
 // There's a `draft` of the baseline unless it was pinned by an earlier run.
-pub fn Session.run(edit self, take draft: Draft?) -> Ending {
-  claim before verdicts.judge(_, policy) { policy == (old @setup).settings.policy }
-
-  if @report is some(kept) {
-    kept.write([@heading()])
-    @lookout.overlook_report(kept.file)
-  }
+pub fn Session.start(
+  take setup: Setup,
+  take lookout: Lookout,
+  take report: Report?,
+  take draft: Draft?,
+) -> Session {
+  shown = Display.start(setup.baseline.version(), report, edit lookout)
 
   // Nothing that could refuse the start is left, so a new baseline can take the old one's place.
   match take draft {
-    some(new) => @setup.workspace.pin_baseline(new, () => say(@heading()))
-    none => say(@heading())
+    some(new) => setup.workspace.pin_baseline(new, () => shown.print_baseline())
+    none => shown.print_baseline()
   }
+
+  Session { setup, lookout, display: shown }
+}
+
+// Goes on until it's canceled, which is a failure, or with `once` until there's nothing to do.
+pub fn Session.run(edit self) -> Ending {
+  claim before verdicts.judge(_, policy) { policy == (old @setup).settings.policy }
 
   var trial: Trial? = none
   loop {
@@ -87,7 +74,7 @@ fn Session.use_quiet_spell(edit self, edit latest: Trial?) -> Ending {
   }
 
   // A scan that a save overlapped may have parts of two versions, so it begins no trial.
-  claim before Session.begin_trial(_, _, _) {
+  claim before Trial.begin(_, _, _) {
     after sources.survey(_, _) returned _ { Lookout.is_still_quiet returned true }
   }
 
@@ -99,8 +86,8 @@ fn Session.use_quiet_spell(edit self, edit latest: Trial?) -> Ending {
   }
 
   // The report is brought up to date after a new version, and after a pair however that ended.
-  claim after Session.begin_trial(_, _, _) returned begun { Session.update_report(_, begun) called }
-  claim after measuring.add_pair returned _ { Session.update_report called }
+  claim after Trial.begin(_, _, _) returned begun { Display.update_report(_, begun) called }
+  claim after measuring.add_pair returned _ { Display.update_report called }
 
   // Nothing but a finished build makes either side count as built.
   claim if latest is some(trial) and trial.copies.are_built() {
@@ -120,17 +107,16 @@ fn Session.use_quiet_spell(edit self, edit latest: Trial?) -> Ending {
   if not @lookout.is_still_quiet() { return :unfinished }
   @check_listed(survey)
 
-  version = survey.snapshot.version()
+  (version, policy) = (survey.snapshot.version(), @setup.settings.policy)
   if latest?.version != version {
     if latest is some(earlier) { @remove_build(earlier.version) }
-    begun = @begin_trial(version, latest?.copies.for_next_version() else :unbuilt)
-    @update_report(begun)
-    begun.announce(@setup.settings.policy)
+    begun = Trial.begin(version, latest?.copies.for_next_version() else :unbuilt, @setup)
+    @display.update_report(begun, policy, edit @lookout)
+    display.print_version(begun, policy)
     latest = begun
   }
 
   edit trial = latest else panic("it was just begun")
-  policy = @setup.settings.policy
   while schedule.least_clear(trial.series.map(series => series.finding(policy))) is some(at) {
     invariant trial.version == version
       and if trial.copies.are_built() { is_built(old latest, version) }
@@ -144,11 +130,10 @@ fn Session.use_quiet_spell(edit self, edit latest: Trial?) -> Ending {
 
     @check_listed(survey)  // No event says that a folder outside the tree has been made.
     stages = trial.series[at].stages(policy)
-    pair = measuring.add_pair(edit trial.series[at], @setup, edit @lookout, edit @warnings)
-    if pair is not :clean { trial.copies.spoil() }
-    @update_report(trial)
+    pair = trial.add_pair(at, @setup, edit @lookout, edit @display.warnings)
+    @display.update_report(trial, policy, edit @lookout)
     if pair is :spoiled { return :unfinished }
-    trial.print(trial.series[at], stages, policy)
+    display.print_rows(trial, at, stages, policy)
   }
 
   if trial.series.all(series => series.failure is none) { :measured } else { :failed }
@@ -176,35 +161,9 @@ spec fn Session.has_restored(self, version: Version) -> Bool {
 }
 
 fn Session.check_listed(edit self, survey: Survey) {
-  @warnings.check_listed(
+  @display.warnings.check_listed(
     @setup.settings.tree, survey, @setup.settings.ignored, @setup.settings.build_folders,
   )
-}
-
-fn error_line<E: Shown>(failure: E) -> Text { "lull: {failure}" }
-
-fn Session.begin_trial(self, version: Version, copies: Copies) -> Trial {
-  claim if succeeds { result.version == version and result.copies == copies }
-
-  if version == @setup.baseline.version() {
-    return Trial {
-      version,
-      note: " is the baseline, so there's nothing to compare",
-      copies,
-      series: [],
-    }
-  }
-
-  all_series =
-    @setup.settings.benchmarks.map(benchmark => measuring.load_series(benchmark, version, @setup))
-  recovered = all_series.sum(series => series.pairs.count())
-  note = if recovered > 0 {
-    ", with {recovered.with_noun("earlier pair", "earlier pairs")}"
-  } else {
-    ""
-  }
-
-  Trial { version, note, copies, series: all_series }
 }
 
 fn Session.remove_build(self, version: Version) {
@@ -318,7 +277,7 @@ fn Session.build(edit self, side: Side, snapshot: Snapshot) -> BuildOutcome {
     }
 
     match outcome {
-      :took(_) => @warnings.check_build(snapshot, job.folder)
+      :took(_) => @display.warnings.check_build(snapshot, job.folder)
       :failed(reason) => return :failed(reason, log)
       :canceled => return :canceled
     }
@@ -351,7 +310,9 @@ fn Session.fail_copy(edit self, edit trial: Trial, failed: Copies) -> Readiness 
 fn Session.set_copies(edit self, edit trial: Trial, copies: Copies) {
   had_failed = trial.copies.failure() is not none
   trial.copies = copies
-  if had_failed or copies.failure() is not none { @update_report(trial) }
+  if had_failed or copies.failure() is not none {
+    @display.update_report(trial, @setup.settings.policy, edit @lookout)
+  }
 }
 
 // A build isn't timed, so it can go on through activity for as long as its version is wanted.
@@ -362,47 +323,3 @@ fn wait_for_other_version(edit watching: Lookout, settings: Settings, version: V
     if settings.scan_tree().snapshot.version() != version { return }
   }
 }
-
-fn Session.heading(self) -> Text { "baseline {@setup.baseline.version().short()}" }
-
-// Call this before a row is printed, so that whoever sees it there finds it in the file too.
-fn Session.update_report(edit self, trial: Trial) {
-  heading = @heading()
-  edit kept = @report else return
-  kept.update([heading] + trial.standing(@setup.settings.policy))
-  @lookout.overlook_report(kept.file)
-}
-
-fn Trial.heading(self) -> Text { "version {@version.short()}{@note}" }
-
-// The version's line, and all that the report has under it.
-fn Trial.standing(self, policy: Policy) -> List<Text> {
-  // Every row under that line is of pairs that were timed for that version.
-  claim result.size > 0 and result[0] == @heading()
-  claim before Series.standing(series, _, _) { series.pool.candidate == @version }
-
-  if @copies.failure() is some(line) { return [@heading(), line] }
-  name_width = @name_width()
-  [@heading()] + @row_order().flat_map(at => @series[at].standing(policy, name_width))
-}
-
-// Prints the version's line, and the rows that its earlier pairs have earned.
-fn Trial.announce(self, policy: Policy) {
-  say(@heading())
-  for at in @row_order() { @print(@series[at], Map(), policy) }
-}
-
-fn Trial.print(self, series: Series, earlier: Map<Text, Stage>, policy: Policy) {
-  for line in series.report(earlier, policy, @name_width()) { say(line) }
-}
-
-// Each --bench keeps its place on the command line. The suites follow, in their rows' order.
-fn Trial.row_order(self) -> List<Int> {
-  List
-    .filled_by(@series.size, at => at)
-    .sorted_by(at => if @series[at].pairs is :suite(_) { "{@series[at].name}/" } else { "" })
-}
-
-fn Trial.name_width(self) -> Int { @series.map(series => series.name_width()).max() else 0 }
-
-fn say(line: Str) { io.write_stdout("{line}\n") }

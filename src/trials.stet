@@ -1,0 +1,54 @@
+// One version of the tree, and what's known of it.
+import ./copies { Copies }
+import ./lookout { Lookout }
+import ./measuring { PairEnding }
+import ./series { Series }
+import ./setups { Setup }
+import ./sources { Version }
+import ./warnings { Warnings }
+
+pub type Trial {
+  pub readonly version: Version,
+  // What follows the digest in the version's line.
+  pub readonly note: Text,
+  pub copies: Copies,
+  pub readonly series: List<Series>,
+}
+  claim every series in @series { series.pool.candidate == @version }
+
+pub fn Trial.begin(version: Version, copies: Copies, setup: Setup) -> Trial {
+  claim if succeeds { result.version == version and result.copies == copies }
+
+  if version == setup.baseline.version() {
+    return Trial {
+      version,
+      note: " is the baseline, so there's nothing to compare",
+      copies,
+      series: [],
+    }
+  }
+
+  all_series =
+    setup.settings.benchmarks.map(benchmark => measuring.load_series(benchmark, version, setup))
+  recovered = all_series.sum(series => series.pairs.count())
+  note = if recovered > 0 {
+    ", with {recovered.with_noun("earlier pair", "earlier pairs")}"
+  } else {
+    ""
+  }
+
+  Trial { version, note, copies, series: all_series }
+}
+
+// Runs a pair for the series at this position.
+pub fn Trial.add_pair(
+  edit self,
+  at: Size,
+  setup: Setup,
+  edit lookout: Lookout,
+  edit warnings: Warnings,
+) -> PairEnding {
+  ending = measuring.add_pair(edit @series[at], setup, edit lookout, edit warnings)
+  if ending is not :clean { @copies.spoil() }
+  ending
+}
