@@ -1,19 +1,13 @@
-// Waits for quiet spells, and spends them on building and timing.
-import error
+// Waits for quiet spells, and chooses what each is spent on.
 import io
-import system
-import tasks
-import ./builds { Built }
-import ./copies { Builds, Copies }
-import ./display { Display, error_line, say }
+import ./display { Display }
 import ./lookout { Lookout }
 import ./measuring
-import ./pairing { Side }
+import ./preparing { has_built }
 import ./report { Report }
 import ./schedule
-import ./setups { Settings, Setup }
-import ./shell { Job }
-import ./sources { Snapshot, Survey, Version }
+import ./setups { Setup }
+import ./sources { Survey, Version }
 import ./trials { Trial }
 import ./verdicts
 import ./workspace { Draft, Workspace }
@@ -91,16 +85,16 @@ fn Session.use_quiet_spell(edit self, edit latest: Trial?) -> Ending {
 
   // Nothing but a finished build makes either side count as built.
   claim if latest is some(trial) and trial.copies.are_built() {
-    is_built(old latest, trial.version) or (old self).has_built(trial.version)
+    is_built(old latest, trial.version) or has_built(trial.version, old @setup)
   }
 
   claim if is_baseline_built(latest) {
-    is_baseline_built(old latest) or (old self).has_built(@setup.baseline.version())
+    is_baseline_built(old latest) or has_built(@setup.baseline.version(), old @setup)
   }
 
   survey = @setup.settings.scan_tree() catch e {
     if @lookout.explains_failure() { return :unfinished }
-    io.print_error(error_line(e))
+    io.print_error(display.error_line(e))
     return :failed
   }
 
@@ -122,7 +116,7 @@ fn Session.use_quiet_spell(edit self, edit latest: Trial?) -> Ending {
       and if trial.copies.are_built() { is_built(old latest, version) }
     invariant if trial.copies is :even(_) { (old self).has_even_copies(old latest, version) }
 
-    match @prepare(edit trial, survey.snapshot) {
+    match preparing.prepare(edit trial, survey.snapshot, @setup, edit @lookout, edit @display) {
       :ready => {}
       :needs_quiet => return :unfinished
       :failed => return :failed
@@ -168,158 +162,4 @@ fn Session.check_listed(edit self, survey: Survey) {
 
 fn Session.remove_build(self, version: Version) {
   if version != @setup.baseline.version() { @setup.workspace.remove_build(version) }
-}
-
-// Whether a version's folder was given that version's sources, and any build of it ran to its end.
-spec fn Session.has_built(self, version: Version) -> Bool {
-  folder = @setup.workspace.build_folder(version)
-  was_copied = any Snapshot.copy_files(copied, _, to) returned _ {
-    copied.version() == version and to == folder
-  }
-
-  was_built = any shell.build(job) returned :took(_) {
-    job.folder == folder and job.line == @setup.settings.build_line
-  }
-
-  was_copied and (was_built or @setup.settings.build_line is none)
-}
-
-// After `needs_quiet`, the tree has to settle and be looked at again, as after any build.
-type Readiness = ready | needs_quiet | failed
-
-// Does whatever the copies need next. `snapshot` has the version's sources.
-fn Session.prepare(edit self, edit trial: Trial, snapshot: Snapshot) -> Readiness {
-  match trial.copies {
-    :unbuilt => {
-      @build_baseline(edit trial)
-      :needs_quiet
-    }
-    :baseline_built(baseline) | :copy_failed(baseline, _) =>
-      @build_candidate(edit trial, snapshot, baseline)
-    :build_failed(_, _) => :failed
-    :uneven(both) | :restore_failed(both, _) => @restore(edit trial, both)
-    :even(_) => :ready
-  }
-}
-
-fn Session.build_baseline(edit self, edit trial: Trial) {
-  claim trial.copies == old trial.copies
-    or (trial.copies is :baseline_built(_) and (old self).has_built(@setup.baseline.version()))
-  claim before shell.build(_) { Snapshot.copy_files returned _ }
-
-  @setup.baseline.copy_files(
-    @setup.workspace.baseline(),
-    @setup.workspace.build_folder(@setup.baseline.version()),
-  )
-  match @build(:baseline, @setup.baseline) {
-    :built(built) => trial.copies = :baseline_built(built)
-    :canceled => {}
-    :failed(reason, log) => {
-      problem: LogLine = "the baseline's build {system.unquoted_line(reason)}"
-      fail error.other("{problem}; see {log.display()}, or choose another with --baseline")
-    }
-  }
-}
-
-fn Session.build_candidate(
-  edit self,
-  edit trial: Trial,
-  snapshot: Snapshot,
-  baseline: Frozen<Built>,
-) -> Readiness {
-  proved require snapshot.version() == trial.version and not trial.copies.are_built()
-
-  // A build that was stopped or that failed, or a copy that did, leaves nothing to time.
-  claim if trial.copies.are_built() { (old self).has_built(trial.version) }
-  claim before shell.build(_) { Snapshot.copy_files returned _ }
-
-  // The wait beside a build uses up activity, so the tree is looked at again however that ends.
-  claim if succeeds and shell.build called { result is :needs_quiet }
-
-  snapshot.copy_files(@setup.settings.tree, @setup.workspace.build_folder(trial.version)) catch e {
-    return @fail_copy(edit trial, :copy_failed(baseline, error_line(e)))
-  }
-
-  @set_copies(edit trial, :baseline_built(baseline))
-  match @build(:candidate, snapshot) {
-    :built(candidate) => trial.copies = :uneven(Builds { baseline, candidate })
-    :canceled => {}
-    :failed(reason, log) => {
-      line = "  the build {reason}; see {log.display()}"
-      @set_copies(edit trial, :build_failed(baseline, line))
-      say(line)
-    }
-  }
-
-  :needs_quiet
-}
-
-type BuildOutcome = built(Frozen<Built>) | failed(reason: Text, log: Path) | canceled
-
-// Runs any build line in the copy that has just been made of `snapshot`, and sets the result aside.
-fn Session.build(edit self, side: Side, snapshot: Snapshot) -> BuildOutcome {
-  version = snapshot.version()
-  if @setup.settings.build_line is some(line) {
-    log = @setup.workspace.log(if side is :baseline { "build-baseline" } else { "build" })
-    job = Job { line, folder: @setup.workspace.build_folder(version), log }
-    outcome = match side {
-      :baseline => shell.build(job)  // Every version needs this one, so no edit stops it.
-      :candidate => tasks.cancel_when_with(
-        edit @lookout,
-        () => shell.build(job),
-        // Whatever fails here fails again in the next quiet spell, which reports it.
-        (edit watching) => wait_for_other_version(
-          edit watching,
-          @setup.settings,
-          version,
-        ) catch _ {},
-      )
-    }
-
-    match outcome {
-      :took(_) => @display.warnings.check_build(snapshot, job.folder)
-      :failed(reason) => return :failed(reason, log)
-      :canceled => return :canceled
-    }
-  }
-
-  :built(Frozen.of(@setup.workspace.set_aside(version)))
-}
-
-// Puts both copies back as their builds left them.
-fn Session.restore(edit self, edit trial: Trial, both: Builds) -> Readiness {
-  @setup.workspace.restore(@setup.baseline.version(), both.baseline.value)
-  @setup.workspace.restore(trial.version, both.candidate.value) catch e {
-    return @fail_copy(edit trial, :restore_failed(both, error_line(e)))
-  }
-
-  @set_copies(edit trial, :even(both))
-  if @lookout.is_still_quiet() { :ready } else { :needs_quiet }
-}
-
-// A copy is expected to fail if a save got in the way. Otherwise the user is told, and `failed` is
-// where the copies stand.
-fn Session.fail_copy(edit self, edit trial: Trial, failed: Copies) -> Readiness {
-  if @lookout.explains_failure() { return :needs_quiet }
-  if failed.failure() is some(line) { io.print_error(line) }
-  @set_copies(edit trial, failed)
-  :failed
-}
-
-// The report shows a failure for as long as it stands.
-fn Session.set_copies(edit self, edit trial: Trial, copies: Copies) {
-  had_failed = trial.copies.failure() is not none
-  trial.copies = copies
-  if had_failed or copies.failure() is not none {
-    @display.update_report(trial, @setup.settings.policy, edit @lookout)
-  }
-}
-
-// A build isn't timed, so it can go on through activity for as long as its version is wanted.
-fn wait_for_other_version(edit watching: Lookout, settings: Settings, version: Version) {
-  loop {
-    watching.wait_for_activity()
-    watching.settle(settings.quiet)
-    if settings.scan_tree().snapshot.version() != version { return }
-  }
 }
