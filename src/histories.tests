@@ -9,7 +9,6 @@ import tasks
 import server/scenarios { HostProcess, main_host, run_command, start_command, wait, write_file }
 import ./links { make_link }
 import ./machine { on_host, save, with_machine }
-import ./pairing { Kind }
 import ./sources
 
 // The file `code` in each tree holds one of these names. The baseline's is `original`.
@@ -84,6 +83,9 @@ fn with_tree(scene: fn()) {
     scene,
   )
 }
+
+// The option that the benchmark is given by.
+type Kind = bench | suite
 
 fn arguments(kind: Kind) -> Text {
   "tree --baseline old --build make --build-folder out --{kind.name} bench=bench"

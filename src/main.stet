@@ -16,32 +16,21 @@ import ./measuring
 import ./report { Report }
 import ./samples
 import ./session { Session }
-import ./setups { Benchmark, Settings, Setup }
+import ./setups { Command, Settings, Setup }
 import ./shell
 import ./sources
 import ./verdicts { PairCount, Percent, Policy }
 import ./workspace { Workspace }
 
-// Whatever is saved is the pair that was just timed for that pool, and found clean.
-claim before samples.add(_, pool, pair) {
-  last measuring.attempt(timed, _, _, _, _, _, _) returned outcome
-    and timed == pool
-    and outcome == :clean(pair)
-}
-
-claim before samples.add_suite_pair(_, pool, pair) {
-  last measuring.attempt(timed, _, _, _, _, _, _) returned outcome
-    and timed == pool
-    and outcome == :clean_suite(pair)
-}
-
 // There's no way around the claims on these functions.
 claim never uses shell.time except [measuring.add_pair]
 claim never uses shell.run_suite except [measuring.add_pair]
+claim never uses samples.add except [measuring.add_pair]
+claim never uses samples.add_suite_pair except [measuring.add_pair]
 claim never uses measuring.add_pair except [session.Session.use_quiet_spell]
 claim never uses report.Report.update except [display.Display.update_report]
-claim never uses samples.load except [measuring.load_series]
-claim never uses samples.load_suite_pairs except [measuring.load_series]
+claim never uses samples.load except [measuring.load_bench]
+claim never uses samples.load_suite_pairs except [measuring.load_suite]
 
 // A build may leave folders that a plain removal fails on.
 claim never uses io.remove_tree except [sources.remove_copy]
@@ -159,8 +148,8 @@ fn watch(options: Options) -> session.Ending {
     ignored,
     build_folders: folders,
     build_line: options.build,
-    benchmarks: options.benchmarks.map(((name, line)) => Benchmark { kind: :bench, name, line })
-      + options.suites.map(((name, line)) => Benchmark { kind: :suite, name, line }),
+    benchmarks: options.benchmarks.map(((name, line)) => Command { name, line }),
+    suites: options.suites.map(((name, line)) => Command { name, line }),
     policy: Policy {
       min_pairs: options.min_pairs,
       max_pairs: options.max_pairs,

@@ -1,51 +1,58 @@
 // Gives a series its pairs: those that were saved for it, and then new ones, which it saves.
 import ./lookout { Lookout }
-import ./pairing { Attempt, Kind }
+import ./pairing { Plan }
 import ./samples { Pool }
-import ./series { Pairs, Series }
-import ./setups { Benchmark, Setup }
+import ./series { Series }
+import ./setups { Command, Setup }
 import ./shell { Job }
 import ./sources { Version }
-import ./suites { Suite }
+import ./suites { Suite, SuitePair }
+import ./verdicts { Pair }
 import ./warnings { Warnings }
 
-pub fn load_series(benchmark: Benchmark, version: Version, setup: Setup) -> Series {
-  claim if succeeds {
-    result.pool.baseline == setup.baseline.version()
-      and result.pool.candidate == version
-      and result.pool.build_line == setup.settings.build_line
-      and result.pool.benchmark_line == benchmark.line
-  }
+pub fn load_bench(command: Command, version: Version, setup: Setup) -> Series {
+  claim if succeeds { is_pool_of(result.pool, command, version, setup) }
 
   // A series starts with the pairs that were saved for its own pool, and no others.
-  claim if succeeds and result.pairs is :bench(pairs) {
-    last samples.load(_, pool) returned loaded and pool == result.pool and loaded == pairs
+  claim if succeeds {
+    last samples.load(_, pool) returned loaded
+      and pool == result.pool
+      and result.pairs == :bench(loaded)
   }
 
-  claim if succeeds and result.pairs is :suite(suite) {
+  pool = pool_of(command, version, setup)
+  Series { name: command.name, pool, pairs: :bench(samples.load(setup.workspace.samples(), pool)) }
+}
+
+pub fn load_suite(command: Command, version: Version, setup: Setup) -> Series {
+  claim if succeeds { is_pool_of(result.pool, command, version, setup) }
+  claim if succeeds {
     last samples.load_suite_pairs(_, pool) returned loaded
       and pool == result.pool
       and last Suite.of(pairs, _) returned made
       and pairs == loaded
-      and made == suite
+      and result.pairs == :suite(made)
   }
 
-  claim if succeeds { result.pairs.kind() == benchmark.kind }
+  pool = pool_of(command, version, setup)
+  suite = Suite.of(samples.load_suite_pairs(setup.workspace.samples(), pool), setup.settings.policy)
+  Series { name: command.name, pool, pairs: :suite(suite) }
+}
 
-  pool = Pool {
+spec fn is_pool_of(pool: Pool, command: Command, version: Version, setup: Setup) -> Bool {
+  pool.baseline == setup.baseline.version()
+    and pool.candidate == version
+    and pool.build_line == setup.settings.build_line
+    and pool.benchmark_line == command.line
+}
+
+fn pool_of(command: Command, version: Version, setup: Setup) -> Pool {
+  Pool {
     baseline: setup.baseline.version(),
     candidate: version,
     build_line: setup.settings.build_line,
-    benchmark_line: benchmark.line,
+    benchmark_line: command.line,
   }
-
-  folder = setup.workspace.samples()
-  pairs: Pairs = match benchmark.kind {
-    :bench => :bench(samples.load(folder, pool))
-    :suite => :suite(Suite.of(samples.load_suite_pairs(folder, pool), setup.settings.policy))
-  }
-
-  Series { name: benchmark.name, pool, pairs }
 }
 
 pub type PairEnding = clean | failed | spoiled
@@ -57,16 +64,20 @@ pub fn add_pair(
   edit warnings: Warnings,
 ) -> PairEnding {
   // A series gains a pair only if it was clean, and never loses one.
-  claim series.pairs == old series.pairs or any pairing.attempt(_, _, _) returned outcome {
-    match (outcome, old series.pairs, series.pairs) {
-      (:clean(pair), :bench(before), :bench(after)) => after == before + [pair]
-      (:clean_suite(_), :suite(before), :suite(after)) => after.pair_count == before.pair_count + 1
-      else => false
+  claim series.pairs == old series.pairs or match (old series.pairs, series.pairs) {
+    (:bench(before), :bench(after)) => any pairing.attempt_bench returned :clean(
+      baseline, candidate,
+    ) {
+      after == before + [Pair { baseline, candidate }]
     }
+    (:suite(before), :suite(after)) =>
+      pairing.attempt_suite returned :clean(_, _) and after.pair_count == before.pair_count + 1
+    else => false
   }
 
   claim if succeeds and result is :clean {
-    last pairing.attempt(_, _, _) returned outcome and outcome is :clean(_) | :clean_suite(_)
+    last pairing.attempt_bench returned :clean(_, _)
+      or last pairing.attempt_suite returned :clean(_, _)
   }
 
   // A suite is given just the pair that was saved.
@@ -74,79 +85,90 @@ pub fn add_pair(
     last samples.add_suite_pair(_, _, saved) returned _ and saved == pair
   }
 
-  claim before attempt(pool, kind, _, _, _, _, _) {
-    pool == (old series).pool and kind == (old series).pairs.kind()
+  // Whatever is saved is the pair that was just run for this pool, and found clean.
+  claim before samples.add(_, pool, pair) {
+    pool == (old series).pool
+      and last pairing.attempt_bench returned :clean(baseline, candidate)
+      and pair == Pair { baseline, candidate }
   }
 
-  // The sides take turns to go first. A spoiled pair doesn't use up a turn.
-  claim before pairing.attempt(_, plan, _) {
-    (plan.first is :baseline) == ((old series).pairs.count() % 2 == 0)
+  claim before samples.add_suite_pair(_, pool, pair) {
+    pool == (old series).pool
+      and last pairing.attempt_suite returned :clean(baseline, candidate)
+      and pair == SuitePair { baseline, candidate }
   }
 
-  kind = series.pairs.kind()
-  log = setup.workspace.log("{kind.name}-{series.name}")
-  first = pairing.first_side(series.pairs.count())
-  var has_stray_time = false
-  outcome = attempt(series.pool, kind, first, log, setup, edit lookout, edit has_stray_time)
-  if has_stray_time { warnings.tell_of_stray_time(series.name, log) }
-  match outcome {
-    :clean(pair) => {
-      samples.add(setup.workspace.samples(), series.pool, pair)
-      if edit series.pairs is :bench(pairs) { pairs.push(pair) } else { panic("a bench was run") }
-    }
-    :clean_suite(pair) => {
-      samples.add_suite_pair(setup.workspace.samples(), series.pool, pair)
-      if edit series.pairs is :suite(suite) {
-        suite.add(pair, setup.settings.policy)
-      } else {
-        panic("a suite was run")
+  claim before pairing.attempt_bench(_, plan) {
+    (old series).pairs is :bench(_) and is_next_plan(plan, old series, setup)
+  }
+
+  claim before pairing.attempt_suite(_, plan, _, _) {
+    (old series).pairs is :suite(_) and is_next_plan(plan, old series, setup)
+  }
+
+  plan = next_plan(series, setup)
+  loss = match edit series.pairs {
+    :bench(pairs) => match pairing.attempt_bench(edit lookout, plan) {
+      :lost(loss) => loss
+      :clean(baseline, candidate) => {
+        pair = Pair { baseline, candidate }
+        samples.add(setup.workspace.samples(), series.pool, pair)
+        pairs.push(pair)
+        return :clean
       }
     }
+    :suite(suite) => match take pairing.attempt_suite(
+      edit lookout,
+      plan,
+      series.name,
+      edit warnings,
+    ) {
+      :lost(loss) => loss
+      :clean(baseline, candidate) => {
+        pair = SuitePair { baseline, candidate }
+        samples.add_suite_pair(setup.workspace.samples(), series.pool, pair)
+        suite.add(pair, setup.settings.policy)
+        return :clean
+      }
+    }
+  }
+
+  match loss {
     :failed(side, reason) => {
       who = if side is :baseline { "the baseline" } else { "this version" }
-      series.failure = "{who} {reason}; see {log.display()}"
-      return :failed
+      series.failure = "{who} {reason}; see {plan.baseline.log.display()}"
+      :failed
     }
     :spoiled => {
       series.discarded += 1
       Log.line("lull: discarded a pair of {series.name}, as {lookout.culprit()} changed")
-      return :spoiled
+      :spoiled
     }
   }
-
-  :clean
 }
 
-// The pool chooses what's run, so a pair can't be filed under other sources than it timed.
-fn attempt(
-  pool: Pool,
-  kind: Kind,
-  first: pairing.Side,
-  log: Path,
-  setup: Setup,
-  edit lookout: Lookout,
-  edit has_stray_time: Bool,
-) -> Attempt {
-  claim if succeeds {
-    last pairing.attempt(_, _, _) returned outcome and outcome == result
-  }
+// The pool chooses what's run, so a pair can't be filed under other sources than it timed. The
+// sides take turns to go first, and a spoiled pair doesn't use up a turn.
+spec fn is_next_plan(plan: Plan, series: Series, setup: Setup) -> Bool {
+  plan.baseline.folder == setup.workspace.build_folder(series.pool.baseline)
+    and plan.candidate.folder == setup.workspace.build_folder(series.pool.candidate)
+    and plan.baseline.line == series.pool.benchmark_line
+    and plan.candidate.line == series.pool.benchmark_line
+    and (plan.first is :baseline) == (series.pairs.count() % 2 == 0)
+}
 
-  claim before pairing.attempt(_, plan, _) {
-    plan.baseline.folder == setup.workspace.build_folder(pool.baseline)
-      and plan.candidate.folder == setup.workspace.build_folder(pool.candidate)
-      and plan.baseline.line == pool.benchmark_line
-      and plan.candidate.line == pool.benchmark_line
-      and plan.kind == kind
-      and plan.first == first
-  }
-
+fn next_plan(series: Series, setup: Setup) -> Plan {
+  prefix = if series.pairs is :bench(_) { "bench" } else { "suite" }
   baseline = Job {
-    line: pool.benchmark_line,
-    folder: setup.workspace.build_folder(pool.baseline),
-    log,
+    line: series.pool.benchmark_line,
+    folder: setup.workspace.build_folder(series.pool.baseline),
+    log: setup.workspace.log("{prefix}-{series.name}"),
   }
 
-  candidate = Job { ..baseline, folder: setup.workspace.build_folder(pool.candidate) }
-  plan = pairing.Plan { kind, baseline, candidate, first, timeout: setup.settings.timeout }
-  pairing.attempt(edit lookout, plan, edit has_stray_time)
+  Plan {
+    baseline,
+    candidate: Job { ..baseline, folder: setup.workspace.build_folder(series.pool.candidate) },
+    first: pairing.first_side(series.pairs.count()),
+    timeout: setup.settings.timeout,
+  }
 }

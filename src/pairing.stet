@@ -1,124 +1,130 @@
-// Times one pair of runs, and lets it count only if nothing disturbed it.
+// Makes one pair of runs, and lets it count only if nothing disturbed it.
 import tasks
 import ./lookout { Lookout }
 import ./printed { Times }
-import ./shell { Job }
-import ./suites { SuitePair }
-import ./verdicts { Micros, Pair, Timing }
+import ./shell { Job, Outcome }
+import ./verdicts { Micros }
+import ./warnings { Warnings }
 
 pub type Side = baseline | candidate
 
-// A bench is timed from start to exit, and a suite prints times of its own.
-pub type Kind = bench | suite
+pub data Plan { baseline: Job, candidate: Job, first: Side, timeout: Duration }
 
-pub data Plan { kind: Kind, baseline: Job, candidate: Job, first: Side, timeout: Duration }
-
-pub type Attempt = clean(Pair) | clean_suite(SuitePair) | failed(Side, Text) | spoiled
+// A clean pair has what each side's run gave.
+pub type Attempt<T> = clean(baseline: T, candidate: T) | lost(Loss)
+pub type Loss = failed(Side, Text) | spoiled
 
 // The sides take turns to go first, so that neither always finds the caches warm.
 pub fn first_side(pairs_so_far: Size) -> Side {
   if pairs_so_far % 2 == 0 { :baseline } else { :candidate }
 }
 
-// Sets `has_stray_time` if either run of a suite printed one, even if the pair doesn't count.
-pub fn attempt(edit lookout: Lookout, plan: Plan, edit has_stray_time: Bool) -> Attempt {
-  // Nothing counts, not even a failure, unless the tree was quiet before the first run and is found
-  // to have stayed so after the last.
-  claim if succeeds and result is not :spoiled {
-    not old lookout.is_disturbed and Lookout.is_still_quiet returned true
-  }
-
-  claim before shell.time(_, _) { Lookout.is_still_quiet never called }
-  claim before shell.run_suite(_, _, _) { Lookout.is_still_quiet never called }
+// A --bench is timed from start to exit.
+pub fn attempt_bench(edit lookout: Lookout, plan: Plan) -> Attempt<Micros> {
+  claim if succeeds and result is not :lost(:spoiled) { stayed_quiet(old lookout.is_disturbed) }
   claim Lookout.settle never called
-  claim before run_both(passed) { passed.first == plan.first }
-  claim before run_both_suites(passed) { passed.first == plan.first }
-  claim if succeeds and result is :clean(pair) { plan.kind is :bench and was_timed(plan, pair) }
-  claim if succeeds and result is :clean_suite(pair) {
-    plan.kind is :suite and was_printed(plan, pair)
+  claim before shell.time(job, _) {
+    Lookout.is_still_quiet never called and is_in_turn(job, plan, is_first: shell.time never called)
   }
 
-  if lookout.is_disturbed { return :spoiled }
+  claim if succeeds and result is :clean(baseline, candidate) {
+    took(plan.baseline, baseline) and took(plan.candidate, candidate)
+  }
+
+  attempt(edit lookout, plan, job => shell.time(job, plan.timeout))
+}
+
+// A suite prints times of its own. If either run of the suite `name` has a stray one, that's warned
+// of even if the pair is lost.
+pub fn attempt_suite(
+  edit lookout: Lookout,
+  plan: Plan,
+  name: Str,
+  edit warnings: Warnings,
+) -> Attempt<Times> {
+  claim if succeeds and result is not :lost(:spoiled) { stayed_quiet(old lookout.is_disturbed) }
+  claim Lookout.settle never called
+  claim before shell.run_suite(job, _) {
+    Lookout.is_still_quiet never called
+      and is_in_turn(job, plan, is_first: shell.run_suite never called)
+  }
+
+  claim if succeeds and result is :clean(baseline, candidate) {
+    gave(plan.baseline, baseline) and gave(plan.candidate, candidate)
+  }
+
+  // The warning waits for the end of the pair, so that lull prints nothing between its runs.
+  var has_stray_time = false
+  outcome = attempt(edit lookout, plan, job => {
+    run = shell.run_suite(job, plan.timeout)
+    if run.has_stray_time { has_stray_time = true }
+    run.outcome
+  })
+
+  if has_stray_time { warnings.tell_of_stray_time(name, plan.baseline.log) }
+  outcome
+}
+
+// Nothing counts, not even a failure, unless the tree was quiet before the first run and is found
+// to have stayed so after the last.
+spec fn stayed_quiet(was_disturbed: Bool) -> Bool {
+  not was_disturbed and Lookout.is_still_quiet returned true
+}
+
+spec fn is_in_turn(job: Job, plan: Plan, is_first: Bool) -> Bool {
+  is_baseline = (plan.first is :baseline) == is_first
+  job.folder == if is_baseline { plan.baseline.folder } else { plan.candidate.folder }
+}
+
+// Whether a timing came from a run of this job.
+spec fn took(job: Job, micros: Micros) -> Bool {
+  any shell.time(timed, _) returned outcome {
+    timed.folder == job.folder and timed.line == job.line and outcome == :done(micros)
+  }
+}
+
+// Whether these times are all that one run of this job printed.
+spec fn gave(job: Job, times: Times) -> Bool {
+  any shell.run_suite(ran, _) returned run {
+    ran.folder == job.folder and ran.line == job.line and run.outcome == :done(times)
+  }
+}
+
+// `run` runs one side's job.
+fn attempt<T: Owned, E>(
+  edit lookout: Lookout,
+  plan: Plan,
+  run: fn(Job) -> Outcome<T> fails E,
+) -> Attempt<T> {
+  if lookout.is_disturbed { return :lost(:spoiled) }
 
   // Activity stops the runs at once, to give the machine back to the user.
-  (outcome, is_stray) = tasks.cancel_when_with(
+  outcome = tasks.cancel_when_with(
     edit lookout,
-    () => if plan.kind is :suite { run_both_suites(plan) } else { (run_both(plan), false) },
+    () => run_both(plan, run),
     (edit watching) => watching.wait_for_activity(),
   )
 
-  if is_stray { has_stray_time = true }
-  if lookout.is_still_quiet() { outcome } else { :spoiled }
+  if lookout.is_still_quiet() { outcome } else { :lost(:spoiled) }
 }
 
-// Whether each of a pair's timings came from a run of its own side's job.
-spec fn was_timed(plan: Plan, pair: Pair) -> Bool {
-  took(plan.baseline, pair.baseline) and took(plan.candidate, pair.candidate)
-}
-
-spec fn took(job: Job, timing: Timing) -> Bool {
-  any shell.time(timed, _) returned outcome {
-    timed.folder == job.folder
-      and timed.line == job.line
-      and outcome is :took(micros)
-      and micros == timing
-  }
-}
-
-fn run_both(plan: Plan) -> Attempt {
-  claim if succeeds and result is :clean(pair) { was_timed(plan, pair) }
-  claim before shell.time(job, _) {
-    is_baseline = (plan.first is :baseline) == (shell.time never called)
-    job.folder == if is_baseline { plan.baseline.folder } else { plan.candidate.folder }
+fn run_both<T: Owned, E>(plan: Plan, run: fn(Job) -> Outcome<T> fails E) -> Attempt<T> {
+  second: Side = if plan.first is :baseline { :candidate } else { :baseline }
+  earlier = match take run(plan.job(plan.first)) {
+    :done(value) => value
+    :failed(reason) => return :lost(:failed(plan.first, reason))
+    :canceled => return :lost(:spoiled)
   }
 
-  var timings = List<Micros>()
-  for side in plan.order() {
-    match shell.time(plan.job(side), plan.timeout) {
-      :took(micros) => timings.push(micros)
-      :failed(reason) => return :failed(side, reason)
-      :canceled => return :spoiled
+  match take run(plan.job(second)) {
+    :done(later) => if second is :candidate {
+      :clean(earlier, later)
+    } else {
+      :clean(later, earlier)
     }
+    :failed(reason) => :lost(:failed(second, reason))
+    :canceled => :lost(:spoiled)
   }
-
-  if plan.first is :candidate { timings.reverse() }
-  :clean(Pair { baseline: timings[0], candidate: timings[1] })
-}
-
-// Whether each side's times are all that one run of its own job printed.
-spec fn was_printed(plan: Plan, pair: SuitePair) -> Bool {
-  gave(plan.baseline, pair.baseline) and gave(plan.candidate, pair.candidate)
-}
-
-spec fn gave(job: Job, times: Times) -> Bool {
-  any shell.run_suite(ran, _, _) returned outcome {
-    ran.folder == job.folder and ran.line == job.line and outcome == :printed(times)
-  }
-}
-
-// Also returns whether either run printed a stray time.
-fn run_both_suites(plan: Plan) -> (Attempt, Bool) {
-  claim if succeeds and result.0 is :clean_suite(pair) { was_printed(plan, pair) }
-  claim before shell.run_suite(job, _, _) {
-    is_baseline = (plan.first is :baseline) == (shell.run_suite never called)
-    job.folder == if is_baseline { plan.baseline.folder } else { plan.candidate.folder }
-  }
-
-  var runs = List<Times>(), has_stray_time = false
-  for side in plan.order() {
-    match shell.run_suite(plan.job(side), plan.timeout, edit has_stray_time) {
-      :printed(times) => runs.push(times)
-      :failed(reason) => return (:failed(side, reason), has_stray_time)
-      :canceled => return (:spoiled, has_stray_time)
-    }
-  }
-
-  if plan.first is :candidate { runs.reverse() }
-  (:clean_suite(SuitePair { baseline: runs[0], candidate: runs[1] }), has_stray_time)
-}
-
-fn Plan.order(self) -> [Side; 2] {
-  if @first is :baseline { [:baseline, :candidate] } else { [:candidate, :baseline] }
 }
 
 fn Plan.job(self, side: Side) -> Job {

@@ -51,7 +51,7 @@ pub spec fn has_built(version: Version, setup: Setup) -> Bool {
     copied.version() == version and to == folder
   }
 
-  was_built = any shell.build(job) returned :took(_) {
+  was_built = any shell.build(job) returned :done(_) {
     job.folder == folder and job.line == setup.settings.build_line
   }
 
@@ -145,7 +145,7 @@ fn build(
     }
 
     match outcome {
-      :took(_) => warnings.check_build(snapshot, job.folder)
+      :done(_) => warnings.check_build(snapshot, job.folder)
       :failed(reason) => return :failed(reason, log)
       :canceled => return :canceled
     }

@@ -15,14 +15,22 @@ pub table Problem | reason: Str {
   bad_time        | "printed a bad time"
 }
 
-// Takes a run's output as it comes, in chunks that may end anywhere.
-pub type Reader {
-  line: List<u8> = [],
-  times: Times = Map(),
+// All that was read from one run.
+pub type Reading {
+  found: Times = Map(),
   has_bad_time: Bool = false,
   // Whether a line was passed over though it had a time's unit, so that a benchmark may be missing.
   pub readonly has_stray_time: Bool = false,
 }
+
+pub fn Reading.times(take self) -> Times {
+  if @has_bad_time { fail Problem.bad_time }
+  if @found.is_empty() { fail Problem.no_times }
+  @found
+}
+
+// Takes a run's output as it comes, in chunks that may end anywhere.
+pub type Reader { line: List<u8> = [], reading: Reading = Reading {} }
 
 pub fn Reader.new() -> Reader { Reader {} }
 
@@ -37,18 +45,20 @@ pub fn Reader.add(edit self, chunk: [u8]) {
   @line.extend(rest)
 }
 
-pub fn Reader.finish(edit self) -> Times {
+pub fn Reader.finish(take self) -> Reading {
   @end_line()
-  if @has_bad_time { fail Problem.bad_time }
-  if @times.is_empty() { fail Problem.no_times }
-  @times
+  @reading
 }
 
-pub fn Reader.end_line(edit self) {
+fn Reader.end_line(edit self) {
   match parse_line(@line.strip_suffix("\r") else @line) {
-    :time(name, time) => @times[name] = if @times.has(name) { :repeated } else { time }
-    :bad => @has_bad_time = true
-    :stray => @has_stray_time = true
+    :time(name, time) => @reading.found[name] = if @reading.found.has(name) {
+      :repeated
+    } else {
+      time
+    }
+    :bad => @reading.has_bad_time = true
+    :stray => @reading.has_stray_time = true
     :other => {}
   }
 

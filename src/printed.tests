@@ -1,7 +1,7 @@
 fn read(output: [u8]) -> Times {
   var reader = Reader.new()
   reader.add(output)
-  reader.finish()
+  reader.finish().times()
 }
 
 const nanosecond: i128 = 1_000_000_000_000
@@ -119,7 +119,7 @@ test "times are found among any other bytes, however they're cut into chunks" (
   output = concat(["#", noise.replace("\n", "\n#"), "\nlull-time a 1 ns\r\nBenchmarkB 1 2 ns/op"])
   var reader = Reader.new()
   for chunk in output.chunks(Int(size) + 1) { reader.add(chunk) }
-  expect reader.finish().values() == [:once(nanosecond), :once(2 * nanosecond)]
+  expect reader.finish().times().values() == [:once(nanosecond), :once(2 * nanosecond)]
 }
 
 test "no word in a time's place makes the reader panic" (word: List<u8>, digits: Text) {

@@ -2,7 +2,6 @@
 import printf
 import system
 import unicode
-import ./pairing { Kind }
 import ./samples { Pool }
 import ./suites { Suite }
 import ./verdicts { Change, Finding, Pair, Policy, Verdict }
@@ -17,10 +16,6 @@ pub data Series {
 }
 
 pub type Pairs = bench(List<Pair>) | suite(Suite)
-
-pub fn Pairs.kind(self) -> Kind {
-  if self is :bench(_) { :bench } else { :suite }
-}
 
 pub fn Pairs.count(self) -> Size {
   match self {

@@ -2,7 +2,6 @@
 import system
 import ./build_folders
 import ./ignoring { Ignored }
-import ./pairing { Kind }
 import ./sources { Snapshot, Survey }
 import ./verdicts { Policy }
 import ./workspace { Workspace }
@@ -10,14 +9,15 @@ import ./workspace { Workspace }
 pub data Setup { settings: Settings, workspace: Workspace, baseline: Snapshot }
 
 // A --bench or a --suite.
-pub data Benchmark { kind: Kind, name: Text, line: Text }
+pub data Command { name: Text, line: Text }
 
 pub data Settings {
   tree: Path,
   ignored: Ignored,
   build_folders: List<system.Setting>,
   build_line: Text?,
-  benchmarks: List<Benchmark>,
+  benchmarks: List<Command>,
+  suites: List<Command>,
   policy: Policy,
   quiet: Duration,
   timeout: Duration,

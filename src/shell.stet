@@ -12,45 +12,49 @@ import ./verdicts { Micros }
 pub data Job { line: Text, folder: Path, log: Path }
 
 // `failed` holds words that can follow the command's name, such as "exited with 2".
-pub type Outcome = took(Micros) | failed(Text) | canceled
-pub type SuiteOutcome = printed(Times) | failed(Text) | canceled
+pub type Outcome<T> = done(T) | failed(Text) | canceled
+
+// A stray time is warned of however the run ended, so it's kept apart from the outcome.
+pub data SuiteRun { outcome: Outcome<Times>, has_stray_time: Bool }
 
 // How long a command has to clean up, between SIGTERM and SIGKILL.
 pub const grace = 1s
 
 // A build gives way to the user's own work, and all that it prints goes to the log.
-pub fn build(job: Job) -> Outcome {
+pub fn build(job: Job) -> Outcome<Micros> {
   claim before exec.start(_, start) { start.priority == 19 }
-  claim if succeeds and result is :took(_) { ran_to_its_end() }
+  claim if succeeds and result is :done(_) { ran_to_its_end() }
 
   options = exec.Start { output: :file(job.log, :append), error: :same_as_output, priority: 19 }
   run(job, options, forever, _ => {})
 }
 
 // A benchmark's output is discarded, so that the disk doesn't slow it. Its errors go to the log.
-pub fn time(job: Job, timeout: Duration) -> Outcome {
+pub fn time(job: Job, timeout: Duration) -> Outcome<Micros> {
   claim before exec.start(_, start) { start.priority is none }
-  claim if succeeds and result is :took(_) { ran_to_its_end() }
+  claim if succeeds and result is :done(_) { ran_to_its_end() }
 
   run(job, exec.Start { output: :discard, error: :file(job.log, :append) }, timeout, _ => {})
 }
 
 // A suite's output comes through a pipe, since `> /dev/stdout` would empty a file. It goes to the
-// log too, along with the errors. If it has a stray time, that's noted however the run ends.
-pub fn run_suite(job: Job, timeout: Duration, edit has_stray_time: Bool) -> SuiteOutcome {
+// log too, along with the errors.
+pub fn run_suite(job: Job, timeout: Duration) -> SuiteRun {
   claim before exec.start(_, start) { start.priority is none }
-  claim if succeeds and result is :printed(_) { ran_to_its_end() }
+  claim if succeeds and result.outcome is :done(_) { ran_to_its_end() }
 
   var reader = printed.Reader.new()
   options = exec.Start { output: :pipe, error: :file(job.log, :append) }
-  outcome = run(job, options, timeout, chunk => reader.add(chunk))
-  reader.end_line()
-  if reader.has_stray_time { has_stray_time = true }
-  match outcome {
-    :took(_) => :printed(reader.finish() catch problem { return :failed(problem.reason) })
+  ending = run(job, options, timeout, chunk => reader.add(chunk))
+  reading = reader.finish()
+  has_stray_time = reading.has_stray_time
+  outcome: Outcome<Times> = match ending {
+    :done(_) => :done(reading.times()) catch problem { :failed(problem.reason) }
     :failed(reason) => :failed(reason)
     :canceled => :canceled
   }
+
+  SuiteRun { outcome, has_stray_time }
 }
 
 // Only such a command gives a timing. One that's told to stop may exit with 0 too.
@@ -58,8 +62,8 @@ spec fn ran_to_its_end() -> Bool {
   exec.wait_for_end returned :exited(0) and exec.stop never called
 }
 
-fn run(job: Job, options: exec.Start, timeout: Duration, on_output: fn([u8])) -> Outcome {
-  claim if succeeds and result is :took(_) { ran_to_its_end() }
+fn run(job: Job, options: exec.Start, timeout: Duration, on_output: fn([u8])) -> Outcome<Micros> {
+  claim if succeeds and result is :done(_) { ran_to_its_end() }
   claim before exec.start(_, start) { start.priority == options.priority }
 
   // Emptying the log here keeps the cost of that out of the timing.
@@ -100,7 +104,7 @@ fn run(job: Job, options: exec.Start, timeout: Duration, on_output: fn([u8])) ->
   elapsed = Clock.monotonic_micros() - started_at
   match ending {
     // The clock counts whole microseconds, so less than one counts as one.
-    :exited(0) => :took(max(elapsed, 1))
+    :exited(0) => :done(max(elapsed, 1))
     :exited(code) => :failed("exited with {code}")
     :killed(signal) => :failed("was killed by signal {signal}")
     :timed_out => {

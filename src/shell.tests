@@ -13,7 +13,7 @@ fn job_that(script: Script) -> Job {
 
 test "a run is timed from its start to its exit" {
   sim.set_max_delay(0ms)
-  expect time(job_that(Script { steps: [:sleep(250ms)] }), forever) == :took(250_000)
+  expect time(job_that(Script { steps: [:sleep(250ms)] }), forever) == :done(250_000)
   expect Exec.calls == [["sh", "-c", "./bench --all"]]
 }
 
@@ -30,7 +30,7 @@ test "a run that fails gives no timing" {
 
 test "a build may take as long as it needs" {
   // The fake's wait times out by itself after a day.
-  expect build(job_that(Script { steps: [:sleep(23h)] })) is :took(_)
+  expect build(job_that(Script { steps: [:sleep(23h)] })) is :done(_)
 }
 
 test "a run that takes too long is stopped, even if it ignores SIGTERM" {
@@ -45,11 +45,10 @@ test "a canceled run is stopped, and isn't a failure" {
   expect Exec.signals.has(:term)
 }
 
-fn suite_outcome(job: Job, timeout: Duration) -> SuiteOutcome {
-  var has_stray_time = false
-  outcome = run_suite(job, timeout, edit has_stray_time)
-  expect not has_stray_time
-  outcome
+fn suite_outcome(job: Job, timeout: Duration) -> Outcome<Times> {
+  suite_run = run_suite(job, timeout)
+  expect not suite_run.has_stray_time
+  suite_run.outcome
 }
 
 test "a suite's times come from its output alone, which goes to its log too" {
@@ -60,7 +59,7 @@ test "a suite's times come from its output alone, which goes to its log too" {
     :stdout(" 0 s"),
   ]
   expect suite_outcome(job_that(Script { steps }), forever)
-    == :printed(Map.of_pairs([("a", :too_short)]))
+    == :done(Map.of_pairs([("a", :too_short)]))
   expect io.read_text("log") == "lull-time a 0 s"
 
   // The fake writes to no file, so the log's errors are left to test/suites.sh.

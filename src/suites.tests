@@ -6,7 +6,7 @@ const usual = Policy { min_pairs: 12, max_pairs: 20, margin: 2 }
 fn times_of(run: Str) -> Times {
   var reader = printed.Reader.new()
   for word in run.words() { reader.add("lull-time {word.replace("=", " ")} ms\n") }
-  reader.finish()
+  reader.finish().times()
 }
 
 fn pairs_of(baseline: Str, candidate: Str, count: Size = 1) -> List<SuitePair> {

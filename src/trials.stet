@@ -28,8 +28,9 @@ pub fn Trial.begin(version: Version, copies: Copies, setup: Setup) -> Trial {
     }
   }
 
-  all_series =
-    setup.settings.benchmarks.map(benchmark => measuring.load_series(benchmark, version, setup))
+  all_series = setup.settings.benchmarks.map(
+    command => measuring.load_bench(command, version, setup)
+  ) + setup.settings.suites.map(command => measuring.load_suite(command, version, setup))
   recovered = all_series.sum(series => series.pairs.count())
   note = if recovered > 0 {
     ", with {recovered.with_noun("earlier pair", "earlier pairs")}"
