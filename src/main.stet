@@ -2,14 +2,14 @@
 //
 // Reads the command line, and starts a session.
 import cli
-import error
 import exec
 import io
 import sockets
 import system
 import tasks
+import ./baselines
 import ./build_folders
-import ./display
+import ./display { Display }
 import ./ignoring { Ignored }
 import ./lookout { Lookout }
 import ./measuring
@@ -28,7 +28,7 @@ claim never uses shell.run_suite except [measuring.add_pair]
 claim never uses samples.add except [measuring.add_pair]
 claim never uses samples.add_suite_pair except [measuring.add_pair]
 claim never uses measuring.add_pair except [session.Session.use_quiet_spell]
-claim never uses report.Report.update except [display.Display.update_report]
+claim never uses report.Report.update except [Display.update_report]
 claim never uses samples.load except [measuring.load_bench]
 claim never uses samples.load_suite_pairs except [measuring.load_suite]
 
@@ -55,8 +55,8 @@ claim before exec.start(_, start) {
 // Times the code that you save against a baseline, whenever your tree goes quiet.
 data Options {
   tree: cli.File?,               // the sources, if not in this folder
-  benchmarks: Benchmarks,        // a shell line to time, at the top of each copy
-  suites: Benchmarks,            // a shell line that prints the times of its own benchmarks
+  benchmarks: Commands,          // a shell line to time, at the top of each copy
+  suites: Commands,              // a shell line that prints the times of its own benchmarks
   build: Text?,                  // a shell line that builds a copy
   baseline: cli.File?,           // make this folder's sources the baseline from now on
   build_folder: List<cli.File>,  // where you build, if .gitignore doesn't list it
@@ -90,7 +90,7 @@ Options is cli.Cli {
 type Wait = Duration where it > 0s, "has to be more than 0s"
 
 // Samples are pooled by the command, so two benchmarks with one would count each other's pairs.
-type Benchmarks = List<(Text, Text)>
+type Commands = List<(Text, Text)>
   where it.all(((name, _)) => is_name(name)), "needs a name of letters, digits, -, _ and .",
     Set.of(it.map(((name, _)) => name)).size == it.size, "needs a different name each time",
     Set.of(it.map(((_, line)) => line)).size == it.size, "needs a different command each time"
@@ -98,6 +98,27 @@ type Benchmarks = List<(Text, Text)>
 // A name goes into the report, and into the name of a log file.
 fn is_name(text: Str) -> Bool {
   text.size > 0 and text.bytes.all(byte => byte.is_letter() or byte.is_digit() or "-_.".has(byte))
+}
+
+fn Options.tree_path(self) -> Path { @tree?.path() else "." }
+
+// The folders to watch. Even a build folder in the tree is one, since it may later be a link to
+// somewhere else.
+fn Options.roots(self) -> List<Path> { [@tree_path()] + @build_folder.map(folder => folder.path()) }
+
+fn Options.settings(self) -> Settings {
+  Settings {
+    tree: @tree_path(),
+    ignored: Ignored.new(@ignore, ignoring.own_output(@tree_path())),
+    build_folders: @build_folder.map(folder => folder.setting()),
+    build_line: @build,
+    benchmarks: @benchmarks.map(((name, line)) => Command { name, line }),
+    suites: @suites.map(((name, line)) => Command { name, line }),
+    policy: Policy { min_pairs: @min_pairs, max_pairs: @max_pairs, margin: @margin },
+    quiet: @quiet,
+    timeout: @timeout else forever,
+    once: @once,
+  }
 }
 
 fn watch(options: Options) -> session.Ending {
@@ -108,61 +129,23 @@ fn watch(options: Options) -> session.Ending {
       and policy.margin == options.margin
   }
 
-  tree = options.tree?.path() else "."
-  ignored = Ignored.new(options.ignore, ignoring.own_output(tree))
-  folders = options.build_folder.map(folder => folder.setting())
-  folder_names = build_folders.names_in(tree, folders)
+  settings = options.settings()
+  build_folder_names = build_folders.names_in(settings.tree, settings.build_folders)
+  roots = options.roots()
+  state = workspace.folder_for(settings.tree, watched: roots)
+  report_file = options.report.map(file => Report.new(file.path(), settings.tree))
 
-  // Even a build folder in the tree is a root, since it may later be a link to somewhere else.
-  var roots: List<Path> = [tree]
-  roots.extend(options.build_folder.map(folder => folder.path()))
-  state = workspace.folder_for(tree)
-  if roots.any(root => io.is_within(state, root)) {
-    fail error.other("{state.display()} would be watched; set XDG_STATE_HOME to somewhere else")
-  }
-
-  report_file = options.report.map(file => Report.new(file.path(), tree))
   space = Workspace.open(state)
   io.sync_parent(workspace.home())  // The run that made it may have ended before it could do this.
-  pinned = if options.baseline is none { space.pinned_baseline() } else { none }
-  draft = if options.baseline is some(folder) {
-    // The report has the baseline's digest, so as one of its sources it would change it on every
-    // run.
-    var left_out = ignored
-    if report_file is some(kept)
-        and ignoring.real_name_from(folder.path(), kept.file) is some(name) {
-      left_out.set_report(name)
-    }
+  choice =
+    baselines.choose(options.baseline?.path(), settings, build_folder_names, report_file, space)
+  var watching =
+    Lookout.start(lookout.Plan { roots, ignored: settings.ignored, markers: space.markers() })
+  shown = Display.start(choice.version(), report_file, edit watching)
 
-    some(space.draft_baseline(folder.path(), :sources(left_out, folder_names)))
-  } else if pinned is none {
-    some(space.draft_baseline(tree, :sources(ignored, folder_names)))
-  } else {
-    none
-  }
-
-  baseline = draft?.snapshot else pinned else panic("there's one or the other")
-
-  settings = Settings {
-    tree,
-    ignored,
-    build_folders: folders,
-    build_line: options.build,
-    benchmarks: options.benchmarks.map(((name, line)) => Command { name, line }),
-    suites: options.suites.map(((name, line)) => Command { name, line }),
-    policy: Policy {
-      min_pairs: options.min_pairs,
-      max_pairs: options.max_pairs,
-      margin: options.margin,
-    },
-    quiet: options.quiet,
-    timeout: options.timeout else forever,
-    once: options.once,
-  }
-
-  watching = Lookout.start(lookout.Plan { roots, ignored, markers: space.markers() })
-  var running =
-    Session.start(Setup { settings, workspace: space, baseline }, watching, report_file, draft)
+  // Nothing that could refuse the start is left, so a new baseline can take the old one's place.
+  baseline = choice.pin(space, () => shown.print_baseline())
+  var running = Session.new(Setup { settings, workspace: space, baseline }, watching, shown)
   running.run()
 }
 

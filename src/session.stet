@@ -4,13 +4,12 @@ import ./display { Display }
 import ./lookout { Lookout }
 import ./measuring
 import ./preparing { has_built }
-import ./report { Report }
 import ./schedule
 import ./setups { Setup }
 import ./sources { Survey, Version }
 import ./trials { Trial }
 import ./verdicts
-import ./workspace { Draft, Workspace }
+import ./workspace { Workspace }
 
 // How a quiet spell ended. After `measured` or `failed`, there's nothing to do until the next save.
 // After `unfinished`, the work goes on in the next quiet spell.
@@ -18,22 +17,8 @@ pub type Ending = measured | failed | unfinished
 
 pub type Session { setup: Setup, lookout: Lookout, display: Display }
 
-// There's a `draft` of the baseline unless it was pinned by an earlier run.
-pub fn Session.start(
-  take setup: Setup,
-  take lookout: Lookout,
-  take report: Report?,
-  take draft: Draft?,
-) -> Session {
-  shown = Display.start(setup.baseline.version(), report, edit lookout)
-
-  // Nothing that could refuse the start is left, so a new baseline can take the old one's place.
-  match take draft {
-    some(new) => setup.workspace.pin_baseline(new, () => shown.print_baseline())
-    none => shown.print_baseline()
-  }
-
-  Session { setup, lookout, display: shown }
+pub fn Session.new(take setup: Setup, take lookout: Lookout, take display: Display) -> Session {
+  Session { setup, lookout, display }
 }
 
 // Goes on until it's canceled, which is a failure, or with `once` until there's nothing to do.

@@ -16,9 +16,14 @@ pub fn home() -> Path {
     else fail settings.invalid("HOME", "it isn't set")
 }
 
-// Each tree has a folder of its own.
-pub fn folder_for(tree: Path) -> Path {
-  "{home()}/{codec.hex(sha256.sha256(io.real_path(tree))[..8])}"
+// Each tree has a folder of its own. Fails if that's in one of the `watched` folders.
+pub fn folder_for(tree: Path, watched: [Path]) -> Path {
+  folder: Path = "{home()}/{codec.hex(sha256.sha256(io.real_path(tree))[..8])}"
+  if watched.any(root => io.is_within(folder, root)) {
+    fail error.other("{folder.display()} would be watched; set XDG_STATE_HOME to somewhere else")
+  }
+
+  folder
 }
 
 pub fn Workspace.open(top: Path) -> Workspace {
