@@ -1,10 +1,10 @@
 // Chooses the baseline that a session measures against.
 import io
-import ./ignoring
 import ./report { Report }
 import ./setups { Settings }
 import ./sources { Snapshot, Version }
 import ./workspace { Draft, Workspace }
+import ./path_names
 
 // It's either the one that an earlier run pinned, or a draft that has yet to take that one's place.
 pub type Choice = pinned(Snapshot) | drafted(Draft)
@@ -22,7 +22,7 @@ pub fn choose(
   if named is some(folder) {
     // The report has the baseline's digest, so as one of its sources it would change it on every
     // run.
-    if report is some(kept) and ignoring.real_name_from(folder, kept.file) is some(name) {
+    if report is some(kept) and path_names.real_name_from(folder, kept.file) is some(name) {
       ignored.set_report(name)
     }
   } else if workspace.pinned_baseline() is some(snapshot) {

@@ -2,7 +2,7 @@
 import error
 import io
 import system { Setting }
-import ./ignoring { name_from }
+import ./path_names
 
 // Returns the names, from the top of the tree, of the folders that are in it and so aren't sources.
 // A link in the tree that leads to a folder elsewhere is among them. A folder needn't exist yet.
@@ -16,7 +16,7 @@ pub fn names_in(tree: Path, folders: [Setting]) -> List<Text> {
     }
 
     for follows_last in [false, true] {
-      name = name_from(top, resolve(folder, follows_last))
+      name = path_names.name_from(top, resolve(folder, follows_last))
       if not name.starts_with("../") { names.push_unique(name) }
     }
   }

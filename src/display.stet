@@ -34,11 +34,12 @@ pub fn Display.update_report(edit self, trial: Trial, policy: Policy, edit looko
 fn report_lines(trial: Trial, policy: Policy) -> List<Text> {
   // Every row under that line is of pairs that were timed for that version.
   claim result.size > 0 and result[0] == version_line(trial)
-  claim before Series.standing(series, _, _) { series.pool.candidate == trial.version }
+  claim before Series.report_lines(series, _, _) { series.pool.candidate == trial.version }
 
   if trial.copies.failure() is some(line) { return [version_line(trial), line] }
   width = name_width(trial)
-  [version_line(trial)] + row_order(trial).flat_map(at => trial.series[at].standing(policy, width))
+  [version_line(trial)]
+    + row_order(trial).flat_map(at => trial.series[at].report_lines(policy, width))
 }
 
 // Prints the version's line, and the rows that its earlier pairs have earned.
@@ -49,7 +50,7 @@ pub fn print_version(trial: Trial, policy: Policy) {
 
 // Prints the rows of one series that have moved on from their `earlier` stages.
 pub fn print_rows(trial: Trial, at: Size, earlier: Map<Text, Stage>, policy: Policy) {
-  for line in trial.series[at].report(earlier, policy, name_width(trial)) { say(line) }
+  for line in trial.series[at].terminal_lines(earlier, policy, name_width(trial)) { say(line) }
 }
 
 fn version_line(trial: Trial) -> Text { "version {trial.version.short()}{trial.note}" }

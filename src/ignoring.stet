@@ -2,6 +2,7 @@
 import file_trees
 import glob
 import io
+import ./path_names
 
 pub type Ignored {
   patterns: List<Text>,
@@ -25,7 +26,8 @@ pub fn Ignored.new(patterns: [Text], own_files: List<Text> = []) -> Ignored {
 
 // From now on, what's in `folder` is ignored only if a pattern singles it out.
 pub fn Ignored.spare(edit self, folder: Str) {
-  any_entry = name_in(folder, "\0\0")  // No file has this name, so only a wildcard matches it.
+  // No file has this name, so only a wildcard matches it.
+  any_entry = path_names.name_in(folder, "\0\0")
   narrow = @patterns.filter(line => {
     pattern = glob.GitPattern.parse(line) else return true
     not pattern.matches(folder, true) and not pattern.matches(any_entry, false)
@@ -40,12 +42,9 @@ pub fn Ignored.set_report(edit self, name: Str) { @report = name }
 
 fn Ignored.is_report(self, name: Str) -> Bool {
   report = @report else return false
-  (folder, last) = folder_and_last(name)
-  name == report or (folder == folder_and_last(report).0 and file_trees.is_unfinished(last))
-}
-
-fn folder_and_last(name: Str) -> (Str, Str) {
-  if name.cut_last('/') is (folder, some(last)) { (folder, last) } else { ("", name) }
+  (folder, last) = path_names.folder_and_last(name)
+  name == report
+    or (folder == path_names.folder_and_last(report).0 and file_trees.is_unfinished(last))
 }
 
 // `name` is a path from the top of the tree.
@@ -58,7 +57,8 @@ pub fn Ignored.has(self, name: Str, is_folder: Bool) -> Bool {
 // match the `..` on the way there, but only one that spells that out can mean it.
 pub fn Ignored.has_above(self, name: Str, is_folder: Bool) -> Bool {
   climbing = glob.parse_gitignore(@patterns.filter(line => line.contains("..")).join("\n"))
-  @rules.last_match(name, is_folder) is :ignored or climbing.ignores(folder_and_last(name).0, true)
+  @rules.last_match(name, is_folder) is :ignored
+    or climbing.ignores(path_names.folder_and_last(name).0, true)
 }
 
 fn Spared.keeps(self, name: Str, is_folder: Bool) -> Bool {
@@ -74,53 +74,11 @@ pub fn own_output(tree: Path) -> List<Text> {
   for stream in streams {
     // A pipe has no path, and nor has anything if /proc is missing.
     path = io.real_path(stream) catch io.Error { reason: :missing, .. } { continue }
-    names.push(name_from(top, path))
+    names.push(path_names.name_from(top, path))
   }
 
   names
 }
-
-// Joins a name to the path of its folder, which is "" for the top of a tree.
-pub fn name_in(folder: Str, name: Str) -> Text {
-  if folder == "" { name } else { "{folder}/{name}" }
-}
-
-// Returns the way from `top` to `path` with links resolved, or none if either is missing.
-pub fn real_name_from(top: Path, path: Path) -> Text? {
-  name_from(io.real_path(top), io.real_path(path)) catch io.Error {
-    reason: :missing | :not_folder,
-    ..,
-  } {
-    none
-  }
-}
-
-// Returns the way from `top` to `path`, which are both absolute. This goes by their text alone.
-pub fn name_from(top: Str, path: Str) -> Text {
-  (above, steps) = (steps_of(top), steps_of(path))
-  var common = 0
-  while common < min(above.size, steps.size) and above[common] == steps[common] { common += 1 }
-  (List<Text>.filled(above.size - common, "..") + steps[common..]).join("/")
-}
-
-pub fn steps_of(path: Str) -> List<Text> {
-  var steps = List<Text>()
-  for step in path.split('/') {
-    match step {
-      "" | "." => {}
-      ".." => _ = steps.pop()
-      else => steps.push(step)
-    }
-  }
-
-  steps
-}
-
-expect name_from("/a/lib", "/a/lib/./out//debug/") == "out/debug"
-expect name_from("/a/lib", "/a/b/../lib/out") == "out"
-expect name_from("/a/lib", "/a/lib/../out") == "../out"
-expect name_from("/a/lib", "/a/lib-out/x") == "../lib-out/x"
-expect name_from("/a/lib", "/a/lib") == ""
 
 test "an editor's and git's files are ignored at any depth" {
   name = each(

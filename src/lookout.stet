@@ -7,7 +7,8 @@ import io
 import system
 import tasks
 import unix
-import ./ignoring { Ignored, name_in, real_name_from }
+import ./ignoring { Ignored }
+import ./path_names
 
 // The `roots` are the tree and then its build folders. `markers` is a folder of this program's own,
 // outside them.
@@ -81,7 +82,7 @@ pub fn Lookout.culprit(self) -> LogLine {
 // Nothing in the tree is passed over, since it wasn't this program that wrote there.
 pub fn Lookout.overlook_report(edit self, file: Path) {
   // If its path can't be told, the write may cost a pair, which is no reason to stop.
-  name = real_name_from(@plan.roots[0], file) catch _ { return }
+  name = path_names.real_name_from(@plan.roots[0], file) catch _ { return }
   if name is some(outside) and outside.starts_with("../") { @watches.ignored.set_report(outside) }
 }
 
@@ -223,7 +224,7 @@ fn Watches.open(plan: Plan) -> Watches {
   marker_id = add_watch(watcher, plan.markers)
   roots = plan.roots.map(root => io.stat(root))
   var watches = Watches { watcher, marker_id, ignored: plan.ignored, roots }
-  names = plan.roots.map(root => real_name_from(plan.roots[0], root))
+  names = plan.roots.map(root => path_names.real_name_from(plan.roots[0], root))
   for name in names[1..] {
     if name is some(folder) { watches.ignored.spare(folder) }
   }
@@ -263,9 +264,9 @@ fn Watches.add_tree(edit self, root: Path, root_name: Str) {
     }
 
     for entry in entries {
-      name = name_in(folder, entry.name)
+      name = path_names.name_in(folder, entry.name)
       if entry.stat.kind is :folder and not @ignored.has(name, true) {
-        folders.push((name_in(below, entry.name), name))
+        folders.push((path_names.name_in(below, entry.name), name))
       }
     }
   }
@@ -322,5 +323,5 @@ fn Watches.is_activity(self, change: unix.Change) -> Bool {
 // Returns none unless the change is to an entry of a watched folder.
 fn Watches.name_of(self, change: unix.Change) -> Text? {
   if change.name.is_empty() { return none }
-  name_in(try @folders.get(change.id), system.decode_file_name(change.name))
+  path_names.name_in(try @folders.get(change.id), system.decode_file_name(change.name))
 }

@@ -150,8 +150,8 @@ pub fn add_pair(
 // The pool chooses what's run, so a pair can't be filed under other sources than it timed. The
 // sides take turns to go first, and a spoiled pair doesn't use up a turn.
 spec fn is_next_plan(plan: Plan, series: Series, setup: Setup) -> Bool {
-  plan.baseline.folder == setup.workspace.build_folder(series.pool.baseline)
-    and plan.candidate.folder == setup.workspace.build_folder(series.pool.candidate)
+  plan.baseline.folder == setup.workspace.copy_folder(series.pool.baseline)
+    and plan.candidate.folder == setup.workspace.copy_folder(series.pool.candidate)
     and plan.baseline.line == series.pool.benchmark_line
     and plan.candidate.line == series.pool.benchmark_line
     and (plan.first is :baseline) == (series.pairs.count() % 2 == 0)
@@ -161,13 +161,13 @@ fn next_plan(series: Series, setup: Setup) -> Plan {
   prefix = if series.pairs is :bench(_) { "bench" } else { "suite" }
   baseline = Job {
     line: series.pool.benchmark_line,
-    folder: setup.workspace.build_folder(series.pool.baseline),
+    folder: setup.workspace.copy_folder(series.pool.baseline),
     log: setup.workspace.log("{prefix}-{series.name}"),
   }
 
   Plan {
     baseline,
-    candidate: Job { ..baseline, folder: setup.workspace.build_folder(series.pool.candidate) },
+    candidate: Job { ..baseline, folder: setup.workspace.copy_folder(series.pool.candidate) },
     first: pairing.first_side(series.pairs.count()),
     timeout: setup.settings.timeout,
   }

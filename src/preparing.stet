@@ -46,7 +46,7 @@ pub fn prepare(
 
 // Whether a version's folder was given that version's sources, and any build of it ran to its end.
 pub spec fn has_built(version: Version, setup: Setup) -> Bool {
-  folder = setup.workspace.build_folder(version)
+  folder = setup.workspace.copy_folder(version)
   was_copied = any Snapshot.copy_files(copied, _, to) returned _ {
     copied.version() == version and to == folder
   }
@@ -63,7 +63,7 @@ fn build_baseline(setup: Setup, edit lookout: Lookout, edit warnings: Warnings) 
   claim if succeeds and result is not none { has_built(setup.baseline.version(), setup) }
   claim before shell.build(_) { Snapshot.copy_files returned _ }
 
-  folder = setup.workspace.build_folder(setup.baseline.version())
+  folder = setup.workspace.copy_folder(setup.baseline.version())
   setup.baseline.copy_files(setup.workspace.baseline(), folder)
   match build(:baseline, setup.baseline, setup, edit lookout, edit warnings) {
     :built(built) => built
@@ -92,7 +92,7 @@ fn build_candidate(
   // The wait beside a build uses up activity, so the tree is looked at again however that ends.
   claim if succeeds and shell.build called { result is :needs_quiet }
 
-  snapshot.copy_files(setup.settings.tree, setup.workspace.build_folder(trial.version)) catch e {
+  snapshot.copy_files(setup.settings.tree, setup.workspace.copy_folder(trial.version)) catch e {
     return fail_copy(
       edit trial,
       :copy_failed(baseline, error_line(e)),
@@ -129,7 +129,7 @@ fn build(
   version = snapshot.version()
   if setup.settings.build_line is some(line) {
     log = setup.workspace.log(if side is :baseline { "build-baseline" } else { "build" })
-    job = Job { line, folder: setup.workspace.build_folder(version), log }
+    job = Job { line, folder: setup.workspace.copy_folder(version), log }
     outcome = match side {
       :baseline => shell.build(job)  // Every version needs this one, so no edit stops it.
       :candidate => tasks.cancel_when_with(

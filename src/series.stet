@@ -1,4 +1,4 @@
-// What's known of one benchmark or suite for one version, and how that's reported.
+// What's known of one benchmark or suite for one version, and the rows that show it.
 import printf
 import system
 import unicode
@@ -77,7 +77,7 @@ pub fn Series.stages(self, policy: Policy) -> Map<Text, Stage> {
 }
 
 // Returns the rows that have moved on from their `earlier` stages, and then any closing line.
-pub fn Series.report(
+pub fn Series.terminal_lines(
   self,
   earlier: Map<Text, Stage>,
   policy: Policy,
@@ -89,7 +89,7 @@ pub fn Series.report(
 }
 
 // Returns every row as it stands, and then any closing line.
-pub fn Series.standing(self, policy: Policy, name_width: Int) -> List<Text> {
+pub fn Series.report_lines(self, policy: Policy, name_width: Int) -> List<Text> {
   rows = @rows(policy)
   if @failure is none {
     return @lines_of(rows, policy, name_width) + @closing_lines(rows, policy)

@@ -59,7 +59,7 @@ test "a suite's rows are sorted by their names' bytes, line up and are safe to s
   names: List<Text> = ["世界", "é", "b\u{1b}c", "a9", "a10", "Z"]
   series = suite_of(pool, names.map(name => concat([name])) + [[0x80]])
   rest = "  undecided  0 pairs, only in the baseline"
-  expect series.report(Map(), policy, series.name_width()) == [
+  expect series.terminal_lines(Map(), policy, series.name_width()) == [
     "  s/Z   {rest}",
     "  s/a10 {rest}",
     "  s/a9  {rest}",
@@ -73,15 +73,20 @@ test "a suite's rows are sorted by their names' bytes, line up and are safe to s
 
 test "a suite that fails gets a row of its own, in place of the closing line" (pool: Pool) {
   series = suite_of(pool, [['a']])
-  expect Series { ..series, failure: "it exited with 1" }.report(series.stages(policy), policy, 3)
-    == ["  s    undecided  1 pair, it exited with 1"]
+  expect Series { ..series, failure: "it exited with 1" }.terminal_lines(
+    series.stages(policy),
+    policy,
+    3,
+  ) == ["  s    undecided  1 pair, it exited with 1"]
 }
 
 test "a benchmark has a standing row from before its first pair" (pool: Pool) {
-  expect series_of(pool, [5000], 0).standing(policy, 5)
+  expect series_of(pool, [5000], 0).report_lines(policy, 5)
     == ["  parse  undecided  0 pairs, still measuring"]
-  expect Series { ..series_of(pool, [5000], 3), failure: "it exited with 1" }.standing(policy, 5)
-    == ["  parse  undecided  3 pairs, it exited with 1"]
+  expect Series { ..series_of(pool, [5000], 3), failure: "it exited with 1" }.report_lines(
+    policy,
+    5,
+  ) == ["  parse  undecided  3 pairs, it exited with 1"]
 }
 
 // In each pair, b is only in the baseline and a takes twice as long.
@@ -99,10 +104,10 @@ const b_is_gone = "  s/b  undecided  0 pairs, only in the baseline"
 test "a suite's standing rows are all of them, with a closing line once it's finished" (
   pool: Pool,
 ) {
-  expect suite_after(pool, 0).standing(policy, 3).is_empty()
-  expect suite_after(pool, 3).standing(policy, 3)
+  expect suite_after(pool, 0).report_lines(policy, 3).is_empty()
+  expect suite_after(pool, 3).report_lines(policy, 3)
     == ["  s/a  undecided  3 pairs, still measuring", b_is_gone]
-  expect suite_after(pool, 12).standing(policy, 3) == [
+  expect suite_after(pool, 12).report_lines(policy, 3) == [
     "  s/a  slower     +100.00% (+100.00% to +100.00%), 12 pairs",
     b_is_gone,
     "  s: 0 faster, 1 slower, 1 undecided",
@@ -110,6 +115,6 @@ test "a suite's standing rows are all of them, with a closing line once it's fin
 }
 
 test "a failed suite's standing rows are the finished ones, and then its own" (pool: Pool) {
-  expect Series { ..suite_after(pool, 3), failure: "it exited with 1" }.standing(policy, 3)
+  expect Series { ..suite_after(pool, 3), failure: "it exited with 1" }.report_lines(policy, 3)
     == [b_is_gone, "  s    undecided  3 pairs, it exited with 1"]
 }

@@ -9,7 +9,8 @@ import system
 import tasks
 import unix
 import ./gitignores { Gitignores }
-import ./ignoring { Ignored, name_in }
+import ./ignoring { Ignored }
+import ./path_names
 
 // Build output isn't a source. That's what .gitignore files list, and the `build_folders`, which
 // are named from the top of the tree.
@@ -56,11 +57,11 @@ pub fn survey(top: Path, selection: Selection) -> Survey {
   while folders.pop() is some(folder) {
     entries = tree.list(folder)
     if entries.any(entry => entry.name == ".gitignore" and entry.stat.kind is :file) {
-      listed.add(folder, tree.read(name_in(folder, ".gitignore")))
+      listed.add(folder, tree.read(path_names.name_in(folder, ".gitignore")))
     }
 
     for entry in entries {
-      (name, is_folder) = (name_in(folder, entry.name), entry.stat.kind is :folder)
+      (name, is_folder) = (path_names.name_in(folder, entry.name), entry.stat.kind is :folder)
       if selection is :sources(ignored, build_folders) {
         if ignored.has(name, is_folder) or build_folders.has(name) { continue }
         if listed.has(name, is_folder) {

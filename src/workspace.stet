@@ -49,8 +49,9 @@ pub fn Workspace.markers(self) -> Path { "{@top}/markers" }
 pub fn Workspace.log(self, name: Str) -> Path { "{@top}/logs/{name}.log" }
 fn Workspace.builds(self) -> Path { "{@top}/builds" }
 
-// Both sides' paths have the same length, since even that can change a program's speed.
-pub fn Workspace.build_folder(self, version: Version) -> Path { "{@builds()}/{version.hex()}" }
+// Where a version is built and run. Both sides' paths have the same length, since even that can
+// change a program's speed.
+pub fn Workspace.copy_folder(self, version: Version) -> Path { "{@builds()}/{version.hex()}" }
 
 pub fn Workspace.set_aside(self, version: Version) -> Built {
   builds.set_aside(@builds(), version.hex())

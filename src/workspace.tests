@@ -28,8 +28,8 @@ test "the baseline stays as it was pinned, whatever happens to its folder" {
   expect workspace.pinned_baseline()?.version() == second
 }
 
-test "a version's build folder is named by its whole digest" (version: Version) {
-  folder = Workspace.open("state").build_folder(version)
+test "a version's copy is in a folder that's named by its whole digest" (version: Version) {
+  folder = Workspace.open("state").copy_folder(version)
   io.make_folders(folder)
   expect io.list_names("state/builds") == [version.hex()] and version.hex().size == 64
 }
@@ -124,7 +124,7 @@ test "a build finds each file as it was in the tree, even by way of the baseline
 }
 
 test "an earlier run's build is removed even if it made a folder read-only" (version: Version) {
-  cache: Path = "{Workspace.open("state").build_folder(version)}/cache"
+  cache: Path = "{Workspace.open("state").copy_folder(version)}/cache"
   _ = fill(cache, "module")
   file_details.chmod(cache, 0o555)
   _ = Workspace.open("state")
