@@ -7,6 +7,7 @@ import io
 import system
 import tasks
 import unix { Metadata }
+import ./removal
 import ./sources
 
 // What a build left under one name, and all that's inside it if it's a folder.
@@ -45,7 +46,7 @@ fn list_and_unlock(parent: io.Folder, name: Str) -> Built {
 
 // Makes the copy hold just what its build left there, with the same modes, times and hard links.
 pub fn Built.restore(self, builds: Path, top: Str) {
-  remove_folder(builds, top)
+  removal.remove_copy_in(builds, top)
   parent = io.Folder.open_to_edit(builds)
   parent.make_folders(top, durable: false)
   var copier = Copier { parent, top, first_paths: Map() }
@@ -110,14 +111,6 @@ fn copy_file(original: io.File, take written: io.File, details: Metadata) {
 
 // Removes a copy, and what was set aside of it.
 pub fn remove(builds: Path, top: Str) {
-  remove_folder(builds, top)
-  remove_folder(builds, top + suffix)
-}
-
-// A run may have locked even the copy's top, which can then be unlocked only from above.
-fn remove_folder(builds: Path, name: Str) {
-  sources.remove_copy("{builds}/{name}") catch io.Error { reason: :denied, .. } {
-    file_details.set_metadata(io.Folder.open_to_edit(builds), name, mode: 0o700)
-    sources.remove_copy("{builds}/{name}")
-  }
+  removal.remove_copy_in(builds, top)
+  removal.remove_copy_in(builds, top + suffix)
 }

@@ -13,12 +13,12 @@ import ./display { Display }
 import ./ignoring { Ignored }
 import ./lookout { Lookout }
 import ./measuring
+import ./removal
 import ./report { Report }
 import ./samples
 import ./session { Session }
 import ./setups { Command, Settings, Setup }
 import ./shell
-import ./sources
 import ./verdicts { PairCount, Percent, Policy }
 import ./workspace { Workspace }
 
@@ -33,7 +33,7 @@ claim never uses samples.load except [measuring.load_bench]
 claim never uses samples.load_suite_pairs except [measuring.load_suite]
 
 // A build may leave folders that a plain removal fails on.
-claim never uses io.remove_tree except [sources.remove_copy]
+claim never uses io.remove_tree except [removal.remove]
 
 // Every command is started as a tree, whose processes all end with it, or with this program.
 claim before exec.start(_, start) { start.group is :tree(wait) and wait == 0s }

@@ -11,6 +11,7 @@ import unix
 import ./gitignores { Gitignores }
 import ./ignoring { Ignored }
 import ./path_names
+import ./removal
 
 // Build output isn't a source. That's what .gitignore files list, and the `build_folders`, which
 // are named from the top of the tree.
@@ -108,7 +109,7 @@ fn digest_of(file: io.File, also: fn([u8]) fails io.Error) -> Digest {
 // this fails with `changed` if a file in `from` was saved since the scan.
 pub fn Snapshot.copy_files(self, from: Path, to: Path) {
   tree = io.Folder.open_to_read(from)
-  remove_copy(to)
+  removal.remove_copy(to)
   target = io.Folder.open_or_create(to)
   for source in @sources {
     if source.name.cut_last('/') is (folder, some(_)) {
@@ -141,20 +142,6 @@ pub fn Snapshot.may_have_new_file(self, top: Path) -> Bool {
 
   copied = Set.of(@sources.filter(source => source.content is :file(_, _)).map(file => file.name))
   entries.any(entry => entry.stat.kind is :file and not copied.has(entry.name))
-}
-
-// Removes a copy, even if its build has taken away the right to change or read a folder.
-pub fn remove_copy(top: Path) {
-  io.remove_tree(top, durable: false) catch io.Error { reason: :denied, .. } {
-    folder = io.Folder.open_to_edit(top)
-    file_details.set_metadata(folder, mode: 0o700)
-    _ = io.walk(top, below => {
-      file_details.set_metadata(folder, below, mode: 0o700)
-      true
-    })
-
-    io.remove_tree(top, durable: false)
-  }
 }
 
 // What's outside the tree could change without changing the version, so a link mustn't lead there.

@@ -5,6 +5,7 @@ import io
 import settings
 import sha256
 import ./builds { Built }
+import ./removal
 import ./sources { Selection, Snapshot, Version }
 
 pub type Workspace { top: Path, _lock: io.Lock }
@@ -37,7 +38,7 @@ pub fn Workspace.open(top: Path) -> Workspace {
   workspace = Workspace { top, _lock: lock }
 
   // Nothing says whether an earlier run's builds were finished.
-  sources.remove_copy(workspace.builds())
+  removal.remove_copy(workspace.builds())
   io.make_folders(workspace.samples())
   io.make_folders("{top}/logs")
   workspace
@@ -74,7 +75,7 @@ pub unique type Draft { pub readonly snapshot: Snapshot, folder: Path } cleanup 
 
 // What can't be removed now is removed by the next draft.
 fn discard(folder: Path) {
-  sources.remove_copy(folder) catch _ {}
+  removal.remove_copy(folder) catch _ {}
 }
 
 pub fn Workspace.draft_baseline(self, folder: Path, selection: Selection) -> Draft {
