@@ -1,10 +1,10 @@
 // Chooses the baseline that a session measures against.
 import io
+import ./path_names
 import ./report { Report }
 import ./setups { Settings }
 import ./sources { Snapshot, Version }
 import ./workspace { Draft, Workspace }
-import ./path_names
 
 // It's either the one that an earlier run pinned, or a draft that has yet to take that one's place.
 pub type Choice = pinned(Snapshot) | drafted(Draft)

@@ -107,6 +107,12 @@ fn Options.tree_path(self) -> Path { @tree?.path() else "." }
 fn Options.roots(self) -> List<Path> { [@tree_path()] + @build_folder.map(folder => folder.path()) }
 
 fn Options.settings(self) -> Settings {
+  claim if succeeds {
+    result.policy.min_pairs == @min_pairs
+      and result.policy.max_pairs == @max_pairs
+      and result.policy.margin == @margin
+  }
+
   Settings {
     tree: @tree_path(),
     ignored: Ignored.new(@ignore, ignoring.own_output(@tree_path())),

@@ -13,6 +13,7 @@ import ./shell { Job }
 import ./sources { Snapshot, Version }
 import ./trials { Trial }
 import ./warnings { Warnings }
+import ./workspace { Workspace }
 
 // After `needs_quiet`, the tree has to settle and be looked at again, as it does after any build.
 pub type Readiness = ready | needs_quiet | failed
@@ -26,6 +27,21 @@ pub fn prepare(
   edit shown: Display,
 ) -> Readiness {
   proved require snapshot.version() == trial.version
+  claim trial.version == old trial.version and identical(trial.series, old trial.series)
+
+  // Nothing but a finished build makes either side count as built, and no pair follows one at once.
+  claim if trial.copies is not :unbuilt and (old trial.copies) is :unbuilt {
+    has_built(setup.baseline.version(), setup)
+  }
+
+  claim if trial.copies.are_built() and not (old trial.copies).are_built() {
+    has_built(trial.version, setup) and succeeds and result is :needs_quiet
+  }
+
+  // Nothing makes the copies even but putting both back.
+  claim if trial.copies is :even(_) and (old trial.copies) is not :even(_) {
+    has_restored(trial.version, setup)
+  }
 
   match trial.copies {
     :unbuilt => {
@@ -56,6 +72,12 @@ pub spec fn has_built(version: Version, setup: Setup) -> Bool {
   }
 
   was_copied and (was_built or setup.settings.build_line is none)
+}
+
+// Whether the baseline's copy and this version's were both put back.
+pub spec fn has_restored(version: Version, setup: Setup) -> Bool {
+  (any Workspace.restore(_, restored, _) returned _ { restored == setup.baseline.version() })
+    and any Workspace.restore(_, restored, _) returned _ { restored == version }
 }
 
 // Returns none if it's canceled. Lull can't go on if this fails.

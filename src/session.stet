@@ -3,13 +3,12 @@ import io
 import ./display { Display }
 import ./lookout { Lookout }
 import ./measuring
-import ./preparing { has_built }
+import ./preparing { has_built, has_restored }
 import ./schedule
 import ./setups { Setup }
 import ./sources { Survey, Version }
 import ./trials { Trial }
 import ./verdicts
-import ./workspace { Workspace }
 
 // How a quiet spell ended. After `measured` or `failed`, there's nothing to do until the next save.
 // After `unfinished`, the work goes on in the next quiet spell.
@@ -101,10 +100,12 @@ fn Session.use_quiet_spell(edit self, edit latest: Trial?) -> Ending {
       and if trial.copies.are_built() { is_built(old latest, version) }
     invariant if trial.copies is :even(_) { (old self).has_even_copies(old latest, version) }
 
-    match preparing.prepare(edit trial, survey.snapshot, @setup, edit @lookout, edit @display) {
-      :ready => {}
-      :needs_quiet => return :unfinished
-      :failed => return :failed
+    if trial.copies is not :even(_) {
+      match preparing.prepare(edit trial, survey.snapshot, @setup, edit @lookout, edit @display) {
+        :ready => continue
+        :needs_quiet => return :unfinished
+        :failed => return :failed
+      }
     }
 
     @check_listed(survey)  // No event says that a folder outside the tree has been made.
@@ -130,13 +131,9 @@ spec fn is_built(latest: Trial?, version: Version) -> Bool {
 // clean. `earlier` is the trial as it was before this quiet spell.
 spec fn Session.has_even_copies(self, earlier: Trial?, version: Version) -> Bool {
   were_even = earlier is some(trial) and trial.version == version and trial.copies is :even(_)
-  (were_even or @has_restored(version))
-    and after measuring.add_pair returned ending { ending is :clean or @has_restored(version) }
-}
-
-spec fn Session.has_restored(self, version: Version) -> Bool {
-  (any Workspace.restore(_, restored, _) returned _ { restored == @setup.baseline.version() })
-    and any Workspace.restore(_, restored, _) returned _ { restored == version }
+  (were_even or has_restored(version, @setup)) and after measuring.add_pair returned ending {
+    ending is :clean or has_restored(version, @setup)
+  }
 }
 
 fn Session.check_listed(edit self, survey: Survey) {

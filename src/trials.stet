@@ -49,6 +49,11 @@ pub fn Trial.add_pair(
   edit lookout: Lookout,
   edit warnings: Warnings,
 ) -> PairEnding {
+  // The copies stay even only through a clean pair.
+  claim if succeeds and @copies is :even(_) {
+    (old @copies) is :even(_) and every measuring.add_pair returned ending { ending is :clean }
+  }
+
   ending = measuring.add_pair(edit @series[at], setup, edit lookout, edit warnings)
   if ending is not :clean { @copies.spoil() }
   ending
