@@ -1,6 +1,6 @@
 // Gives a series its pairs: those that were saved for it, and then new ones, which it saves.
 import ./lookout { Lookout }
-import ./pairing { Plan }
+import ./pairing { Plan, attempt_bench, attempt_suite }
 import ./samples { Pool }
 import ./series { Series }
 import ./setups { Command, Setup }
@@ -65,19 +65,16 @@ pub fn add_pair(
 ) -> PairEnding {
   // A series gains a pair only if it was clean, and never loses one.
   claim series.pairs == old series.pairs or match (old series.pairs, series.pairs) {
-    (:bench(before), :bench(after)) => any pairing.attempt_bench returned :clean(
-      baseline, candidate,
-    ) {
+    (:bench(before), :bench(after)) => any attempt_bench returned :clean(baseline, candidate) {
       after == before + [Pair { baseline, candidate }]
     }
     (:suite(before), :suite(after)) =>
-      pairing.attempt_suite returned :clean(_, _) and after.pair_count == before.pair_count + 1
+      attempt_suite returned :clean(_, _) and after.pair_count == before.pair_count + 1
     else => false
   }
 
   claim if succeeds and result is :clean {
-    last pairing.attempt_bench returned :clean(_, _)
-      or last pairing.attempt_suite returned :clean(_, _)
+    last attempt_bench returned :clean(_, _) or last attempt_suite returned :clean(_, _)
   }
 
   // A suite is given just the pair that was saved.
@@ -88,27 +85,27 @@ pub fn add_pair(
   // Whatever is saved is the pair that was just run for this pool, and found clean.
   claim before samples.add(_, pool, pair) {
     pool == (old series).pool
-      and last pairing.attempt_bench returned :clean(baseline, candidate)
+      and last attempt_bench returned :clean(baseline, candidate)
       and pair == Pair { baseline, candidate }
   }
 
   claim before samples.add_suite_pair(_, pool, pair) {
     pool == (old series).pool
-      and last pairing.attempt_suite returned :clean(baseline, candidate)
+      and last attempt_suite returned :clean(baseline, candidate)
       and pair == SuitePair { baseline, candidate }
   }
 
-  claim before pairing.attempt_bench(_, plan) {
+  claim before attempt_bench(_, plan) {
     (old series).pairs is :bench(_) and is_next_plan(plan, old series, setup)
   }
 
-  claim before pairing.attempt_suite(_, plan, _, _) {
+  claim before attempt_suite(_, plan, _, _) {
     (old series).pairs is :suite(_) and is_next_plan(plan, old series, setup)
   }
 
   plan = next_plan(series, setup)
   loss = match edit series.pairs {
-    :bench(pairs) => match pairing.attempt_bench(edit lookout, plan) {
+    :bench(pairs) => match attempt_bench(edit lookout, plan) {
       :lost(loss) => loss
       :clean(baseline, candidate) => {
         pair = Pair { baseline, candidate }
@@ -117,12 +114,7 @@ pub fn add_pair(
         return :clean
       }
     }
-    :suite(suite) => match take pairing.attempt_suite(
-      edit lookout,
-      plan,
-      series.name,
-      edit warnings,
-    ) {
+    :suite(suite) => match take attempt_suite(edit lookout, plan, series.name, edit warnings) {
       :lost(loss) => loss
       :clean(baseline, candidate) => {
         pair = SuitePair { baseline, candidate }

@@ -43,6 +43,9 @@ pub fn prepare(
     has_restored(trial.version, setup)
   }
 
+  // Only the wait beside a build looks at the tree.
+  claim if succeeds and result is :ready { sources.survey never called }
+
   match trial.copies {
     :unbuilt => {
       if build_baseline(setup, edit lookout, edit shown.warnings) is some(built) {

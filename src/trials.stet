@@ -28,9 +28,9 @@ pub fn Trial.begin(version: Version, copies: Copies, setup: Setup) -> Trial {
     }
   }
 
-  all_series = setup.settings.benchmarks.map(
-    command => measuring.load_bench(command, version, setup)
-  ) + setup.settings.suites.map(command => measuring.load_suite(command, version, setup))
+  benches = setup.settings.benchmarks.map(command => measuring.load_bench(command, version, setup))
+  suites = setup.settings.suites.map(command => measuring.load_suite(command, version, setup))
+  all_series = benches + suites
   recovered = all_series.sum(series => series.pairs.count())
   note = if recovered > 0 {
     ", with {recovered.with_noun("earlier pair", "earlier pairs")}"
